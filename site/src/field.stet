@@ -1,0 +1,52 @@
+// The field of possible totals, and the clues that dim it.
+
+pub const most_eggs = 100_000
+
+pub type Total = Int where 1 <= it <= most_eggs
+pub type CartonSize = Int where 2 <= it <= 30
+
+// The whole heap went into cartons of `size`, and `left_over` eggs didn't fill one.
+pub data Clue { size: CartonSize, left_over: Int }
+
+pub fn Clue.allows(self, total: Int) -> Bool { total % @size == @left_over }
+
+pub type Field {
+  pub readonly limit: Total,
+  pub readonly clues: List<Clue>,
+  pub readonly lit: List<Int>,
+}
+  // A total is lit exactly when it's in range and would leave every remainder that was seen.
+  claim every total: Int {
+    @lit.has(total)
+      == (1 <= total <= @limit and every clue in @clues { total % clue.size == clue.left_over })
+  }
+
+pub fn Field.new(limit: Total) -> Field {
+  claim result.limit == limit and result.clues.is_empty()
+
+  Field { limit, clues: [], lit: List.filled_by(limit, index => index + 1) }
+}
+
+pub fn Field.learn(edit self, clue: Clue) {
+  claim @limit == old @limit and @clues == old @clues + [clue]
+
+  @lit = @lit.filter(total => clue.allows(total))
+  @clues.push(clue)
+}
+
+// The last total that's lit, once there's only one.
+pub fn Field.answer(self) -> Int? {
+  if @lit.size == 1 { @lit[0] } else { none }
+}
+
+// The position of the first clue that dimmed a total.
+pub fn Field.objection(self, total: Int) -> Int? {
+  @clues.find_where(clue => not clue.allows(total))
+}
+
+// How far apart the lit totals are, which is the least common multiple of the sizes.
+pub fn Field.spacing(self) -> Int {
+  var spacing = 1
+  for clue in @clues { spacing = spacing / spacing.gcd(clue.size) * clue.size }
+  spacing
+}
