@@ -1,0 +1,42 @@
+// The squares of the barn's floor, which are numbered in rows from the top left.
+
+pub const columns = 11
+pub const rows = 5
+pub const spot_count = columns * rows
+
+pub type Spot = Int where 0 <= it < spot_count
+
+// The heap is poured through a hopper, in the middle of the left edge.
+pub const hopper: Spot = 2 * columns
+
+pub table Heading | across: Int | down: Int {
+  east            | 1           | 0
+  south           | 0           | 1
+  west            | -1          | 0
+  north           | 0           | -1
+}
+
+pub fn column_of(spot: Spot) -> Int { spot % columns }
+pub fn row_of(spot: Spot) -> Int { spot / columns }
+
+pub fn spot_at(column: Int, row: Int) -> Spot? {
+  if 0 <= column < columns and 0 <= row < rows { row * columns + column } else { none }
+}
+
+pub fn neighbor(spot: Spot, heading: Heading) -> Spot? {
+  spot_at(column_of(spot) + heading.across, row_of(spot) + heading.down)
+}
+
+// The first step from one spot toward another, along whichever way is farther.
+pub fn heading_toward(from: Spot, to: Spot) -> Heading {
+  (across, down) = (column_of(to) - column_of(from), row_of(to) - row_of(from))
+  if across.abs() >= down.abs() {
+    if across >= 0 { :east } else { :west }
+  } else {
+    if down > 0 { :south } else { :north }
+  }
+}
+
+expect neighbor(hopper, :west) is none and neighbor(hopper, :north) == 11
+expect neighbor(10, :east) is none and neighbor(54, :south) is none
+expect heading_toward(0, 23) == :south and heading_toward(13, 0) == :west

@@ -1,0 +1,101 @@
+// Where every egg is. Only this file can move one, so its claims hold whatever belts are drawn.
+import ./field { Clue, Total }
+import ./grid { Spot, hopper, spot_count }
+import ./station { Load, Machine, Station, is_packed_properly }
+
+pub type Stock { pub readonly total: Total, pub readonly stations: List<Station> }
+  claim @stations.size == spot_count
+  claim @stations.sum(station => station.load.eggs()) == @total
+  claim every station in @stations { is_packed_properly(station, @total) }
+  // No packer has counted more eggs than are now at its stage or beyond.
+  claim every station in @stations { station.taken <= eggs_from_stage(@stations, station.stage) }
+
+spec fn eggs_from_stage(stations: [Station], stage: Int) -> Int {
+  stations.sum(station => if station.stage >= stage { station.load.eggs() } else { 0 })
+}
+
+// The whole heap, waiting at the hopper of a floor with these machines.
+pub fn Stock.new(total: Total, machines: [Machine]) -> Stock {
+  require machines.size == spot_count
+  claim result.total == total and result.stations[hopper].load.loose == total
+
+  var stations = machines.map(machine => Station { machine })
+  stations[hopper] = Station { load: Load { loose: total } }
+  Stock { total, stations }
+}
+
+// A packer's remainder, once that's evidence.
+pub fn Stock.clue_at(self, spot: Spot) -> Clue? {
+  claim (result is not none)
+    == (@stations[spot].machine is :packer(_) and @stations[spot].taken == @total)
+  claim if result is some(clue) {
+    @stations[spot].machine == :packer(clue.size) and clue.left_over == @total % clue.size
+  }
+
+  // There's no evidence while a single egg has yet to get as far as this packer.
+  claim if result is not none {
+    every other in @stations {
+      other.stage >= @stations[spot].stage or other.load.eggs() == 0
+    }
+  }
+
+  station = @stations[spot]
+  :packer(size) = station.machine else return none
+  if station.taken == @total { Clue { size, left_over: station.tray_mark } } else { none }
+}
+
+// What may leave a spot. A packer lets go of its leftovers only when its pass is complete.
+pub fn Stock.ready_at(self, spot: Spot) -> Load {
+  station = @stations[spot]
+  is_packing = station.machine is :packer(_) and station.taken != @total
+  if is_packing { Load { ..station.load, loose: 0 } } else { station.load }
+}
+
+// Moves some loose eggs and some cartons, or else returns false and moves nothing.
+pub fn Stock.move(edit self, from: Spot, to: Spot, loose: Size, cartons: Size) -> Bool {
+  claim @total == old @total
+  claim result or identical(self, old self)
+
+  ready = @ready_at(from)
+  load = Load { ..ready, loose, cartons }
+  stage = @stations[from].stage
+  if from == to or load.eggs() == 0 or loose > ready.loose or cartons > ready.cartons {
+    return false
+  }
+
+  if @stations[to].refusal(load, stage) is not none { return false }
+
+  @stations[from].load.loose -= loose
+  @stations[from].load.cartons -= cartons
+  @stations[to].receive(load, stage)
+  true
+}
+
+// Puts an unpacker on a belt, or takes one off, and leaves the eggs where they are.
+pub fn Stock.fit_unpacker(edit self, spot: Spot, is_fitted: Bool) {
+  claim @total == old @total
+
+  if @stations[spot].machine is :packer(_) { return }
+  @stations[spot].machine = if is_fitted { :unpacker } else { :belt }
+}
+
+pub data Tally { loose: Int, boxed: Int, left_over: Int }
+
+pub fn Stock.tally(self) -> Tally {
+  claim result.loose + result.boxed + result.left_over == @total
+
+  var tally = Tally { loose: 0, boxed: 0, left_over: 0 }
+  for at, station in @stations {
+    invariant tally.loose + tally.boxed + tally.left_over
+      == @stations[..at].sum(counted => counted.load.eggs())
+
+    tally.boxed += station.load.boxed()
+    if station.machine is :packer(_) {
+      tally.left_over += station.load.loose
+    } else {
+      tally.loose += station.load.loose
+    }
+  }
+
+  tally
+}
