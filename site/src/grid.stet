@@ -6,6 +6,8 @@ pub const spot_count = columns * rows
 
 pub type Spot = Int where 0 <= it < spot_count
 
+pub const all_spots: List<Spot> = List.filled_by(spot_count, spot => Spot(spot))
+
 // The heap is poured through a hopper, in the middle of the left edge.
 pub const hopper: Spot = 2 * columns
 
@@ -15,6 +17,8 @@ pub table Heading | across: Int | down: Int {
   west            | -1          | 0
   north           | 0           | -1
 }
+
+pub fn Heading.reversed(self) -> Heading { Heading.all[(Int(self) + 2) % 4] }
 
 pub fn column_of(spot: Spot) -> Int { spot % columns }
 pub fn row_of(spot: Spot) -> Int { spot / columns }

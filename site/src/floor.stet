@@ -1,0 +1,103 @@
+// What has been built on the barn's floor.
+import ./grid { Heading, Spot, hopper, neighbor, spot_count }
+import ./station { Machine }
+
+// Packers are heavy, and only a bay will take one. Nothing can be built on a bale of straw.
+pub type Ground = boards | bay | bale
+
+// `chute` is a packer's second belt, which carries its leftovers.
+pub data Tile {
+  ground: Ground,
+  machine: Machine = :belt,
+  exit: Heading? = none,
+  chute: Heading? = none,
+}
+
+pub type Floor { pub readonly tiles: List<Tile> }
+  claim @tiles.size == spot_count
+  claim every tile in @tiles {
+    if tile.machine is :packer(_) { tile.ground == :bay }
+  }
+  claim every tile in @tiles {
+    if tile.ground == :bale { tile == Tile { ground: :bale } }
+  }
+
+pub fn Floor.new(grounds: [Ground]) -> Floor {
+  require grounds.size == spot_count
+
+  Floor { tiles: grounds.map(ground => Tile { ground }) }
+}
+
+pub fn Floor.bays(self) -> List<Spot> { grid.all_spots.filter(spot => @tiles[spot].ground == :bay) }
+
+pub fn Floor.next(self, spot: Spot) -> Spot? { neighbor(spot, try @tiles[spot].exit) }
+pub fn Floor.down_chute(self, spot: Spot) -> Spot? { neighbor(spot, try @tiles[spot].chute) }
+
+// The headings of the belts that run onto a spot.
+pub fn Floor.entries(self, spot: Spot) -> List<Heading> {
+  Heading.all.filter(heading => {
+    behind = neighbor(spot, heading.reversed()) else return false
+    @tiles[behind].exit == heading or @tiles[behind].chute == heading
+  })
+}
+
+pub fn Floor.is_built(self, spot: Spot) -> Bool {
+  tile = @tiles[spot]
+  spot == hopper or tile.machine != :belt or tile.exit is not none or not @entries(spot).is_empty()
+}
+
+// The spots that a belt runs through, from `start` until it ends or meets itself.
+pub fn Floor.route(self, start: Spot) -> List<Spot> {
+  var spots: List<Spot> = [start], at = start
+  while @next(at) is some(next) and not spots.has(next) {
+    spots.push(next)
+    at = next
+  }
+
+  spots
+}
+
+// Runs a belt from a spot to its neighbor, unless something's in the way. The first belt out of a
+// packer takes its cartons, and the second is its chute.
+pub fn Floor.link(edit self, from: Spot, heading: Heading) -> ignorable Bool {
+  to = neighbor(from, heading) else return false
+  if to == hopper or @tiles[from].ground == :bale or @tiles[to].ground == :bale { return false }
+
+  @tiles[to].close(heading.reversed())
+  edit tile = @tiles[from]
+  if tile.exit == heading or tile.chute == heading { return true }
+  if tile.machine is :packer(_) and tile.exit is not none {
+    tile.chute = heading
+  } else {
+    tile.exit = heading
+  }
+
+  true
+}
+
+pub fn Floor.can_place(self, spot: Spot, machine: Machine) -> Bool {
+  ground = @tiles[spot].ground
+  spot != hopper and (if machine is :packer(_) { ground == :bay } else { ground != :bale })
+}
+
+pub fn Floor.place(edit self, spot: Spot, machine: Machine) -> ignorable Bool {
+  if not @can_place(spot, machine) { return false }
+  @tiles[spot].machine = machine
+  if machine is not :packer(_) { @tiles[spot].chute = none }
+  true
+}
+
+// Takes up whatever is on a spot, and the ends of the belts that ran onto it.
+pub fn Floor.erase(edit self, spot: Spot) {
+  @tiles[spot] = Tile { ground: @tiles[spot].ground }
+  for heading in Heading.all { @unlink(spot, heading) }
+}
+
+fn Floor.unlink(edit self, spot: Spot, heading: Heading) {
+  if neighbor(spot, heading) is some(other) { @tiles[other].close(heading.reversed()) }
+}
+
+fn Tile.close(edit self, heading: Heading) {
+  if @exit == heading { @exit = none }
+  if @chute == heading { @chute = none }
+}
