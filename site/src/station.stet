@@ -23,14 +23,15 @@ pub data Station {
 }
 
 // A packer holds only full cartons of its own size, and its tray has what didn't fill one until
-// that's sent on.
+// that's sent on. An unpacker holds no cartons at all.
 pub spec fn is_packed_properly(station: Station, total: Int) -> Bool {
   match station.machine {
     :packer(size) => station.tray_mark == station.taken % size
       and (station.taken == total or station.load.loose == station.tray_mark)
       and (station.load.cartons == 0 or station.load.carton_size == size)
       and (station.taken > 0 or station.load.cartons == 0)
-    else => station.taken == 0
+    :unpacker => station.taken == 0 and station.load.cartons == 0
+    :belt => station.taken == 0
   }
 }
 

@@ -71,12 +71,18 @@ pub fn Stock.move(edit self, from: Spot, to: Spot, loose: Size, cartons: Size) -
   true
 }
 
-// Puts an unpacker on a belt, or takes one off, and leaves the eggs where they are.
-pub fn Stock.fit_unpacker(edit self, spot: Spot, is_fitted: Bool) {
+// Changes a spot's machine and leaves the eggs where they are. That's refused if a packer would
+// come or go where there are eggs, or where some have been counted.
+pub fn Stock.fit(edit self, spot: Spot, machine: Machine) -> Bool {
   claim @total == old @total
 
-  if @stations[spot].machine is :packer(_) { return }
-  @stations[spot].machine = if is_fitted { :unpacker } else { :belt }
+  station = @stations[spot]
+  if station.machine == machine { return true }
+  has_packer = station.machine is :packer(_) or machine is :packer(_)
+  if has_packer and (station.load.eggs() > 0 or station.taken > 0) { return false }
+  load = if machine == :unpacker { Load { loose: station.load.eggs() } } else { station.load }
+  @stations[spot] = Station { machine, load, stage: station.stage }
+  true
 }
 
 pub data Tally { loose: Int, boxed: Int, left_over: Int }

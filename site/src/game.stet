@@ -1,0 +1,134 @@
+// One heap on one floor. The belts move a square at each tick, and complete passes dim the field.
+import ./field { Clue, Field, Total }
+import ./floor { Floor }
+import ./grid { Heading, Spot, all_spots, neighbor, spot_count }
+import ./station { Load }
+import ./stock { Stock }
+
+// Any heap takes about this many ticks to pour, so the time gives away next to nothing.
+const pouring_ticks = 48
+
+// A load that came onto `from` by one heading, and is leaving for `to` by another.
+pub data Move { from: Spot, to: Spot, came_by: Heading, heading: Heading, load: Load }
+
+// `moves` are those of the latest tick, and `came_by` is how eggs last came onto each spot.
+pub type Game {
+  pub readonly floor: Floor,
+  pub readonly stock: Stock,
+  pub readonly field: Field,
+  pub readonly moves: List<Move> = [],
+  came_by: List<Heading?>,
+}
+  // The true total is never dimmed.
+  claim @field.lit.has(@stock.total)
+  // Every clue comes from a packer that's still standing, and that the whole heap has reached.
+  claim every clue in @field.clues { is_evidence(clue, @stock) }
+
+spec fn is_evidence(clue: Clue, stock: Stock) -> Bool {
+  any station in stock.stations {
+    station.machine == :packer(clue.size)
+      and station.taken == stock.total
+      and station.tray_mark == clue.left_over
+  }
+}
+
+pub fn Game.new(take floor: Floor, limit: Total, total: Total) -> Game {
+  require total <= limit
+  claim result.stock.total == total and result.field.limit == limit
+
+  stock = Stock(total, floor.tiles.map(tile => tile.machine))
+  Game { floor, stock, field: Field(limit), came_by: List.filled(spot_count, none) }
+}
+
+// The heap's exact count, once the leftovers have given it away.
+pub fn Game.answer(self) -> Int? {
+  claim result == if @field.lit.size == 1 { some(Int(@stock.total)) } else { none }
+
+  @field.answer()
+}
+
+// Sweeps every egg back onto the heap, and wipes the evidence.
+pub fn Game.sweep(edit self) {
+  claim @stock.total == old @stock.total and @field.clues.is_empty()
+
+  self = Game(@floor, @field.limit, @stock.total)
+}
+
+// Most changes to the floor leave the eggs running. They're swept up if the square under some of
+// them is taken away, or if a packer comes, goes or changes where they've already been.
+pub fn Game.rebuild(edit self, take floor: Floor) {
+  claim @stock.total == old @stock.total
+
+  @floor = floor
+  for spot in all_spots {
+    invariant @stock.total == old @stock.total
+
+    if not @refit(spot) {
+      @sweep()
+      return
+    }
+  }
+}
+
+fn Game.refit(edit self, spot: Spot) -> Bool {
+  claim @stock.total == old @stock.total
+
+  (station, machine) = (@stock.stations[spot], @floor.tiles[spot].machine)
+  if station.load.eggs() > 0 and not @floor.is_built(spot) { return false }
+  if machine is :packer(_) and machine != station.machine and @came_by[spot] is not none {
+    return false
+  }
+
+  @stock.fit(spot, machine)
+}
+
+pub fn Game.tick(edit self) {
+  claim @stock.total == old @stock.total
+
+  // All of the moves are planned before any is made, so that no load moves twice.
+  planned = all_spots.flat_map(spot => @moves_from(spot))
+  @moves.clear()
+  for move in planned {
+    invariant @stock.total == old @stock.total
+
+    @make(move)
+  }
+}
+
+fn Game.make(edit self, move: Move) {
+  claim @stock.total == old @stock.total
+
+  if not @stock.move(move.from, move.to, move.load.loose, move.load.cartons) { return }
+  @moves.push(move)
+  @came_by[move.to] = move.heading
+  if @stock.clue_at(move.to) is some(clue) { @field.learn(clue) }
+}
+
+fn Game.moves_from(self, spot: Spot) -> List<Move> {
+  (tile, ready) = (@floor.tiles[spot], @stock.ready_at(spot))
+  scoop = @stock.total.ceil_div(pouring_ticks)
+  load = Load {
+    ..ready,
+    loose: min(ready.loose, scoop),
+    cartons: min(ready.cartons, scoop.ceil_div(ready.carton_size)),
+  }
+
+  departures: List<(Heading?, Load)> = if tile.machine is :packer(_) {
+    [(tile.exit, Load { ..load, loose: 0 }), (tile.chute, Load { ..load, cartons: 0 })]
+  } else {
+    [(tile.exit, load)]
+  }
+
+  departures.filter_map(((heading, part)) => @plan(spot, try heading, part))
+}
+
+fn Game.plan(self, from: Spot, heading: Heading, load: Load) -> Move? {
+  if load.eggs() == 0 { return none }
+  Move {
+    from,
+    to: try neighbor(from, heading),
+    came_by: @came_by[from] else heading,
+    heading,
+    load,
+  }
+}

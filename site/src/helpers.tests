@@ -1,0 +1,38 @@
+import ./field { CartonSize, Total }
+import ./game { Game }
+import ./grid { Spot }
+import ./plan
+
+pub const first_packer: Spot = 24
+pub const unpacker: Spot = 25
+pub const second_packer: Spot = 27
+pub const belt_end: Spot = 28
+pub const chute: Spot = 35
+
+const two_packers = """
+  . . .   .  . .  . . . . .
+  . . .   .  . .  . . . . .
+  > > P>v U> > P> . . . . .
+  . . >   >  ^ .  . . . . .
+  . . .   .  . .  . . . . .
+  """
+
+// A heap of up to 70 eggs, with a finished line of two packers.
+pub fn small_game(total: Total, sizes: [CartonSize]) -> Game {
+  Game(plan.built_floor(two_packers, sizes), 70, total)
+}
+
+pub fn erase(edit game: Game, spot: Spot) {
+  var floor = game.floor
+  floor.erase(spot)
+  game.rebuild(floor)
+}
+
+pub fn run_until_still(edit game: Game) {
+  for _ in 0..1000 {
+    game.tick()
+    if game.moves.is_empty() { return }
+  }
+
+  panic("the belts never stopped")
+}
