@@ -3,7 +3,7 @@ import ./grid { Heading, Spot, hopper, neighbor, spot_count }
 import ./station { Machine }
 
 // Packers are heavy, and only a bay will take one. Nothing can be built on a bale of straw.
-pub type Ground = boards | bay | bale
+pub type Ground = paving | bay | bale
 
 // `chute` is a packer's second belt, which carries its leftovers.
 pub data Tile {

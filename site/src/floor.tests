@@ -2,7 +2,7 @@ const bay: Spot = hopper + 1
 const bale: Spot = 0
 
 fn small_barn() -> Floor {
-  var grounds = List.filled(spot_count, Ground.boards)
+  var grounds = List.filled(spot_count, Ground.paving)
   grounds[bay] = :bay
   grounds[bale] = :bale
   Floor(grounds)

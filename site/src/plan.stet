@@ -1,6 +1,6 @@
 // A floor plan, which is written as a picture with one word for each square.
 //
-// `.` is bare boards, `#` a bale, `P` a bay for a packer, and `U` an unpacker. The arrows `> v < ^`
+// `.` is bare paving, `#` a bale, `P` a bay for a packer, and `U` an unpacker. The arrows `> v < ^`
 // are belts, and a packer's second arrow is its chute.
 import ./field { CartonSize }
 import ./floor { Floor, Ground }
@@ -17,7 +17,7 @@ table heading_of(mark: u8) -> Heading? {
 table ground_of(mark: u8) -> Ground {
   '#'  => :bale
   'P'  => :bay
-  else => :boards
+  else => :paving
 }
 
 // The plan's bays and bales, with nothing built.

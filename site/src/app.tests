@@ -1,0 +1,26 @@
+import shading { vec2 }
+import test_tabs { open_tab }
+import ./pages { color_at, count_along, draw_frame, is_eggshell, is_gold, is_painted, open_barn }
+
+with test_tabs
+
+test "the barn has a heap of eggs on its planks" {
+  tab = open_barn()
+  draw_frame(tab)
+  expect count_along(tab, vec2(-3.2, 2.8), vec2(-2, 2.6), is_eggshell) >= 8
+  expect count_along(tab, vec2(-4, 0.3), vec2(-1, 0.3), is_eggshell) == 0
+}
+
+test "the floor shows its machines, belts and bales" {
+  tab = open_barn()
+  draw_frame(tab)
+  expect is_painted(color_at(tab, vec2(2.1, 4.1)), 0xc9cc52)
+  expect is_painted(color_at(tab, vec2(4.08, 3.46)), 0xa9b4bd)
+  expect is_painted(color_at(tab, vec2(2.5, 1.4)), 0xd6ab4e)
+  expect is_painted(color_at(tab, vec2(8.5, 4.145)), 0xa9b4bd)
+  expect is_gold(color_at(tab, vec2(6.5, 2.305)))
+}
+
+test "a browser with no GPU is told so" {
+  expect open_tab("/").is_visible("This page needs a browser with WebGPU.")
+}

@@ -1,0 +1,63 @@
+// Helpers for the tests that open the page.
+import shading { Vec2 }
+import test_tabs { BrowserTab, TestColor, css, open_blank_tab, wait }
+import ./scene/layout { Layout }
+
+// The GPU is drawn in software, so frames are few, and are only drawn when a test looks.
+pub fn open_barn() -> BrowserTab {
+  tab = open_blank_tab()
+  tab.add_gpu()
+  tab.resize(1100, 760)
+  tab.set_frame_rate(4)
+  tab.visit("/")
+  tab.set_gpu_drawing(false)
+  tab
+}
+
+pub fn draw_frame(tab: BrowserTab) {
+  tab.set_gpu_drawing(true)
+  wait(500ms)
+  tab.set_gpu_drawing(false)
+}
+
+// The pixel of the canvas that shows a point of the scene.
+fn pixel_of(tab: BrowserTab, point: Vec2) -> (F64, F64) {
+  bounds = tab.bounding_box(css("canvas"))
+  camera = Layout(F32(bounds.width / bounds.height)).camera
+  uv = (point - camera.top_left) / camera.size
+  (F64(uv.x) * bounds.width, F64(uv.y) * bounds.height)
+}
+
+pub fn color_at(tab: BrowserTab, point: Vec2) -> TestColor {
+  (x, y) = pixel_of(tab, point)
+  tab.color_at(css("canvas"), x, y)
+}
+
+// How many of twenty points along a line have a color that passes a test.
+pub fn count_along(tab: BrowserTab, from: Vec2, to: Vec2, matches: fn(TestColor) -> Bool) -> Int {
+  var count = 0
+  for step in 0..20 {
+    if matches(color_at(tab, from.mix(to, F32(step) / 19))) { count += 1 }
+  }
+
+  count
+}
+
+// Even in shade, a shell is paler than the planks and warmer than the paving.
+pub fn is_eggshell(color: TestColor) -> Bool {
+  color.r > 130 and color.r > color.g + 6 and color.g > color.b > 70 and color.r < color.g + 70
+}
+
+pub fn is_gold(color: TestColor) -> Bool {
+  color.r > 190 and color.g > 140 and color.b < color.g - 60
+}
+
+// Whether a pixel has the hue of a color in the scene, in light or in moderate shade.
+pub fn is_painted(color: TestColor, code: Int) -> Bool {
+  (red, green, blue) = (code >> 16, (code >> 8) & 255, code & 255)
+  (seen, wanted) = (color.r + color.g + color.b, red + green + blue)
+  seen * 10 > wanted * 7
+    and [(color.r, red), (color.g, green), (color.b, blue)].all(
+      ((a, b)) => (a * wanted / seen - b).abs() < 12
+    )
+}

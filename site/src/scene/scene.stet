@@ -1,0 +1,61 @@
+// Draws a game, from the back of the barn to the front.
+import browser
+import gpu
+import graphics { Frame, RenderPass, Texture }
+import shading { Quad, black }
+import ../game { Game }
+import ../grid { hopper }
+import ./barn
+import ./belts
+import ./digits
+import ./eggs { Pile }
+import ./layout { Layout }
+import ./machines
+import ./shapes { Shape }
+import ./sketch { Sketch }
+
+// Nothing here affects the game, so a new scene can take over if the GPU is lost.
+pub type Scene { numerals: Texture, places: Layout, pixel_size: F32 = 0.01 }
+
+pub fn Scene.new() -> Scene { Scene { numerals: digits.draw_atlas(), places: Layout(2) } }
+
+// `phase` goes from 0 to 1 while the latest tick's moves are played out.
+pub fn Scene.draw(edit self, canvas: HTMLCanvasElement, game: Game, phase: F32) {
+  frame = Frame.new(canvas)
+  @places = Layout(F32(frame.width) / F32(frame.height))
+  @pixel_size = @places.camera.size.y / F32(frame.height)
+
+  frame.render_to_screen(black, (edit pass) => {
+    pass.camera = @places.camera
+    pass.fill(pixel => barn.backdrop(pixel.position_2d(), @places, @pixel_size))
+    @draw_floor(edit pass, game, phase)
+  })
+}
+
+fn Scene.draw_floor(self, edit pass: RenderPass, game: Game, phase: F32) {
+  @layer(edit pass, (edit sketch) => machines.add_fixtures(edit sketch, game.floor))
+  pass.draw_quads(
+    gpu.Buffer.of(belts.pieces(game.floor)),
+    :alpha,
+    belt => Quad.square(belt.track.center, 0.5),
+    (pixel, belt) => belt.color_at(pixel.position_2d(), phase, @pixel_size),
+  )
+  unpoured = F32(game.stock.stations[hopper].load.loose)
+  @paint(edit pass, Pile(@places.heap, unpoured, eggs.egg_radius(game.field.limit)).shapes())
+  @layer(edit pass, (edit sketch) => machines.add_machines(edit sketch, game, phase))
+}
+
+fn Scene.layer(self, edit pass: RenderPass, add_shapes: fn(edit Sketch)) {
+  var sketch = Sketch()
+  add_shapes(edit sketch)
+  @paint(edit pass, gpu.Buffer.of(sketch.shapes))
+}
+
+fn Scene.paint(self, edit pass: RenderPass, items: gpu.Buffer<Shape>) {
+  pass.draw_quads(
+    items,
+    :alpha,
+    shape => shape.quad(@pixel_size),
+    (pixel, shape) => shape.color_at(pixel.position_2d(), @pixel_size, @numerals),
+  )
+}
