@@ -1,10 +1,11 @@
 import shading { vec2 }
-import test_tabs { open_tab }
+import test_tabs { open_tab, wait }
 import ./pages { color_at, count_along, draw_frame, is_eggshell, is_gold, is_painted, open_barn }
 
 with test_tabs
 
 test "the barn has a heap of eggs on its planks" {
+  set_time_limit(3m)
   tab = open_barn()
   draw_frame(tab)
   expect count_along(tab, vec2(-3.2, 2.8), vec2(-2, 2.6), is_eggshell) >= 8
@@ -12,6 +13,7 @@ test "the barn has a heap of eggs on its planks" {
 }
 
 test "the floor shows its machines, belts and bales" {
+  set_time_limit(3m)
   tab = open_barn()
   draw_frame(tab)
   expect is_painted(color_at(tab, vec2(2.1, 4.1)), 0xc9cc52)
@@ -19,6 +21,22 @@ test "the floor shows its machines, belts and bales" {
   expect is_painted(color_at(tab, vec2(2.5, 1.4)), 0xd6ab4e)
   expect is_painted(color_at(tab, vec2(8.5, 4.145)), 0xa9b4bd)
   expect is_gold(color_at(tab, vec2(6.5, 2.305)))
+}
+
+test "eggs ride the belts, and end up in a stack of cartons" {
+  set_time_limit(3m)
+  tab = open_barn()
+  (belt_top, belt_foot) = (vec2(4.5, 1), vec2(4.5, 2))
+  draw_frame(tab)
+  expect count_along(tab, belt_top, belt_foot, is_eggshell) == 0
+  wait(6s)
+  draw_frame(tab)
+  expect count_along(tab, belt_top, belt_foot, is_eggshell) >= 8
+
+  wait(25s)
+  draw_frame(tab)
+  expect count_along(tab, belt_top, belt_foot, is_eggshell) == 0
+  expect count_along(tab, vec2(9.1, -0.1), vec2(9.9, 0.5), is_eggshell) >= 3
 }
 
 test "a browser with no GPU is told so" {

@@ -2,7 +2,7 @@
 import ./field { Clue, Field, Total }
 import ./floor { Floor }
 import ./grid { Heading, Spot, all_spots, neighbor, spot_count }
-import ./station { Load }
+import ./station { Load, Refusal }
 import ./stock { Stock }
 
 // Any heap takes about this many ticks to pour, so the time gives away next to nothing.
@@ -45,6 +45,17 @@ pub fn Game.answer(self) -> Int? {
   claim result == if @field.lit.size == 1 { some(Int(@stock.total)) } else { none }
 
   @field.answer()
+}
+
+// Why the next square won't take what's waiting on this one.
+pub fn Game.refusal_at(self, spot: Spot) -> Refusal? {
+  station = @stock.stations[spot]
+  if station.load.eggs() == 0 { return none }
+  @stock.stations[try @floor.next(spot)].refusal(station.load, station.stage)
+}
+
+pub fn Game.is_blocked(self, spot: Spot) -> Bool {
+  @floor.next(spot) is none or @refusal_at(spot) is not none
 }
 
 // Sweeps every egg back onto the heap, and wipes the evidence.

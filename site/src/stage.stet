@@ -41,6 +41,7 @@ task play {
     }
 
     graphics.resize_to_display(canvas)
+    picture.advance(F32(seconds))
     picture.draw(canvas, session.game, F32(phase))
   }
 }

@@ -40,7 +40,7 @@ fn Track.locate(self, point: Vec2) -> (F32, F32) {
   (spoke.dot(@entry).atan2(-spoke.dot(@exit)) * 2 / pi, abs(spoke.length() - 0.5))
 }
 
-pub data Belt { track: Track, half_width: F32, rail: Rgb, is_end: Bool }
+pub data Belt { track: Track, half_width: F32, rail: Rgb, is_start: Bool, is_end: Bool }
 
 // A belt that carries only leftovers is narrow and has gold rails. Those come first, so that they
 // run in under the wide ones.
@@ -54,7 +54,8 @@ pub fn pieces(floor: Floor) -> List<Belt> {
   for spot in all_spots {
     exit = floor.tiles[spot].exit
     var entries = floor.entries(spot)
-    if entries.is_empty() and exit is some(heading) { entries.push(heading) }
+    is_start = entries.is_empty()
+    if is_start and exit is some(heading) { entries.push(heading) }
     for entry in entries {
       source = grid.neighbor(spot, entry.reversed()) else spot
       is_narrow = narrow.has(source) or floor.down_chute(source) == spot
@@ -62,6 +63,7 @@ pub fn pieces(floor: Floor) -> List<Belt> {
         track: Track(spot, entry, exit else entry),
         half_width: if is_narrow { 0.22 } else { 0.38 },
         rail: if is_narrow { gold } else { steel },
+        is_start,
         is_end: exit is none,
       })
     }
@@ -73,7 +75,8 @@ pub fn pieces(floor: Floor) -> List<Belt> {
 // The tread moves a whole square as `phase` goes from 0 to 1, just as the eggs do.
 pub fn Belt.color_at(self, point: Vec2, phase: F32, pixel_size: F32) -> Rgba {
   (along, from_middle) = @track.locate(point)
-  aside = if @is_end and along > 0.5 { (point - @track.center).length() } else { from_middle }
+  is_rounded = if along < 0.5 { @is_start } else { @is_end }
+  aside = if is_rounded { (point - @track.center).length() } else { from_middle }
   outside = aside - @half_width
 
   chevron = abs(fract((along - phase + from_middle * 0.5) * 3) - 0.5) / 3

@@ -4,20 +4,22 @@ import gpu
 import graphics { Frame, RenderPass, Texture }
 import shading { Quad, black }
 import ../game { Game }
-import ../grid { hopper }
 import ./barn
 import ./belts
+import ./cargo
 import ./digits
-import ./eggs { Pile }
 import ./layout { Layout }
 import ./machines
+import ./piles
 import ./shapes { Shape }
 import ./sketch { Sketch }
 
 // Nothing here affects the game, so a new scene can take over if the GPU is lost.
-pub type Scene { numerals: Texture, places: Layout, pixel_size: F32 = 0.01 }
+pub type Scene { numerals: Texture, places: Layout, pixel_size: F32 = 0.01, time: F32 = 0 }
 
 pub fn Scene.new() -> Scene { Scene { numerals: digits.draw_atlas(), places: Layout(2) } }
+
+pub fn Scene.advance(edit self, seconds: F32) { @time += seconds }
 
 // `phase` goes from 0 to 1 while the latest tick's moves are played out.
 pub fn Scene.draw(edit self, canvas: HTMLCanvasElement, game: Game, phase: F32) {
@@ -33,16 +35,26 @@ pub fn Scene.draw(edit self, canvas: HTMLCanvasElement, game: Game, phase: F32) 
 }
 
 fn Scene.draw_floor(self, edit pass: RenderPass, game: Game, phase: F32) {
-  @layer(edit pass, (edit sketch) => machines.add_fixtures(edit sketch, game.floor))
+  @layer(edit pass, (edit sketch) => {
+    piles.add_nest(edit sketch, @places.heap, game.field.limit)
+    machines.add_fixtures(edit sketch, game.floor)
+  })
+
   pass.draw_quads(
     gpu.Buffer.of(belts.pieces(game.floor)),
     :alpha,
     belt => Quad.square(belt.track.center, 0.5),
     (pixel, belt) => belt.color_at(pixel.position_2d(), phase, @pixel_size),
   )
-  unpoured = F32(game.stock.stations[hopper].load.loose)
-  @paint(edit pass, Pile(@places.heap, unpoured, eggs.egg_radius(game.field.limit)).shapes())
-  @layer(edit pass, (edit sketch) => machines.add_machines(edit sketch, game, phase))
+  @layer(edit pass, (edit sketch) => {
+    cargo.add_cargo(edit sketch, game, phase)
+    machines.add_machines(edit sketch, game, phase)
+    piles.add_stacks(edit sketch, game)
+  })
+
+  heap = piles.heap(game, @places.heap, phase)
+  for pile in piles.loose_piles(game) + [heap] { @paint(edit pass, pile.shapes()) }
+  @layer(edit pass, (edit sketch) => cargo.add_pouring(edit sketch, game, heap, @time))
 }
 
 fn Scene.layer(self, edit pass: RenderPass, add_shapes: fn(edit Sketch)) {
