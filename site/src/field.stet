@@ -41,6 +41,8 @@ pub fn Field.answer(self) -> Int? {
 
 // The position of the first clue that dimmed a total.
 pub fn Field.objection(self, total: Int) -> Int? {
+  claim if 1 <= total <= @limit { (result is none) == @lit.has(total) }
+
   @clues.find_where(clue => not clue.allows(total))
 }
 

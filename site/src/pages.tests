@@ -16,14 +16,19 @@ pub fn open_barn() -> BrowserTab {
 
 pub fn draw_frame(tab: BrowserTab) {
   tab.set_gpu_drawing(true)
-  wait(500ms)
+  wait(250ms)
   tab.set_gpu_drawing(false)
+}
+
+pub fn layout_of(tab: BrowserTab) -> Layout {
+  bounds = tab.bounding_box(css("canvas"))
+  Layout(F32(bounds.width / bounds.height))
 }
 
 // The pixel of the canvas that shows a point of the scene.
 fn pixel_of(tab: BrowserTab, point: Vec2) -> (F64, F64) {
   bounds = tab.bounding_box(css("canvas"))
-  camera = Layout(F32(bounds.width / bounds.height)).camera
+  camera = layout_of(tab).camera
   uv = (point - camera.top_left) / camera.size
   (F64(uv.x) * bounds.width, F64(uv.y) * bounds.height)
 }

@@ -5,7 +5,7 @@ import graphics
 import ./scene/scene { Scene }
 import ./session
 
-const ticks_per_second = 3.0
+const ticks_per_second = 2.4
 
 var screen: HTMLCanvasElement? = none
 var has_gpu: Bool? = none
@@ -26,7 +26,7 @@ task find_gpu {
 task play {
   run while @has_gpu == true and @screen is some(canvas)
 
-  var picture = Scene()
+  var picture = Scene(session.game)
   var last_frame = await Window.next_frame(), phase = 0.0
   loop {
     now = await Window.next_frame()
@@ -41,7 +41,7 @@ task play {
     }
 
     graphics.resize_to_display(canvas)
-    picture.advance(F32(seconds))
+    picture.advance(session.game, F32(seconds))
     picture.draw(canvas, session.game, F32(phase))
   }
 }

@@ -6,8 +6,11 @@ import shading { Quad, black }
 import ../game { Game }
 import ./barn
 import ./belts
+import ./board
 import ./cargo
 import ./digits
+import ./lamps { Lamps }
+import ./lattice { Lattice }
 import ./layout { Layout }
 import ./machines
 import ./piles
@@ -15,23 +18,42 @@ import ./shapes { Shape }
 import ./sketch { Sketch }
 
 // Nothing here affects the game, so a new scene can take over if the GPU is lost.
-pub type Scene { numerals: Texture, places: Layout, pixel_size: F32 = 0.01, time: F32 = 0 }
+pub type Scene {
+  numerals: Texture,
+  lamps: Lamps,
+  places: Layout,
+  pixel_size: F32 = 0.01,
+  time: F32 = 0,
+}
 
-pub fn Scene.new() -> Scene { Scene { numerals: digits.draw_atlas(), places: Layout(2) } }
+pub fn Scene.new(game: Game) -> Scene {
+  Scene { numerals: digits.draw_atlas(), lamps: Lamps(game.field), places: Layout(2) }
+}
 
-pub fn Scene.advance(edit self, seconds: F32) { @time += seconds }
+pub fn Scene.advance(edit self, game: Game, seconds: F32) {
+  @time += seconds
+  @lamps.follow(game.field, seconds)
+}
 
 // `phase` goes from 0 to 1 while the latest tick's moves are played out.
 pub fn Scene.draw(edit self, canvas: HTMLCanvasElement, game: Game, phase: F32) {
   frame = Frame.new(canvas)
   @places = Layout(F32(frame.width) / F32(frame.height))
   @pixel_size = @places.camera.size.y / F32(frame.height)
+  cells = Lattice(@places.board, game.field.limit)
+  @lamps.shine(cells, @time, @pixel_size)
 
   frame.render_to_screen(black, (edit pass) => {
     pass.camera = @places.camera
     pass.fill(pixel => barn.backdrop(pixel.position_2d(), @places, @pixel_size))
+    @draw_board(edit pass, game, cells)
     @draw_floor(edit pass, game, phase)
   })
+}
+
+fn Scene.draw_board(self, edit pass: RenderPass, game: Game, cells: Lattice) {
+  if not cells.is_numbered { @lamps.draw(edit pass) }
+  @layer(edit pass, (edit sketch) => board.add_writing(edit sketch, game.field, cells, @lamps.age))
 }
 
 fn Scene.draw_floor(self, edit pass: RenderPass, game: Game, phase: F32) {
