@@ -9,3 +9,21 @@ main { display: flex; flex-direction: column; height: 100dvh; min-height: 30rem;
 .stage { position: relative; flex: 1; min-height: 0; }
 .stage canvas { position: absolute; width: 100%; height: 100%; touch-action: none; }
 .stage .alert { position: absolute; inset: 40% 1rem auto; margin: auto; width: fit-content; }
+
+.top-bar { --gap: 0.4rem 0.9rem; padding: 0.45rem 1rem; }
+.top-bar h1 { margin: 0; font: italic 700 1.4rem Georgia, "Liberation Serif", serif; color: #ffc845; }
+.top-bar select { width: auto; }
+.actions { --gap: 0.15rem; }
+.actions [aria-pressed="true"] { color: #ffc845; }
+
+main > footer { display: grid; grid-template-columns: minmax(0, 1fr); gap: 0.3rem; padding: 0.5rem 1rem; }
+
+.shelf { --gap: 0.5rem; flex-wrap: nowrap; justify-content: center; white-space: nowrap; }
+.shelf button { flex: none; }
+.shelf [aria-pressed="true"] { box-shadow: 0 0 0 2px #1b130e, 0 0 0 4px #fff6e4; }
+.sizes { --gap: 0.35rem; flex-wrap: nowrap; overflow-x: auto; padding: 5px; scrollbar-width: thin; }
+.carton { min-width: 2.2rem; padding-inline: 0; border: 0; color: #21160f; font-weight: 700; }
+
+@media (max-width: 1150px) {
+  .roomy-only { display: none; }
+}

@@ -1,58 +1,76 @@
 import shading { vec2 }
-import test_tabs { open_tab, wait }
+import test_tabs { css, open_tab, wait }
 import ./pages {
-  color_at, count_along, draw_frame, is_eggshell, is_gold, is_painted, layout_of, open_barn,
+  color_at, count_along, drag, draw_frame, draw_riddle_chute, fast_forward, is_eggshell, is_gold,
+  is_painted, layout_of, open_barn, place, point_at, start_riddle,
 }
 import ./scene/lattice { Lattice }
 
 with test_tabs
 
-test "the barn has a heap of eggs on its planks" {
-  set_time_limit(10m)
-  tab = open_barn()
-  draw_frame(tab)
-  expect count_along(tab, vec2(-3.2, 2.8), vec2(-2, 2.6), is_eggshell) >= 8
-  expect count_along(tab, vec2(-4, 0.3), vec2(-1, 0.3), is_eggshell) == 0
-}
+const blue_of_fours = 0x5aa9f0
+const steel = 0xa9b4bd
 
-test "the floor shows its machines, belts and bales" {
+test "the barn shows its heap and bales, and the belts and machines that are built" {
   set_time_limit(10m)
-  tab = open_barn()
+  tab = start_riddle(5)
+  draw_riddle_chute(tab)
   draw_frame(tab)
-  expect is_painted(color_at(tab, vec2(2.1, 4.1)), 0xc9cc52)
-  expect is_painted(color_at(tab, vec2(4.08, 3.46)), 0xa9b4bd)
-  expect is_painted(color_at(tab, vec2(2.5, 1.4)), 0xd6ab4e)
-  expect is_painted(color_at(tab, vec2(8.5, 4.145)), 0xa9b4bd)
-  expect is_gold(color_at(tab, vec2(6.5, 2.305)))
+  expect count_along(tab, vec2(-2.9, 3), vec2(-2.1, 2.9), is_eggshell) >= 8
+  expect count_along(tab, vec2(-4, 1.3), vec2(-1, 1.3), is_eggshell) == 0
+  expect is_painted(color_at(tab, vec2(2.1, 0.1)), blue_of_fours)
+  expect is_painted(color_at(tab, vec2(4.08, 0.46)), steel)
+  expect is_painted(color_at(tab, vec2(2.5, 2.4)), 0xd6ab4e)
+  expect is_painted(color_at(tab, vec2(4.145, 2.5)), steel)
+  expect is_gold(color_at(tab, vec2(3.5, 1.305)))
 }
 
 test "eggs ride the belts, and end up in a stack of cartons" {
   set_time_limit(10m)
-  tab = open_barn()
-  (belt_top, belt_foot) = (vec2(4.5, 1), vec2(4.5, 2))
-  draw_frame(tab)
-  expect count_along(tab, belt_top, belt_foot, is_eggshell) == 0
-  wait(6s)
+  tab = start_riddle(5)
+  (belt_top, belt_foot) = (vec2(4.5, 1.5), vec2(4.5, 2.5))
+  wait(8s)
   draw_frame(tab)
   expect count_along(tab, belt_top, belt_foot, is_eggshell) >= 8
+  expect count_along(tab, vec2(3.1, 0.33), vec2(4, 0.33), color => is_painted(color, blue_of_fours))
+    >= 8
 
-  wait(30s)
+  fast_forward(tab)
   draw_frame(tab)
   expect count_along(tab, belt_top, belt_foot, is_eggshell) == 0
-  expect count_along(tab, vec2(9.1, -0.1), vec2(9.9, 0.5), is_eggshell) >= 3
+  expect count_along(tab, vec2(-2.7, 3.1), vec2(-2.1, 3.1), is_eggshell) == 0
+  expect count_along(tab, vec2(5.1, 4.1), vec2(5.9, 4.7), is_eggshell) >= 3
 }
 
-test "the board's lamps go out, but for the true total's" {
+test "the board's lamps go out where they disagree with a remainder" {
   set_time_limit(10m)
   tab = open_barn()
-  cells = Lattice(layout_of(tab).board, 100_000)
+  tab.type("Puzzle", "4. The bakery's order")
+  cells = Lattice(layout_of(tab).board, 8_000)
+  lamps = List.filled_by(20, index => cells.position(F32(1_001 + index)))
   draw_frame(tab)
-  expect color_at(tab, cells.position(5_000)).r > 100
+  expect lamps.map(lamp => color_at(tab, lamp)).all(color => color.r > 130)
 
-  wait(40s)
+  place(tab, "Packer of 20", 3, 4)
+  drag(tab, [(0, 2), (1, 2), (1, 4), (4, 4)])
+  fast_forward(tab)
   draw_frame(tab)
-  expect color_at(tab, cells.position(5_000)).r < 70
-  expect color_at(tab, cells.position(91_234)).r > 180
+  colors = lamps.map(lamp => color_at(tab, lamp))
+  expect colors.count(color => color.r > 190) == 1 and colors.count(color => color.r < 100) == 19
+}
+
+test "an edit can be erased and undone, and a packer is refused outside a bay" {
+  set_time_limit(10m)
+  tab = start_riddle(5)
+  place(tab, "Eraser", 2, 0)
+  draw_frame(tab)
+  expect not is_painted(color_at(tab, vec2(2.1, 0.1)), blue_of_fours)
+  tab.click("Undo")
+  draw_frame(tab)
+  expect is_painted(color_at(tab, vec2(2.1, 0.1)), blue_of_fours)
+
+  place(tab, "Packer of 7", 0, 0)
+  expect tab.is_visible("A packer needs one of the steel bays.")
 }
 
 test "a browser with no GPU is told so" {

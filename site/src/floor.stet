@@ -57,11 +57,15 @@ pub fn Floor.route(self, start: Spot) -> List<Spot> {
   spots
 }
 
+pub fn Floor.can_link(self, from: Spot, to: Spot) -> Bool {
+  to != hopper and @tiles[from].ground != :bale and @tiles[to].ground != :bale
+}
+
 // Runs a belt from a spot to its neighbor, unless something's in the way. The first belt out of a
 // packer takes its cartons, and the second is its chute.
 pub fn Floor.link(edit self, from: Spot, heading: Heading) -> ignorable Bool {
   to = neighbor(from, heading) else return false
-  if to == hopper or @tiles[from].ground == :bale or @tiles[to].ground == :bale { return false }
+  if not @can_link(from, to) { return false }
 
   @tiles[to].close(heading.reversed())
   edit tile = @tiles[from]

@@ -20,9 +20,10 @@ pub fn draw_frame(tab: BrowserTab) {
   tab.set_gpu_drawing(false)
 }
 
+// The canvas has a whole number of pixels, and half of one can change how many rows the board has.
 pub fn layout_of(tab: BrowserTab) -> Layout {
   bounds = tab.bounding_box(css("canvas"))
-  Layout(F32(bounds.width / bounds.height))
+  Layout(F32(bounds.width.round() / bounds.height.round()))
 }
 
 // The pixel of the canvas that shows a point of the scene.
@@ -65,4 +66,44 @@ pub fn is_painted(color: TestColor, code: Int) -> Bool {
     and [(color.r, red), (color.g, green), (color.b, blue)].all(
       ((a, b)) => (a * wanted / seen - b).abs() < 12
     )
+}
+
+pub fn point_at(tab: BrowserTab, point: Vec2) {
+  (x, y) = pixel_of(tab, point)
+  tab.point_at(css("canvas"), x, y)
+}
+
+// Drags through squares, each of which is a column and a row. One square alone is a tap.
+pub fn drag(tab: BrowserTab, squares: [(Int, Int)]) {
+  for index, (column, row) in squares {
+    point_at(tab, shading.vec2(F32(column) + 0.5, F32(row) + 0.5))
+    if index == 0 { tab.pointer_down() }
+  }
+
+  tab.pointer_up()
+}
+
+pub fn place(tab: BrowserTab, tool: Str, column: Int, row: Int) {
+  tab.click(tool)
+  drag(tab, [(column, row)])
+}
+
+// The old riddle always has 301 eggs. This packs them in fours and then in `second`s, with no
+// chute.
+pub fn start_riddle(second: Int) -> BrowserTab {
+  tab = open_barn()
+  tab.type("Puzzle", "3. The old riddle")
+  place(tab, "Packer of 4", 2, 0)
+  place(tab, "Packer of {second}", 4, 3)
+  place(tab, "Unpacker", 4, 0)
+  drag(tab, [(0, 2), (1, 2), (1, 0), (4, 0), (4, 4), (5, 4)])
+  tab
+}
+
+pub fn draw_riddle_chute(tab: BrowserTab) { drag(tab, [(2, 0), (2, 1), (4, 1)]) }
+
+pub fn fast_forward(tab: BrowserTab) {
+  tab.click("Fast")
+  wait(12s)
+  tab.click("Fast")
 }

@@ -2,13 +2,38 @@
 import browser
 import gpu
 import graphics
+import shading { Vec2, vec2 }
+import ./scene/layout { Layout, spot_under }
 import ./scene/scene { Scene }
 import ./session
 
 const ticks_per_second = 2.4
+const fast_ticks_per_second = 10.0
 
 var screen: HTMLCanvasElement? = none
 var has_gpu: Bool? = none
+
+live pace = if session.is_paused {
+  0.0
+} else if session.is_fast {
+  fast_ticks_per_second
+} else {
+  ticks_per_second
+}
+
+fn point_of(event: PointerEvent) -> Vec2 {
+  size = vec2(F32(max(event.width, 1.0)), F32(max(event.height, 1.0)))
+  Layout(size.x / size.y).point_at(vec2(F32(event.x), F32(event.y)) / size)
+}
+
+// The right button erases, whichever tool is chosen.
+fn press(event: PointerEvent) {
+  if spot_under(point_of(event)) is some(spot) { session.press(spot, event.button == 2) }
+}
+
+fn follow(event: PointerEvent) {
+  if spot_under(point_of(event)) is some(spot) { session.drag_to(spot) }
+}
 
 // A browser may take its GPU away, as after a long sleep, and then have none for a while.
 task find_gpu {
@@ -34,7 +59,7 @@ task play {
     // A hidden tab gets no frames, so the gap is limited.
     seconds = min((now - last_frame) / 1000.0, 0.25)
     last_frame = now
-    phase += seconds * ticks_per_second
+    phase += seconds * @pace
     while phase >= 1.0 {
       session.tick()
       phase -= 1.0
@@ -52,6 +77,11 @@ pub view Stage() {
       role="img"
       aria-label="A barn with a heap of eggs, a floor for belts and packers, and a board of possible totals."
       on.mount={@screen = element}
+      on.pointerdown={press(event)}
+      on.pointermove={follow(event)}
+      on.pointerup={session.release()}
+      on.pointercancel={session.release()}
+      on.contextmenu={event.prevent_default()}
     ></canvas>
     if @has_gpu == false {
       <p class="alert">"This page needs a browser with WebGPU."</p>

@@ -45,8 +45,8 @@ pub fn add_cell(
 
 fn add_ruler(edit sketch: Sketch, limit: Int, lattice: Lattice) {
   y = lattice.area.top_left.y + lattice.area.size.y + 0.2
-  for tenth in 1..10 {
-    total = limit * tenth / 10
+  gap = if limit > 50_000 { 10_000 } else if limit > 10_000 { 5_000 } else { 1_000 }
+  for total in gap..limit by gap {
     x = lattice.position(F32(total)).x
     sketch.line(vec2(x, y - 0.17), vec2(x, y - 0.12), 0.008, chalk, alpha: 0.5)
     sketch.number(total, vec2(x, y), 0.12, chalk, alpha: 0.55)

@@ -40,7 +40,7 @@ pub fn add_full_carton(edit sketch: Sketch, at: Vec2, size: CartonSize) {
 pub fn add_stack(edit sketch: Sketch, at: Vec2, count: Int, size: CartonSize) {
   shown = min(count, (log2(F32(count) + 1) * 2).to_int_clamped(0, 28))
   for corner in 0..4 {
-    foot = at + vec2(F32(corner % 2) - 0.5, F32(corner / 2) - 0.4) * vec2(0.46, 0.4)
+    foot = at + vec2(F32(corner % 2) - 0.5, F32(corner / 2) - 0.6) * vec2(0.46, 0.4)
     height = (shown + corner) / 4
     for level in 0..height {
       lean = (random(level * 4 + corner) - 0.5) * 0.04

@@ -10,11 +10,13 @@ pub const steel = srgb(0xa9b4bd)
 pub const alarm = srgb(0xff4a3a)
 
 // Neighboring sizes get colors that are far apart.
-const carton_codes: List<u32> = [
-  0xf2705f, 0x4fc79a, 0xc583ea, 0xc9cc52, 0x5aa9f0, 0xf277a4,
-  0x6bc765, 0x9d8cf5, 0xf29a4a, 0x45c4d4, 0xe57ad4, 0x7fc4f5,
+const carton_codes: List<Literal> = [
+  "#f2705f", "#4fc79a", "#c583ea", "#c9cc52", "#5aa9f0", "#f277a4",
+  "#6bc765", "#9d8cf5", "#f29a4a", "#45c4d4", "#e57ad4", "#7fc4f5",
 ]
 
-const carton_colors: List<Rgb> = carton_codes.map(srgb)
+const carton_colors: List<Rgb> =
+  carton_codes.map(code => srgb(u32(code[1..].parse_digits(16) else panic("not a color"))))
 
 pub fn carton_color(size: CartonSize) -> Rgb { carton_colors[size % carton_colors.size] }
+pub fn carton_css(size: CartonSize) -> Literal { carton_codes[size % carton_codes.size] }

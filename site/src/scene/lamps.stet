@@ -1,10 +1,14 @@
 // One lamp for each possible total. A new clue crosses the board as a wave, and puts lamps out.
 import gpu
 import graphics { RenderPass }
-import shading { Quad, Rgb, Vec2, exp, mix, noise, random, saturate, sin, smoothstep, sqrt, vec2 }
+import shading {
+  Quad, Rgb, Vec2, exp, mix, noise, random, saturate, sin, smoothstep, sqrt, srgb, vec2,
+}
 import ../field { Clue, Field }
 import ./colors { carton_color, gold }
 import ./lattice { Lattice }
+
+const amber = srgb(0xffa93a)
 
 data Spark { at: Vec2 = Vec2.zero(), radius: F32 = 1, light: Rgb = shading.black }
 
@@ -77,13 +81,14 @@ fn Lamp.spark(self, lattice: Lattice, clue_count: F32, age: F32, radii: Vec2, ti
   at = lattice.position(@total)
   progress = if clue_count == 0 { 1 } else { wave(age, lattice.across(at)) }
   drift = noise(at * 0.8 + vec2(time * -0.35, time * 0.1))
-  twinkle = 0.8 + sin(time * (1 + @flicker * 2) + @flicker * 400) * 0.45
+  twinkle = 0.95 + sin(time * (1 + @flicker * 2) + @flicker * 400) * 0.3
   (ember, ember_radius) =
     (@tint * (0.022 + @passed * 0.09), lattice.cell.y * (0.4 + min(@passed, 2) * 0.1))
 
   // A full field is kept low, or it would be one sheet of light.
   thinning = saturate(clue_count - 1 + progress)
-  burning = (gold * (0.4 + drift * 1.2)).mix(gold * 1.5 + 0.3, thinning) * twinkle
+  burning =
+    (amber.mix(gold + 0.1, drift) * (0.85 + drift * 0.5)).mix(gold * 1.5 + 0.3, thinning) * twinkle
   if @passed == clue_count {
     Spark { at, radius: mix(radii.x, radii.y, progress), light: burning }
   } else if @passed == clue_count - 1 {

@@ -1,0 +1,65 @@
+// The bars of buttons above and below the barn.
+import icons { Icon }
+import ./puzzles { puzzles }
+import ./scene/colors { carton_css }
+import ./session { Tool }
+
+pub view TopBar() {
+  <header class="row top-bar">
+    <h1>"One Egg Left Over"</h1>
+    <select
+      aria-label="Puzzle"
+      value={session.puzzle_number}
+      on.change={session.open_puzzle(value)}
+    >
+      for number, puzzle in puzzles key number {
+        <option value="{number}">"{number + 1}. {puzzle.title}"</option>
+      }
+    </select>
+    <div class="row end actions">
+      <Action label="Undo" disabled={not session.history.can_undo()} on.click={session.undo_edit()}>
+        <Icon name={icons.undo_2}/>
+      </Action>
+      <Action label="Pour again" on.click={session.sweep()}><Icon name={icons.rotate_ccw}/></Action>
+      <Action label="Pause" aria-pressed={session.is_paused} on.click={session.toggle_pause()}>
+        <Icon name={icons.pause}/>
+      </Action>
+      <Action label="Fast" aria-pressed={session.is_fast} on.click={session.toggle_fast()}>
+        <Icon name={icons.fast_forward}/>
+      </Action>
+    </div>
+  </header>
+}
+
+view Action(label: Str, children: view(), ...button) {
+  <button class="ghost small" aria-label={label} data-tip={label} ...>
+    children()
+    <span class="roomy-only">{label}</span>
+  </button>
+}
+
+pub view Shelf() {
+  <div class="row shelf" role="group" aria-label="Tools">
+    <span class="muted wide-only">"Drag to lay a belt. Tap to place:"</span>
+    <div class="row sizes">
+      for size in session.puzzle.sizes {
+        <ToolButton
+          tool={:place(:packer(size))}
+          class="carton"
+          aria-label="Packer of {size}"
+          style.background-color={carton_css(size)}
+        >
+          "{size}"
+        </ToolButton>
+      }
+    </div>
+    <ToolButton tool={:place(:unpacker)}><Icon name={icons.fan}/>"Unpacker"</ToolButton>
+    <ToolButton tool={:eraser}><Icon name={icons.eraser}/>"Eraser"</ToolButton>
+  </div>
+}
+
+view ToolButton(tool: Tool, children: view(), ...button) {
+  <button aria-pressed={session.tool == tool} on.click={session.choose(tool)} ...>
+    children()
+  </button>
+}

@@ -1,0 +1,52 @@
+// One press and drag over the floor, which lays a belt or erases.
+import ./floor { Floor }
+import ./grid { Spot, heading_toward, neighbor }
+
+// The stroke is laid afresh over `before` each time, so that backing up takes the belt up again.
+pub type Stroke {
+  pub readonly before: Floor,
+  start: Spot,
+  path: List<Spot> = [],
+  is_erasing: Bool,
+  has_moved: Bool = false,
+}
+
+pub fn Stroke.new(take before: Floor, start: Spot, is_erasing: Bool) -> Stroke {
+  Stroke { before, start, is_erasing }
+}
+
+// The spot that was pressed, if the pointer never left it.
+pub fn Stroke.tapped(self) -> Spot? {
+  if @has_moved or @is_erasing { none } else { @start }
+}
+
+fn Stroke.back(self, steps: Int) -> Spot { @path.get(@path.size - 1 - steps) else @start }
+
+// A quick pointer skips squares, so those between are filled in. A belt stops at an obstacle.
+pub fn Stroke.reach(edit self, target: Spot) {
+  while @back(0) != target {
+    @has_moved = true
+    heading = heading_toward(@back(0), target)
+    next = neighbor(@back(0), heading) else return
+    if @is_erasing {
+      @path.push(next)
+    } else if next == @back(1) {
+      _ = @path.pop()
+    } else if @before.can_link(@back(0), next) {
+      @path.push(next)
+    } else {
+      return
+    }
+  }
+}
+
+pub fn Stroke.result(self) -> Floor {
+  var floor = @before, at = @start
+  if @is_erasing { floor.erase(at) }
+  for spot in @path {
+    if @is_erasing { floor.erase(spot) } else { floor.link(at, heading_toward(at, spot)) }
+    at = spot
+  }
+
+  floor
+}
