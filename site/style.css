@@ -24,6 +24,22 @@ main > footer { display: grid; grid-template-columns: minmax(0, 1fr); gap: 0.3re
 .sizes { --gap: 0.35rem; flex-wrap: nowrap; overflow-x: auto; padding: 5px; scrollbar-width: thin; }
 .carton { min-width: 2.2rem; padding-inline: 0; border: 0; color: #21160f; font-weight: 700; }
 
-@media (max-width: 1150px) {
+.evidence { --gap: 0.7rem; flex: 1 1 0; flex-wrap: nowrap; min-width: 0; overflow-x: auto; white-space: nowrap; scrollbar-width: none; }
+.lit, .counted { color: #ffc845; }
+.clue { font-weight: 600; }
+
+/* Its height is fixed, so that new advice never resizes the floor in the middle of a drag. */
+.status-line { display: flex; align-items: center; gap: 0.2rem 1rem; height: 2.5rem; }
+.status-line p { flex: 1; margin: 0; font-size: 1.05rem; line-height: 1.2; }
+
+.ledger { flex: none; width: 17rem; font-size: 0.8rem; }
+.shares { display: flex; height: 0.5rem; overflow: hidden; border-radius: 0.25rem; }
+.shares span { background: currentColor; transition: flex-grow 0.4s linear; }
+.legend { display: flex; justify-content: space-between; }
+.loose { color: #fff6e4; }
+.boxed { color: #6fb9c4; }
+.leftover { color: #ffc845; }
+
+@media (max-width: 1500px) {
   .roomy-only { display: none; }
 }

@@ -73,6 +73,29 @@ test "an edit can be erased and undone, and a packer is refused outside a bay" {
   expect tab.is_visible("A packer needs one of the steel bays.")
 }
 
+test "one egg left over holds back the second clue, until a chute brings it" {
+  set_time_limit(10m)
+  tab = start_riddle(7)
+  expect tab.texts(css(".lit")) == ["420 lit"]
+  fast_forward(tab)
+  expect tab.texts(css(".lit, .clue")) == ["105 lit", "4s leave 1"]
+  expect tab.has_text(css("p[role=status]"), "Packer 7 is 1 egg short of the whole heap.")
+  draw_frame(tab)
+  expect is_eggshell(color_at(tab, vec2(2.36, 0.42)))
+
+  draw_riddle_chute(tab)
+  wait(6s)
+  draw_frame(tab)
+  expect tab.texts(css(".lit, .clue")) == ["15 lit", "4s leave 1", "7s leave 0"]
+  expect tab.texts(css(".legend span")) == ["loose", "boxed", "leftover"]
+
+  cells = Lattice(layout_of(tab).board, 420)
+  for (total, is_lit) in [(301, true), (273, true), (302, false), (305, false), (308, false)] {
+    above_number = cells.position(F32(total)) - vec2(0, cells.cell.y * 0.36)
+    expect is_gold(color_at(tab, above_number)) == is_lit
+  }
+}
+
 test "a browser with no GPU is told so" {
   expect open_tab("/").is_visible("This page needs a browser with WebGPU.")
 }

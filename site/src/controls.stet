@@ -1,6 +1,7 @@
 // The bars of buttons above and below the barn.
 import icons { Icon }
 import ./puzzles { puzzles }
+import ./readout { Evidence }
 import ./scene/colors { carton_css }
 import ./session { Tool }
 
@@ -16,6 +17,7 @@ pub view TopBar() {
         <option value="{number}">"{number + 1}. {puzzle.title}"</option>
       }
     </select>
+    <Evidence totals={session.game.field}/>
     <div class="row end actions">
       <Action label="Undo" disabled={not session.history.can_undo()} on.click={session.undo_edit()}>
         <Icon name={icons.undo_2}/>

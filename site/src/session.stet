@@ -2,6 +2,7 @@
 import random
 import extra/undo { History }
 import widgets/toasts
+import ./advice { advise }
 import ./floor { Floor }
 import ./game { Game }
 import ./grid { Spot }
@@ -20,6 +21,7 @@ pub var tool = Tool.place(:packer(puzzles[0].sizes[0]))
 pub var is_fast = false
 pub var is_paused = false
 pub var history = History<Floor>.new(max_steps: 200)
+pub live hint = advise(@game)
 var drag: Stroke? = none
 
 fn new_game(chosen: Puzzle) -> Game {

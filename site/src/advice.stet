@@ -1,0 +1,125 @@
+// A few words on how things stand, and on what to do next.
+import ./field { Field }
+import ./game { Game }
+import ./grid { Spot, all_spots, hopper }
+import ./station { Refusal }
+
+// `spot` is the square that needs attention, if there is one.
+pub data Advice { text: Text, spot: Spot? = none }
+
+// The most pressing matter comes first.
+pub fn advise(game: Game) -> Advice {
+  if game.answer() is some(total) {
+    return Advice {
+      text: "One total is left lit. The heap has exactly {total.with_commas()} eggs!",
+    }
+  }
+
+  if game.floor.next(hopper) is none {
+    limit = game.field.limit.with_commas()
+    return Advice {
+      text: "There are at most {limit} eggs. Drag a belt from the copper hopper through a steel bay.",
+      spot: hopper,
+    }
+  }
+
+  jam(game)
+    else stranded_leftovers(game)
+    else pouring(game)
+    else shared_factor(game.field)
+    else idle_bay(game)
+    else too_small(game.field)
+}
+
+table explain(refusal: Refusal) -> Str {
+  :still_boxed     => "A packer takes only loose eggs. These cartons need an unpacker first."
+  :already_counted => "No egg is counted twice, so these can't go back to that packer."
+  :other_cartons   => "Cartons of two sizes can't share a square. Unpack some of them first."
+}
+
+fn jam(game: Game) -> Advice? {
+  all_spots.filter_map(spot => Advice { text: explain(try game.refusal_at(spot)), spot }).first()
+}
+
+fn size_at(game: Game, spot: Spot) -> Int? {
+  if game.floor.tiles[spot].machine is :packer(size) { size } else { none }
+}
+
+fn packers_in_line(game: Game) -> List<Spot> {
+  game.floor.route(hopper).filter(spot => size_at(game, spot) is not none)
+}
+
+fn stranded_leftovers(game: Game) -> Advice? {
+  packers = packers_in_line(game)
+  for index in 1..packers.size {
+    (earlier, later) = (packers[index - 1], packers[index])
+    clue = game.stock.clue_at(earlier) else continue
+    if clue.left_over == 0 or game.stock.clue_at(later) is not none { continue }
+
+    short = "Packer {try size_at(game, later)} is {clue.left_over.with_noun("egg", "eggs")} short of the whole heap."
+    start = game.floor.down_chute(earlier) else return Advice {
+      text: "{short} Drag a second belt out of packer {clue.size}, to bring its leftovers.",
+      spot: earlier,
+    }
+
+    chute = game.floor.route(start)
+    if not chute.has(later) {
+      return Advice {
+        text: "{short} The leftovers' belt has to lead to it too.",
+        spot: chute.last(),
+      }
+    }
+  }
+
+  none
+}
+
+fn pouring(game: Game) -> Advice? {
+  if game.moves.is_empty() { return none }
+  busy = try packers_in_line(game).first_where(spot => game.stock.clue_at(spot) is none)
+  Advice {
+    text: "Packing in {try size_at(game, busy)}s. The remainder counts once the whole heap has arrived.",
+  }
+}
+
+fn shared_factor(totals: Field) -> Advice? {
+  for index, later in totals.clues {
+    earlier = totals.clues[..index].first_where(clue => clue.size.gcd(later.size) > 1) else continue
+    sharing = "{earlier.size} and {later.size} share the factor {earlier.size.gcd(later.size)}"
+    return Advice { text: "{sharing}, so {repeats(totals)}. Swap one of them." }
+  }
+
+  none
+}
+
+fn idle_bay(game: Game) -> Advice? {
+  bays = game.floor.bays()
+  nearest_first =
+    game.floor.route(hopper).filter(spot => bays.has(spot)) + bays.sorted_by(grid.column_of)
+  spot = try nearest_first.first_where(bay => game.stock.clue_at(bay) is none)
+  size = size_at(game, spot) else return Advice {
+    text: "Pick a carton size, and tap the empty bay to put a packer there.",
+    spot,
+  }
+
+  if not packers_in_line(game).has(spot) {
+    return Advice { text: "Run the belt on through packer {size}.", spot }
+  }
+
+  if game.stock.stations[hopper].load.loose > 0 {
+    return Advice { text: "The heap is ready to pour." }
+  }
+
+  Advice {
+    text: "Some eggs never reached packer {size}, so its tray proves nothing. Pour again.",
+    spot,
+  }
+}
+
+fn too_small(totals: Field) -> Advice {
+  Advice { text: "No factor is shared, but {repeats(totals)}. Try a larger carton." }
+}
+
+fn repeats(totals: Field) -> Text {
+  "the same leftovers come round every {totals.spacing().with_commas()} eggs"
+}

@@ -1,0 +1,38 @@
+import ./helpers {
+  chute, erase, first_packer, run_until_still, second_packer, small_game, unpacker,
+}
+
+fn advice_at_rest(take game: Game) -> Advice {
+  run_until_still(edit game)
+  advise(game)
+}
+
+test "it says why several totals are still lit" {
+  expect advice_at_rest(small_game(53, [6, 8])).text
+    == "6 and 8 share the factor 2, so the same leftovers come round every 24 eggs. Swap one of them."
+  expect advice_at_rest(small_game(53, [4, 9])).text
+    == "No factor is shared, but the same leftovers come round every 36 eggs. Try a larger carton."
+}
+
+test "it points to the packer that has no chute, or to where a chute stops short" {
+  (erased, trouble) = each((chute, first_packer), (Spot(chute + 2), Spot(chute + 1)))
+  var game = small_game(53, [8, 9])
+  erase(edit game, erased)
+  advice = advice_at_rest(game)
+  expect advice.text.starts_with("Packer 9 is 5 eggs short") and advice.spot == trouble
+}
+
+test "it points to cartons that need unpacking, and to an empty bay" {
+  (cleared, trouble) = each((unpacker, Spot(second_packer - 1)), (second_packer, second_packer))
+  var floor = small_game(53, [8, 9]).floor
+  floor.place(cleared, :belt)
+  expect advice_at_rest(Game(floor, 70, 53)).spot == trouble
+}
+
+test "a sound line gets no warning, and its total isn't named early" {
+  var game = small_game(53, [8, 9])
+  while game.answer() is none {
+    expect advise(game).spot is none and not advise(game).text.contains("53")
+    game.tick()
+  }
+}
