@@ -34,7 +34,7 @@ main > footer { display: grid; grid-template-columns: minmax(0, 1fr); gap: 0.3re
 
 .ledger { flex: none; width: 17rem; font-size: 0.8rem; }
 .shares { display: flex; height: 0.5rem; overflow: hidden; border-radius: 0.25rem; }
-.shares span { background: currentColor; transition: flex-grow 0.4s linear; }
+.shares span { background: currentColor; }
 .legend { display: flex; justify-content: space-between; }
 .loose { color: #fff6e4; }
 .boxed { color: #6fb9c4; }

@@ -31,6 +31,13 @@ pub fn advise(game: Game) -> Advice {
     else too_small(game.field)
 }
 
+pub fn while_building(game: Game) -> Advice {
+  limit = game.field.limit.with_commas()
+  Advice {
+    text: "Somewhere up to {limit} eggs, and nobody has counted them. The club is laying belts to see what each carton size leaves over.",
+  }
+}
+
 table explain(refusal: Refusal) -> Str {
   :still_boxed     => "A packer takes only loose eggs. These cartons need an unpacker first."
   :already_counted => "No egg is counted twice, so these can't go back to that packer."

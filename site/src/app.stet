@@ -21,12 +21,15 @@ view Status() {
 
   <div class="status-line">
     <p role="status" class.counted={@is_counted}>{session.hint.text}</p>
-    if @is_counted {
-      <button
-        class="primary small"
-        on.click={session.open_puzzle((session.puzzle_number + 1) % puzzles.size)}
-      >
-        "Next puzzle"
+    if session.puzzle_number == session.club_night {
+      if session.host is none {
+        <button class="small" on.click={session.next_round()}>"Watch the club"</button>
+      }
+      <button class="primary small" on.click={session.open_puzzle(1)}>"Try a puzzle"</button>
+    } else if @is_counted {
+      next = (session.puzzle_number + 1) % (puzzles.size + 1)
+      <button class="primary small" on.click={session.open_puzzle(next)}>
+        if next == session.club_night { "Back to club night" } else { "Next puzzle" }
       </button>
     }
     <Ledger tally={session.game.stock.tally()} is_counted={@is_counted}/>

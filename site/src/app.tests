@@ -1,5 +1,5 @@
 import shading { vec2 }
-import test_tabs { css, open_tab, wait }
+import test_tabs { becomes_true, css, open_tab, wait }
 import ./pages {
   color_at, count_along, drag, draw_frame, draw_riddle_chute, fast_forward, is_eggshell, is_gold,
   is_painted, layout_of, open_barn, place, point_at, start_riddle,
@@ -94,6 +94,32 @@ test "one egg left over holds back the second clue, until a chute brings it" {
     above_number = cells.position(F32(total)) - vec2(0, cells.cell.y * 0.36)
     expect is_gold(color_at(tab, above_number)) == is_lit
   }
+}
+
+test "the hen lays the belts round a person's packers, and the riddle comes out" {
+  set_time_limit(10m)
+  tab = start_riddle(7)
+  place(tab, "Packer of 3", 8, 0)
+  place(tab, "Packer of 5", 10, 3)
+  tab.click("Lay the belts for me")
+  fast_forward(tab)
+  expect tab.is_visible("One total is left lit. The heap has exactly 301 eggs!")
+  expect tab.texts(css(".legend span")) == ["0 loose", "300 boxed", "1 leftover"]
+
+  tab.click("Next puzzle")
+  expect tab.texts(css(".lit, .clue")) == ["8,000 lit"]
+}
+
+test "the club counts a heap by itself, and goes on to another unless a person steps in" {
+  set_time_limit(10m)
+  tab = open_barn()
+  tab.click("Fast")
+  expect becomes_true(20s, () => tab.texts(css(".lit")) == ["1 lit"])
+
+  steps_in = each(false, true)
+  if steps_in { drag(tab, [(0, 0), (0, 1)]) }
+  wait(3s)
+  expect tab.texts(css(".lit")) == [if steps_in { "1 lit" } else { "100,000 lit" }]
 }
 
 test "a browser with no GPU is told so" {

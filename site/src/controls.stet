@@ -13,14 +13,18 @@ pub view TopBar() {
       value={session.puzzle_number}
       on.change={session.open_puzzle(value)}
     >
+      <option value="{session.club_night}">"Club night"</option>
       for number, puzzle in puzzles key number {
-        <option value="{number}">"{number + 1}. {puzzle.title}"</option>
+        <option value="{number + 1}">"{number + 1}. {puzzle.title}"</option>
       }
     </select>
     <Evidence totals={session.game.field}/>
     <div class="row end actions">
       <Action label="Undo" disabled={not session.history.can_undo()} on.click={session.undo_edit()}>
         <Icon name={icons.undo_2}/>
+      </Action>
+      <Action label="Lay the belts for me" on.click={session.ask_for_belts()}>
+        <Icon name={icons.route}/>
       </Action>
       <Action label="Pour again" on.click={session.sweep()}><Icon name={icons.rotate_ccw}/></Action>
       <Action label="Pause" aria-pressed={session.is_paused} on.click={session.toggle_pause()}>

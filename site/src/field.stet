@@ -46,9 +46,12 @@ pub fn Field.objection(self, total: Int) -> Int? {
   @clues.find_where(clue => not clue.allows(total))
 }
 
-// How far apart the lit totals are, which is the least common multiple of the sizes.
-pub fn Field.spacing(self) -> Int {
+// How far apart the lit totals are.
+pub fn Field.spacing(self) -> Int { spacing_of(@clues.map(clue => clue.size)) }
+
+// That's the least common multiple of the sizes.
+pub fn spacing_of(sizes: [CartonSize]) -> Int {
   var spacing = 1
-  for clue in @clues { spacing = spacing / spacing.gcd(clue.size) * clue.size }
+  for size in sizes { spacing = spacing / spacing.gcd(size) * size }
   spacing
 }

@@ -1,8 +1,10 @@
 // The game that's being played, and all that a person can do to it.
-import random
+import random { Rng }
 import extra/undo { History }
 import widgets/toasts
 import ./advice { advise }
+import ./builder { Builder }
+import ./club { Club, club_puzzle }
 import ./floor { Floor }
 import ./game { Game }
 import ./grid { Spot }
@@ -14,36 +16,101 @@ import ./stroke { Stroke }
 // This is what a tap does. A drag lays a belt, unless the tool is the eraser.
 pub type Tool = place(Machine) | eraser
 
-pub var puzzle_number = 0
-pub live puzzle = puzzles[@puzzle_number]
-pub var game = new_game(puzzles[0])
-pub var tool = Tool.place(:packer(puzzles[0].sizes[0]))
+// The puzzles are numbered from 1.
+pub const club_night = 0
+
+pub var puzzle_number = club_night
+var round = 0
+
+pub live puzzle = if @puzzle_number == club_night {
+  club_puzzle(@round)
+} else {
+  puzzles[@puzzle_number - 1]
+}
+
+pub var game = new_game(club_puzzle(0))
+pub var hen = Builder.idle()
+pub var host: Club? = none
+pub var tool = Tool.place(:unpacker)
 pub var is_fast = false
 pub var is_paused = false
 pub var history = History<Floor>.new(max_steps: 200)
-pub live hint = advise(@game)
+pub live hint = if @hen.spot() is none { advise(@game) } else { advice.while_building(@game) }
 var drag: Stroke? = none
 
+fn dice() -> Rng { random.new(Random.below(1_000_000_000)) }
+
 fn new_game(chosen: Puzzle) -> Game {
-  var rng = random.new(Random.below(1_000_000_000))
+  var rng = dice()
   Game(plan.bare_floor(chosen.plan), chosen.limit, chosen.draw_total(edit rng))
 }
 
+// The page opens with the club already at work.
+task open_doors {
+  open_puzzle(club_night)
+  for _ in 0..20 { tick() }
+}
+
 pub fn open_puzzle(number: Int) {
+  var rng = dice()
   @puzzle_number = number
   @game = new_game(@puzzle)
-  @tool = :place(:packer(@puzzle.sizes[0]))
+  @host = if number == club_night { Club(@round, edit rng) } else { none }
+  @hen = if @host is some(members) { Builder(members.first_try) } else { Builder.idle() }
+  if @tool is not :place(:packer(size)) or not @puzzle.sizes.has(size) {
+    @tool = :place(:packer(@puzzle.sizes[0]))
+  }
+
   @drag = none
   @history.clear()
 }
 
-pub fn tick() { @game.tick() }
+pub fn next_round() {
+  @round += 1
+  open_puzzle(club_night)
+}
+
+pub fn tick() {
+  if @hen.spot() is not none {
+    var extended = @game.floor
+    @hen.work(edit extended)
+    @game.rebuild(extended)
+  }
+
+  @game.tick()
+  is_round_over = if edit @host is some(members) { members.ponder(edit @game) } else { false }
+  if is_round_over { next_round() }
+}
+
+// The hen lays the line afresh. She keeps the packers that were chosen, and gives any empty bay the
+// smallest carton, so the choice of sizes is still the player's.
+pub fn ask_for_belts() {
+  take_over()
+  bays = @game.floor.bays()
+  var goal = plan.built_floor(@puzzle.plan, List.filled(bays.size, @puzzle.sizes[0]))
+  for bay in bays {
+    if @game.floor.tiles[bay].machine is :packer(size) { goal.place(bay, :packer(size)) }
+  }
+
+  @history.record(@game.floor)
+  @game.rebuild(plan.bare_floor(@puzzle.plan))
+  @game.sweep()
+  @hen = Builder(goal)
+}
+
+// The club steps back as soon as a person lays a hand on the floor.
+fn take_over() {
+  @host = none
+  @hen = Builder.idle()
+}
+
 pub fn sweep() { @game.sweep() }
 pub fn choose(chosen: Tool) { @tool = chosen }
 pub fn toggle_fast() { @is_fast = not @is_fast }
 pub fn toggle_pause() { @is_paused = not @is_paused }
 
 pub fn press(spot: Spot, is_erasing: Bool) {
+  take_over()
   @drag = Stroke(@game.floor, spot, is_erasing or @tool == :eraser)
   drag_to(spot)
 }
@@ -72,6 +139,7 @@ fn place(spot: Spot, machine: Machine) {
 }
 
 pub fn undo_edit() {
+  take_over()
   var earlier = @game.floor
   if @drag is none and @history.undo(edit earlier) { @game.rebuild(earlier) }
 }
