@@ -106,6 +106,17 @@ test "the hen lays the belts round a person's packers, and the riddle comes out"
   expect tab.is_visible("One total is left lit. The heap has exactly 301 eggs!")
   expect tab.texts(css(".legend span")) == ["0 loose", "300 boxed", "1 leftover"]
 
+  // Each packer has its rosette, the total is written large, and a white hen has the empty nest.
+  wait(10s)
+  draw_frame(tab)
+  expect [vec2(2.97, -0.22), vec2(4.97, 2.78), vec2(10.97, 2.78)].all(
+    at => is_gold(color_at(tab, at))
+  )
+  cells = Lattice(layout_of(tab).board, 420)
+  zero = vec2(cells.position(301).x - 2.38, cells.area.center().y)
+  expect is_gold(color_at(tab, zero + vec2(0.23, 0))) and not is_gold(color_at(tab, zero))
+  expect color_at(tab, vec2(-2.26, 2.76)).b > 220
+
   tab.click("Next puzzle")
   expect tab.texts(css(".lit, .clue")) == ["8,000 lit"]
 }

@@ -66,7 +66,7 @@ task play {
     }
 
     graphics.resize_to_display(canvas)
-    picture.advance(session.game, F32(seconds))
+    picture.advance(session.game, session.hen.spot(), F32(seconds))
     picture.draw(canvas, session.game, F32(phase))
   }
 }

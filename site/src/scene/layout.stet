@@ -10,7 +10,8 @@ pub data Area { top_left: Vec2, size: Vec2 }
 pub fn Area.center(self) -> Vec2 { @top_left + @size / 2 }
 
 // `wall_foot` is the y where the back wall meets the ground, and `heap` is the middle of its base.
-pub data Layout { camera: Camera2d, board: Area, wall_foot: F32, heap: Vec2 }
+// The hens stroll in the `yard`.
+pub data Layout { camera: Camera2d, board: Area, wall_foot: F32, heap: Vec2, yard: Area }
 
 // The heap is beside the floor in a wide window, and behind it in a tall one. The board gets
 // whatever room is left.
@@ -29,6 +30,7 @@ pub fn Layout.new(aspect: F32) -> Layout {
     board: Area { top_left: board_corner, size: vec2(size.x - 0.7, board_foot - board_corner.y) },
     wall_foot: board_foot + 0.6,
     heap: if is_wide { vec2(-2.4, 3.1) } else { vec2(2.2, -1.2) },
+    yard: Area { top_left: if is_wide { vec2(-4.2, 4.7) } else { vec2(6, -1.4) }, size: vec2(3.5, 0.4) },
   }
 }
 

@@ -2,16 +2,20 @@
 import browser
 import gpu
 import graphics { Frame, RenderPass, Texture }
-import shading { Quad, black }
+import shading { Quad, black, smoothstep, vec2 }
 import ../game { Game }
+import ../grid { Spot, hopper }
 import ./barn
 import ./belts
 import ./board
 import ./cargo
 import ./digits
+import ./fanfare
+import ./flock
+import ./hen { Hen }
 import ./lamps { Lamps }
 import ./lattice { Lattice }
-import ./layout { Layout }
+import ./layout { Layout, center_of }
 import ./machines
 import ./piles
 import ./shapes { Shape }
@@ -21,18 +25,25 @@ import ./sketch { Sketch }
 pub type Scene {
   numerals: Texture,
   lamps: Lamps,
+  president: Hen,
   places: Layout,
   pixel_size: F32 = 0.01,
   time: F32 = 0,
 }
 
 pub fn Scene.new(game: Game) -> Scene {
-  Scene { numerals: digits.draw_atlas(), lamps: Lamps(game.field), places: Layout(2) }
+  Scene { numerals: digits.draw_atlas(), lamps: Lamps(game.field), president: flock.president(center_of(hopper)), places: Layout(2) }
 }
 
-pub fn Scene.advance(edit self, game: Game, seconds: F32) {
+// `work_site` is the square where the club is laying a belt.
+pub fn Scene.advance(edit self, game: Game, work_site: Spot?, seconds: F32) {
   @time += seconds
   @lamps.follow(game.field, seconds)
+
+  // With no work to do, the president waits by the wall until the nest is free.
+  is_nest_free = game.stock.stations[hopper].load.loose == 0
+  roost = if is_nest_free { @places.heap + vec2(0, 0.2) } else { vec2(@places.heap.x - 1.5, @places.wall_foot + 0.9) }
+  flock.fly(edit @president, work_site.map(center_of) else roost, seconds, @time)
 }
 
 // `phase` goes from 0 to 1 while the latest tick's moves are played out.
@@ -47,7 +58,9 @@ pub fn Scene.draw(edit self, canvas: HTMLCanvasElement, game: Game, phase: F32) 
     pass.camera = @places.camera
     pass.fill(pixel => barn.backdrop(pixel.position_2d(), @places, @pixel_size))
     @draw_board(edit pass, game, cells)
+    @layer(edit pass, (edit sketch) => @add_background(edit sketch, game))
     @draw_floor(edit pass, game, phase)
+    @layer(edit pass, (edit sketch) => @add_foreground(edit sketch, game))
   })
 }
 
@@ -57,10 +70,7 @@ fn Scene.draw_board(self, edit pass: RenderPass, game: Game, cells: Lattice) {
 }
 
 fn Scene.draw_floor(self, edit pass: RenderPass, game: Game, phase: F32) {
-  @layer(edit pass, (edit sketch) => {
-    piles.add_nest(edit sketch, @places.heap, game.field.limit)
-    machines.add_fixtures(edit sketch, game.floor)
-  })
+  @layer(edit pass, (edit sketch) => machines.add_fixtures(edit sketch, game.floor))
 
   pass.draw_quads(
     gpu.Buffer.of(belts.pieces(game.floor)),
@@ -77,6 +87,20 @@ fn Scene.draw_floor(self, edit pass: RenderPass, game: Game, phase: F32) {
   heap = piles.heap(game, @places.heap, phase)
   for pile in piles.loose_piles(game) + [heap] { @paint(edit pass, pile.shapes()) }
   @layer(edit pass, (edit sketch) => cargo.add_pouring(edit sketch, game, heap, @time))
+}
+
+fn Scene.add_background(self, edit sketch: Sketch, game: Game) {
+  cheering: F32 = if game.answer() is not none { 7 } else if game.field.clues.is_empty() { 0 } else { 1.4 }
+  delight = smoothstep(0, 0.2, @lamps.age) * smoothstep(cheering, cheering - 0.4, @lamps.age)
+  fanfare.add_bunting(edit sketch, @places, @time)
+  piles.add_nest(edit sketch, @places.heap, game.field.limit)
+  for member in flock.onlookers(@places, @time, delight) { member.add_to(edit sketch) }
+}
+
+fn Scene.add_foreground(self, edit sketch: Sketch, game: Game) {
+  fanfare.add_rosettes(edit sketch, game, @places, @lamps.age)
+  @president.add_to(edit sketch)
+  if game.answer() is not none { fanfare.add_confetti(edit sketch, @places, @lamps.age) }
 }
 
 fn Scene.layer(self, edit pass: RenderPass, add_shapes: fn(edit Sketch)) {
