@@ -38,6 +38,15 @@ pub fn while_building(game: Game) -> Advice {
   }
 }
 
+// Why a total is lit or dim.
+pub fn verdict(totals: Field, total: Int) -> Text {
+  number = total.with_commas()
+  objection =
+    totals.objection(total) else return "{number} is lit, since no remainder rules it out."
+  clue = totals.clues[objection]
+  "{number} is out. In {clue.size}s it would leave {total % clue.size}, but the heap left {clue.left_over}."
+}
+
 table explain(refusal: Refusal) -> Str {
   :still_boxed     => "A packer takes only loose eggs. These cartons need an unpacker first."
   :already_counted => "No egg is counted twice, so these can't go back to that packer."

@@ -29,6 +29,13 @@ test "it points to cartons that need unpacking, and to an empty bay" {
   expect advice_at_rest(Game(floor, 70, 53)).spot == trouble
 }
 
+test "a verdict names the remainder that a total disagrees with" {
+  var game = small_game(53, [6, 8])
+  run_until_still(edit game)
+  expect verdict(game.field, 11) == "11 is out. In 8s it would leave 3, but the heap left 5."
+  expect verdict(game.field, 29) == "29 is lit, since no remainder rules it out."
+}
+
 test "a sound line gets no warning, and its total isn't named early" {
   var game = small_game(53, [8, 9])
   while game.answer() is none {

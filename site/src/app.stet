@@ -1,5 +1,6 @@
 import widgets/toasts
 import widgets/tooltips
+import ./advice
 import ./controls { Shelf, TopBar }
 import ./puzzles { puzzles }
 import ./readout { Ledger }
@@ -20,7 +21,13 @@ view Status() {
   live is_counted = session.game.answer() is not none
 
   <div class="status-line">
-    <p role="status" class.counted={@is_counted}>{session.hint.text}</p>
+    <p role="status" class.counted={@is_counted}>
+      if stage.inspected is some(total) {
+        {advice.verdict(session.game.field, total)}
+      } else {
+        {session.hint.text}
+      }
+    </p>
     if session.puzzle_number == session.club_night {
       if session.host is none {
         <button class="small" on.click={session.next_round()}>"Watch the club"</button>

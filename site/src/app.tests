@@ -29,8 +29,10 @@ test "eggs ride the belts, and end up in a stack of cartons" {
   set_time_limit(10m)
   tab = start_riddle(5)
   (belt_top, belt_foot) = (vec2(4.5, 1.5), vec2(4.5, 2.5))
+  (nest_side, by_hen) = (vec2(-3.1, 3.15), vec2(-2.75, 3.15))
   wait(8s)
   draw_frame(tab)
+  expect count_along(tab, nest_side, by_hen, is_eggshell) >= 8
   expect count_along(tab, belt_top, belt_foot, is_eggshell) >= 8
   expect count_along(tab, vec2(3.1, 0.33), vec2(4, 0.33), color => is_painted(color, blue_of_fours))
     >= 8
@@ -38,7 +40,7 @@ test "eggs ride the belts, and end up in a stack of cartons" {
   fast_forward(tab)
   draw_frame(tab)
   expect count_along(tab, belt_top, belt_foot, is_eggshell) == 0
-  expect count_along(tab, vec2(-2.7, 3.1), vec2(-2.1, 3.1), is_eggshell) == 0
+  expect count_along(tab, nest_side, by_hen, is_eggshell) == 0
   expect count_along(tab, vec2(5.1, 4.1), vec2(5.9, 4.7), is_eggshell) >= 3
 }
 
@@ -57,6 +59,14 @@ test "the board's lamps go out where they disagree with a remainder" {
   draw_frame(tab)
   colors = lamps.map(lamp => color_at(tab, lamp))
   expect colors.count(color => color.r > 190) == 1 and colors.count(color => color.r < 100) == 19
+
+  // The lens opens to the right of the lit lamp, and has that total in gold at its middle.
+  lit = colors.find_where(color => color.r > 190) else panic("no lamp is lit")
+  point_at(tab, lamps[lit])
+  draw_frame(tab)
+  expect tab.has_text(css("p[role=status]"), "{(1_001 + lit).with_commas()} is lit")
+  top = vec2(lamps[lit].x + 1.56, cells.area.top_left.y)
+  expect count_along(tab, top, top + vec2(0, cells.area.size.y), is_gold) is 2 | 3
 }
 
 test "an edit can be erased and undone, and a packer is refused outside a bay" {
@@ -82,6 +92,7 @@ test "one egg left over holds back the second clue, until a chute brings it" {
   expect tab.has_text(css("p[role=status]"), "Packer 7 is 1 egg short of the whole heap.")
   draw_frame(tab)
   expect is_eggshell(color_at(tab, vec2(2.36, 0.42)))
+  expect count_along(tab, vec2(2.5, 1.1), vec2(2.5, 1.35), color => color.b > 200) > 0
 
   draw_riddle_chute(tab)
   wait(6s)

@@ -4,7 +4,7 @@ import gpu
 import graphics
 import shading { Vec2, vec2 }
 import ./scene/layout { Layout, spot_under }
-import ./scene/scene { Scene }
+import ./scene/scene { Marks, Scene }
 import ./session
 
 const ticks_per_second = 2.4
@@ -12,6 +12,12 @@ const fast_ticks_per_second = 10.0
 
 var screen: HTMLCanvasElement? = none
 var has_gpu: Bool? = none
+var pointer: Vec2? = none
+
+// The total on the board that the pointer is over.
+pub var inspected: Int? = none
+
+live cursor = if @pointer is some(point) { spot_under(point) } else { none }
 
 live pace = if session.is_paused {
   0.0
@@ -28,11 +34,13 @@ fn point_of(event: PointerEvent) -> Vec2 {
 
 // The right button erases, whichever tool is chosen.
 fn press(event: PointerEvent) {
-  if spot_under(point_of(event)) is some(spot) { session.press(spot, event.button == 2) }
+  @pointer = point_of(event)
+  if @cursor is some(spot) { session.press(spot, event.button == 2) }
 }
 
 fn follow(event: PointerEvent) {
-  if spot_under(point_of(event)) is some(spot) { session.drag_to(spot) }
+  @pointer = point_of(event)
+  if @cursor is some(spot) { session.drag_to(spot) }
 }
 
 // A browser may take its GPU away, as after a long sleep, and then have none for a while.
@@ -67,7 +75,9 @@ task play {
 
     graphics.resize_to_display(canvas)
     picture.advance(session.game, session.hen.spot(), F32(seconds))
-    picture.draw(canvas, session.game, F32(phase))
+    @inspected = if @pointer is some(point) { picture.total_at(point, session.game) } else { none }
+    marks = Marks { cursor: @cursor, total: @inspected, beacon: session.hint.spot }
+    picture.draw(canvas, session.game, F32(phase), marks)
   }
 }
 
@@ -81,6 +91,7 @@ pub view Stage() {
       on.pointermove={follow(event)}
       on.pointerup={session.release()}
       on.pointercancel={session.release()}
+      on.pointerleave={@pointer = none}
       on.contextmenu={event.prevent_default()}
     ></canvas>
     if @has_gpu == false {

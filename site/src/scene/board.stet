@@ -5,7 +5,6 @@ import ./barn { slate }
 import ./colors { carton_color, chalk, gold, ink }
 import ./lamps { wave }
 import ./lattice { Lattice }
-import ./shapes { Shape }
 import ./sketch { Sketch, number_width }
 
 // `age` is the seconds since the latest clue.
@@ -74,20 +73,13 @@ fn add_answer(edit sketch: Sketch, total: Int, lattice: Lattice, age: F32) {
     spread = fract(age * 0.4 + F32(ring) / 3)
     radius = lattice.cell.x / 2 + 0.1 + spread * 0.4
     half = vec2(radius, radius)
-    sketch.add(Shape {
-      form: :outline,
-      at: lamp,
-      half,
-      rounding: radius,
-      color: gold,
-      alpha: alpha * (1 - spread),
-    })
+    sketch.outline(lamp, half, radius, gold, alpha * (1 - spread))
   }
 
   half = vec2(number_width(total) * 0.4 + 0.35, 0.72)
   side: F32 = if lamp.x < middle.x { 1 } else { -1 }
   at = vec2(lamp.x + side * (half.x + 1), middle.y)
   sketch.box(at, half, 0.3, slate * 0.5, alpha: alpha)
-  sketch.add(Shape { form: :outline, at, half, rounding: 0.3, color: gold, alpha })
+  sketch.outline(at, half, 0.3, gold, alpha)
   sketch.number(total, at, 0.8, gold, alpha: alpha)
 }

@@ -7,7 +7,6 @@ pub const gold = srgb(0xffc845)
 pub const chalk = srgb(0xf4efe0)
 pub const ink = srgb(0x21160f)
 pub const steel = srgb(0xa9b4bd)
-pub const alarm = srgb(0xff4a3a)
 
 // Neighboring sizes get colors that are far apart.
 const carton_codes: List<Literal> = [

@@ -13,7 +13,8 @@ const primes: List<CartonSize> = [2, 3, 5, 7, 11, 13, 17, 19, 23, 29]
 // The primes hang under the board, as a hint.
 pub fn add_bunting(edit sketch: Sketch, places: Layout, time: F32) {
   for index, prime in primes {
-    nail = places.board.top_left + places.board.size * vec2((F32(index) + 0.5) / F32(primes.size), 1)
+    nail =
+      places.board.top_left + places.board.size * vec2((F32(index) + 0.5) / F32(primes.size), 1)
     tag = nail + direction(pi / 2 + sin(time * 1.3 + F32(index) * 2) * 0.1) * 0.33
     sketch.line(nail + vec2(0, 0.07), tag, 0.008, chalk * 0.5)
     sketch.block(tag, vec2(0.15, 0.15), 0.15, carton_color(prime) * 0.42)
@@ -54,7 +55,9 @@ pub fn add_confetti(edit sketch: Sketch, places: Layout, age: F32) {
     if fallen <= 0 or fallen >= 1 { continue }
     spin = age * (3 + random(scrap + 600) * 4) + F32(scrap)
     sketch.add(Shape {
-      at: camera.top_left + camera.size * vec2(random(scrap + 900), fallen) + vec2(sin(spin / 2) * 0.2, 0),
+      at: camera.top_left
+        + camera.size * vec2(random(scrap + 900), fallen)
+        + vec2(sin(spin / 2) * 0.2, 0),
       half: vec2(0.065, 0.01 + abs(sin(spin)) * 0.03),
       facing: direction(spin / 3),
       color: carton_color(2 + scrap % 12),

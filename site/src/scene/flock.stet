@@ -3,14 +3,24 @@ import shading { Rgb, Vec2, abs, exp, floor, fract, random, saturate, sin, smoot
 import ./hen { Hen }
 import ./layout { Area, Layout }
 
-const plumages: List<Rgb> = [srgb(0xc9682e), srgb(0xf3e6cf), srgb(0x8d93a3), srgb(0xe6b35a), srgb(0xa8472a)]
+const plumages: List<Rgb> = [
+  srgb(0xc9682e), srgb(0xf3e6cf), srgb(0x8d93a3), srgb(0xe6b35a), srgb(0xa8472a),
+]
 
 // They have no state, since the time alone says where each one is. `delight` goes from 0 to 1.
 pub fn onlookers(places: Layout, time: F32, delight: F32) -> List<Hen> {
   hens = List.filled_by(plumages.size, index => {
-    by_wall = Area { top_left: vec2(places.board.top_left.x + places.board.size.x * (F32(index) + 0.2) / 3, places.wall_foot + 0.2), size: vec2(2.8, 0) }
+    by_wall = Area {
+      top_left: vec2(
+        places.board.top_left.x + places.board.size.x * (F32(index) + 0.2) / 3,
+        places.wall_foot + 0.2,
+      ),
+      size: vec2(2.8, 0),
+    }
+
     stroller(index, if index < 3 { by_wall } else { places.yard }, time, delight)
   })
+
   hens.sorted_by(hen => (hen.feet.y * 100).to_int_clamped())
 }
 

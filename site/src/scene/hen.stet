@@ -38,20 +38,34 @@ pub fn Hen.add_to(self, edit sketch: Sketch) {
 
   for feather in 0..3 {
     angle = 3.55 + F32(feather) * 0.33 + @peck * 0.3
-    sketch.add(@oval(vec2(-0.14, -0.33) + direction(angle) * 0.16, vec2(0.16, 0.065), angle, @plumage * 0.7))
+    sketch.add(
+      @oval(vec2(-0.14, -0.33) + direction(angle) * 0.16, vec2(0.16, 0.065), angle, @plumage * 0.7)
+    )
   }
 
   sketch.add(@oval(vec2(0, -0.3), vec2(0.27, 0.2), 3.3 + @peck * 0.3, @plumage))
   @add_head(edit sketch, vec2(0.18, -0.57).mix(vec2(0.34, -0.14), @peck))
   wing = 3.1 + @flap * 1.3
-  sketch.add(@oval(vec2(0.08, -0.31) + direction(wing) * (0.12 + @flap * 0.08), vec2(0.17, 0.1), wing, @plumage * 0.8))
+  sketch.add(
+    @oval(
+      vec2(0.08, -0.31) + direction(wing) * (0.12 + @flap * 0.08),
+      vec2(0.17, 0.1),
+      wing,
+      @plumage * 0.8,
+    )
+  )
 }
 
 fn Hen.add_head(self, edit sketch: Sketch, head: Vec2) {
   sketch.line(@point(vec2(0.13, -0.38)), @point(head), 0.075, @plumage * 0.85)
-  for lobe in 0..3 { sketch.disc(@point(head + direction(4.2 + F32(lobe) * 0.5) * 0.11), 0.038, comb) }
+  for lobe in 0..3 {
+    sketch.disc(@point(head + direction(4.2 + F32(lobe) * 0.5) * 0.11), 0.038, comb)
+  }
+
   sketch.disc(@point(head + vec2(0.08, 0.085)), 0.032, comb)
-  sketch.add(@oval(head + direction(0.15 + @peck * 0.7) * 0.12, vec2(0.06, 0.028), 0.15 + @peck * 0.7, horn))
+  sketch.add(
+    @oval(head + direction(0.15 + @peck * 0.7) * 0.12, vec2(0.06, 0.028), 0.15 + @peck * 0.7, horn)
+  )
   sketch.disc(@point(head), 0.098, @plumage)
   sketch.disc(@point(head + vec2(0.035, -0.015)), 0.03, shading.white)
   sketch.disc(@point(head + vec2(0.04, -0.015)), 0.019, ink)

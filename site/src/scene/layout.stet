@@ -30,7 +30,10 @@ pub fn Layout.new(aspect: F32) -> Layout {
     board: Area { top_left: board_corner, size: vec2(size.x - 0.7, board_foot - board_corner.y) },
     wall_foot: board_foot + 0.6,
     heap: if is_wide { vec2(-2.4, 3.1) } else { vec2(2.2, -1.2) },
-    yard: Area { top_left: if is_wide { vec2(-4.2, 4.7) } else { vec2(6, -1.4) }, size: vec2(3.5, 0.4) },
+    yard: Area {
+      top_left: if is_wide { vec2(-4.2, 4.7) } else { vec2(6, -1.4) },
+      size: vec2(3.5, 0.4),
+    },
   }
 }
 

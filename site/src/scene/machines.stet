@@ -31,7 +31,7 @@ pub fn add_fixtures(edit sketch: Sketch, floor: Floor) {
 fn add_bay(edit sketch: Sketch, at: Vec2) {
   half = vec2(0.49, 0.49)
   sketch.block(at, half, 0.08, steel * 0.2)
-  sketch.add(Shape { form: :outline, at, half, rounding: 0.08, color: gold })
+  sketch.outline(at, half, 0.08, gold, 1)
   for corner in 0..4 {
     sketch.disc(at + direction((F32(corner) + 0.5) * tau / 4) * 0.54, 0.035, steel)
   }

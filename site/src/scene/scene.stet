@@ -2,7 +2,7 @@
 import browser
 import gpu
 import graphics { Frame, RenderPass, Texture }
-import shading { Quad, black, smoothstep, vec2 }
+import shading { Quad, Vec2, black, smoothstep, vec2 }
 import ../game { Game }
 import ../grid { Spot, hopper }
 import ./barn
@@ -18,8 +18,12 @@ import ./lattice { Lattice }
 import ./layout { Layout, center_of }
 import ./machines
 import ./piles
+import ./pointing
 import ./shapes { Shape }
 import ./sketch { Sketch }
+
+// The square and the total that a person is pointing at, and the square that the advice is about.
+pub data Marks { cursor: Spot?, total: Int?, beacon: Spot? }
 
 // Nothing here affects the game, so a new scene can take over if the GPU is lost.
 pub type Scene {
@@ -32,7 +36,12 @@ pub type Scene {
 }
 
 pub fn Scene.new(game: Game) -> Scene {
-  Scene { numerals: digits.draw_atlas(), lamps: Lamps(game.field), president: flock.president(center_of(hopper)), places: Layout(2) }
+  Scene {
+    numerals: digits.draw_atlas(),
+    lamps: Lamps(game.field),
+    president: flock.president(center_of(hopper)),
+    places: Layout(2),
+  }
 }
 
 // `work_site` is the square where the club is laying a belt.
@@ -42,12 +51,21 @@ pub fn Scene.advance(edit self, game: Game, work_site: Spot?, seconds: F32) {
 
   // With no work to do, the president waits by the wall until the nest is free.
   is_nest_free = game.stock.stations[hopper].load.loose == 0
-  roost = if is_nest_free { @places.heap + vec2(0, 0.2) } else { vec2(@places.heap.x - 1.5, @places.wall_foot + 0.9) }
+  roost = if is_nest_free {
+    @places.heap + vec2(0, 0.2)
+  } else {
+    vec2(@places.heap.x - 1.5, @places.wall_foot + 0.9)
+  }
+
   flock.fly(edit @president, work_site.map(center_of) else roost, seconds, @time)
 }
 
+pub fn Scene.total_at(self, point: Vec2, game: Game) -> Int? {
+  Lattice(@places.board, game.field.limit).total_at(point, game.field)
+}
+
 // `phase` goes from 0 to 1 while the latest tick's moves are played out.
-pub fn Scene.draw(edit self, canvas: HTMLCanvasElement, game: Game, phase: F32) {
+pub fn Scene.draw(edit self, canvas: HTMLCanvasElement, game: Game, phase: F32, marks: Marks) {
   frame = Frame.new(canvas)
   @places = Layout(F32(frame.width) / F32(frame.height))
   @pixel_size = @places.camera.size.y / F32(frame.height)
@@ -61,6 +79,11 @@ pub fn Scene.draw(edit self, canvas: HTMLCanvasElement, game: Game, phase: F32) 
     @layer(edit pass, (edit sketch) => @add_background(edit sketch, game))
     @draw_floor(edit pass, game, phase)
     @layer(edit pass, (edit sketch) => @add_foreground(edit sketch, game))
+    @layer(edit pass, (edit sketch) => {
+      if marks.cursor is some(spot) { pointing.add_cursor(edit sketch, spot) }
+      if marks.beacon is some(spot) { pointing.add_beacon(edit sketch, spot, @time) }
+      if marks.total is some(total) { pointing.add_lens(edit sketch, game.field, cells, total) }
+    })
   })
 }
 
@@ -90,7 +113,14 @@ fn Scene.draw_floor(self, edit pass: RenderPass, game: Game, phase: F32) {
 }
 
 fn Scene.add_background(self, edit sketch: Sketch, game: Game) {
-  cheering: F32 = if game.answer() is not none { 7 } else if game.field.clues.is_empty() { 0 } else { 1.4 }
+  cheering: F32 = if game.answer() is not none {
+    7
+  } else if game.field.clues.is_empty() {
+    0
+  } else {
+    1.4
+  }
+
   delight = smoothstep(0, 0.2, @lamps.age) * smoothstep(cheering, cheering - 0.4, @lamps.age)
   fanfare.add_bunting(edit sketch, @places, @time)
   piles.add_nest(edit sketch, @places.heap, game.field.limit)

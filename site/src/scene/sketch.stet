@@ -17,6 +17,10 @@ pub fn Sketch.block(edit self, at: Vec2, half: Vec2, rounding: F32, color: Rgb) 
   @add(Shape { form: :block, at, half, rounding, color })
 }
 
+pub fn Sketch.outline(edit self, at: Vec2, half: Vec2, rounding: F32, color: Rgb, alpha: F32) {
+  @add(Shape { form: :outline, at, half, rounding, color, alpha })
+}
+
 pub fn Sketch.disc(edit self, at: Vec2, radius: F32, color: Rgb, alpha: F32 = 1) {
   @box(at, vec2(radius, radius), radius, color, alpha: alpha)
 }

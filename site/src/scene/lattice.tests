@@ -1,0 +1,21 @@
+import ../field { Clue, Total }
+import ./layout { Layout }
+
+test "every total has a place of its own on the board, in any window" {
+  limit: Total = each(70, 420, 8_000, 100_000)
+  (cells, totals) = (Lattice(Layout(each(0.55, 1.2, 2.3)).board, limit), Field(limit))
+  for total in 1..=limit {
+    expect cells.total_at(cells.position(F32(total)), totals) == total
+  }
+
+  expect cells.across(cells.position(F32(limit))) < 1
+  expect cells.total_at(vec2(3, 3), totals) is none
+}
+
+test "a lit lamp can be picked from nearby" {
+  var totals = Field(8_000)
+  totals.learn(Clue { size: 29, left_over: 1 })
+  totals.learn(Clue { size: 30, left_over: 1 })
+  cells = Lattice(Layout(2).board, 8_000)
+  expect cells.total_at(cells.position(871) + vec2(0.1, 0), totals) == 871
+}
