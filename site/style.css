@@ -40,6 +40,21 @@ main > footer { display: grid; grid-template-columns: minmax(0, 1fr); gap: 0.3re
 .boxed { color: #6fb9c4; }
 .leftover { color: #ffc845; }
 
+.toasts { --toasts-inset: auto 1rem 9.5rem auto; }
+
+.help ol { display: grid; gap: 0.35rem; padding-left: 1.3rem; list-style: decimal; }
+.help > * + * { margin-top: 0.8rem; }
+
 @media (max-width: 1500px) {
   .roomy-only { display: none; }
+}
+
+@media (max-width: 760px) {
+  .top-bar { --gap: 0.2rem 0.4rem; padding: 0.35rem 0.6rem; }
+  .top-bar h1 { position: absolute; clip-path: inset(50%); }
+  .evidence { order: 1; flex-basis: 100%; font-size: 0.8rem; }
+  main > footer { padding: 0.4rem 0.6rem; }
+  .status-line { flex-wrap: wrap; align-content: space-between; gap: 0 0.5rem; height: 5.6rem; }
+  .status-line p { flex-basis: 100%; font-size: 0.9rem; }
+  .ledger { flex: 1; width: 0; font-size: 0.7rem; }
 }

@@ -2,13 +2,14 @@ import widgets/toasts
 import widgets/tooltips
 import ./advice
 import ./controls { Shelf, TopBar }
+import ./keys
 import ./puzzles { puzzles }
 import ./readout { Ledger }
 import ./session
 import ./stage { Stage }
 
 view Page() {
-  <main class="dark">
+  <main class="dark" on.keydown={keys.press(event)}>
     <TopBar/>
     <Stage/>
     <footer><Status/><Shelf/></footer>
@@ -38,6 +39,8 @@ view Status() {
       <button class="primary small" on.click={session.open_puzzle(next)}>
         if next == session.club_night { "Back to club night" } else { "Next puzzle" }
       </button>
+    } else {
+      <button class="small" on.click={session.ask_for_belts()}>"Lay the belts for me"</button>
     }
     <Ledger tally={session.game.stock.tally()} is_counted={@is_counted}/>
   </div>

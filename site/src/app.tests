@@ -130,6 +130,8 @@ test "the hen lays the belts round a person's packers, and the riddle comes out"
 
   tab.click("Next puzzle")
   expect tab.texts(css(".lit, .clue")) == ["8,000 lit"]
+  tab.reload()
+  expect tab.texts(css("option")).filter(title => title.ends_with("✓")) == ["3. The old riddle ✓"]
 }
 
 test "the club counts a heap by itself, and goes on to another unless a person steps in" {
@@ -142,6 +144,42 @@ test "the club counts a heap by itself, and goes on to another unless a person s
   if steps_in { drag(tab, [(0, 0), (0, 1)]) }
   wait(3s)
   expect tab.texts(css(".lit")) == [if steps_in { "1 lit" } else { "100,000 lit" }]
+}
+
+test "a line can be built by the keyboard, and stands still while it's paused" {
+  set_time_limit(10m)
+  tab = open_barn()
+  tab.click("Try a puzzle")
+  for key in ["p", "f", "shift+right", "shift+right", "shift+right", "t"] { tab.press(key) }
+  wait(8s)
+  expect tab.texts(css(".lit, .clue")) == ["70 lit"]
+  tab.press("p")
+  wait(8s)
+  expect tab.has_text(css(".clue"), "4s leave")
+  tab.press("r")
+  expect tab.texts(css(".lit, .clue")) == ["70 lit"]
+}
+
+test "the game goes on from where it was when a lost GPU comes back" {
+  set_time_limit(10m)
+  tab = start_riddle(7)
+  fast_forward(tab)
+  tab.lose_gpu()
+  wait(8s)
+  draw_frame(tab)
+  expect tab.texts(css(".lit")) == ["105 lit"]
+  expect is_painted(color_at(tab, vec2(2.1, 0.1)), blue_of_fours)
+}
+
+test "the page fits a phone, and has its help there" {
+  set_time_limit(10m)
+  tab = open_tab("/")
+  tab.resize(390, 800)
+  expect not tab.overflows_horizontally(css("html"))
+  tab.click("How to play")
+  expect tab.is_visible("Count the heap from its leftovers")
+  tab.click("Got it")
+  expect not tab.is_visible("Count the heap from its leftovers")
 }
 
 test "a browser with no GPU is told so" {

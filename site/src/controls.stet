@@ -1,30 +1,33 @@
 // The bars of buttons above and below the barn.
 import icons { Icon }
+import ./help { Help }
+import ./progress
 import ./puzzles { puzzles }
 import ./readout { Evidence }
 import ./scene/colors { carton_css }
 import ./session { Tool }
 
 pub view TopBar() {
+  var shows_help = false
+
   <header class="row top-bar">
     <h1>"One Egg Left Over"</h1>
     <select
       aria-label="Puzzle"
       value={session.puzzle_number}
       on.change={session.open_puzzle(value)}
+      on.keydown={event.stop_propagation()}
     >
       <option value="{session.club_night}">"Club night"</option>
       for number, puzzle in puzzles key number {
-        <option value="{number + 1}">"{number + 1}. {puzzle.title}"</option>
+        tick = if progress.is_solved(number + 1) { " ✓" } else { "" }
+        <option value="{number + 1}">"{number + 1}. {puzzle.title}{tick}"</option>
       }
     </select>
     <Evidence totals={session.game.field}/>
     <div class="row end actions">
       <Action label="Undo" disabled={not session.history.can_undo()} on.click={session.undo_edit()}>
         <Icon name={icons.undo_2}/>
-      </Action>
-      <Action label="Lay the belts for me" on.click={session.ask_for_belts()}>
-        <Icon name={icons.route}/>
       </Action>
       <Action label="Pour again" on.click={session.sweep()}><Icon name={icons.rotate_ccw}/></Action>
       <Action label="Pause" aria-pressed={session.is_paused} on.click={session.toggle_pause()}>
@@ -33,8 +36,12 @@ pub view TopBar() {
       <Action label="Fast" aria-pressed={session.is_fast} on.click={session.toggle_fast()}>
         <Icon name={icons.fast_forward}/>
       </Action>
+      <Action label="How to play" on.click={@shows_help = true}>
+        <Icon name={icons.circle_question_mark}/>
+      </Action>
     </div>
   </header>
+  if @shows_help { <Help on.close={@shows_help = false}/> }
 }
 
 view Action(label: Str, children: view(), ...button) {

@@ -3,6 +3,7 @@ import browser
 import gpu
 import graphics
 import shading { Vec2, vec2 }
+import ./grid { Spot }
 import ./scene/layout { Layout, spot_under }
 import ./scene/scene { Marks, Scene }
 import ./session
@@ -17,7 +18,7 @@ var pointer: Vec2? = none
 // The total on the board that the pointer is over.
 pub var inspected: Int? = none
 
-live cursor = if @pointer is some(point) { spot_under(point) } else { none }
+pub live cursor = if @pointer is some(point) { spot_under(point) } else { none }
 
 live pace = if session.is_paused {
   0.0
@@ -31,6 +32,8 @@ fn point_of(event: PointerEvent) -> Vec2 {
   size = vec2(F32(max(event.width, 1.0)), F32(max(event.height, 1.0)))
   Layout(size.x / size.y).point_at(vec2(F32(event.x), F32(event.y)) / size)
 }
+
+pub fn move_cursor(spot: Spot) { @pointer = layout.center_of(spot) }
 
 // The right button erases, whichever tool is chosen.
 fn press(event: PointerEvent) {

@@ -1,0 +1,26 @@
+import widgets/dialog { Dialog }
+import widgets/shortcuts
+import ./keys
+
+pub view Help(on.close) {
+  <Dialog aria-label="How to play" class="help" on.close={on.close()}>
+    <h2>"Count the heap from its leftovers"</h2>
+    <ol>
+      <li>"Put a packer on a steel bay, and drag a belt to it from the copper hopper."</li>
+      <li>"When the whole heap has reached it, its remainder dims every total that disagrees."</li>
+      <li>"It passes on only full cartons. An unpacker spills them loose for the next packer."</li>
+      <li>
+        "The next packer needs the leftovers too. A second belt out of a packer carries those."
+      </li>
+      <li>
+        "Bays are few, and changing a packer pours the heap again. Pick sizes that share no factor."
+      </li>
+    </ol>
+    <p class="muted">
+      "Point at the board to see why a total is lit or dim. A right-click erases. "
+      "The arrow keys move over the floor, and lay a belt with Shift."
+    </p>
+    <shortcuts.Sheet commands={keys.commands}/>
+    <button class="primary" on.click={on.close()}>"Got it"</button>
+  </Dialog>
+}
