@@ -19,10 +19,10 @@ main { display: flex; flex-direction: column; height: 100dvh; min-height: 30rem;
 main > footer { display: grid; grid-template-columns: minmax(0, 1fr); gap: 0.3rem; padding: 0.5rem 1rem; }
 
 .shelf { --gap: 0.5rem; flex-wrap: nowrap; justify-content: center; white-space: nowrap; }
-.shelf button { flex: none; }
+.shelf > button { flex: none; }
 .shelf [aria-pressed="true"] { box-shadow: 0 0 0 2px #1b130e, 0 0 0 4px #fff6e4; }
-.sizes { --gap: 0.35rem; flex-wrap: nowrap; overflow-x: auto; padding: 5px; scrollbar-width: thin; }
-.carton { min-width: 2.2rem; padding-inline: 0; border: 0; color: #21160f; font-weight: 700; }
+.sizes { --gap: 0.3rem; flex-wrap: nowrap; overflow-x: auto; padding: 5px; scrollbar-width: thin; }
+.carton { flex: 0 1 auto; width: 2.3rem; min-width: 1.6rem; padding-inline: 0; border: 0; color: #21160f; font-weight: 700; }
 
 .evidence { --gap: 0.7rem; flex: 1 1 0; flex-wrap: nowrap; min-width: 0; overflow-x: auto; white-space: nowrap; scrollbar-width: none; }
 .lit, .counted { color: #ffc845; }
@@ -42,10 +42,11 @@ main > footer { display: grid; grid-template-columns: minmax(0, 1fr); gap: 0.3re
 
 .toasts { --toasts-inset: auto 1rem 9.5rem auto; }
 
+.help { width: 44rem; max-width: calc(100vw - 1.5rem); }
 .help ol { display: grid; gap: 0.35rem; padding-left: 1.3rem; list-style: decimal; }
 .help > * + * { margin-top: 0.8rem; }
 
-@media (max-width: 1500px) {
+@media (max-width: 1340px) {
   .roomy-only { display: none; }
 }
 

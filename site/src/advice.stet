@@ -34,7 +34,7 @@ pub fn advise(game: Game) -> Advice {
 pub fn while_building(game: Game) -> Advice {
   limit = game.field.limit.with_commas()
   Advice {
-    text: "Somewhere up to {limit} eggs, and nobody has counted them. The club is laying belts to see what each carton size leaves over.",
+    text: "How many eggs? Up to {limit}, with a lamp for each total. The leftovers will tell.",
   }
 }
 
@@ -49,7 +49,7 @@ pub fn verdict(totals: Field, total: Int) -> Text {
 
 table explain(refusal: Refusal) -> Str {
   :still_boxed     => "A packer takes only loose eggs. These cartons need an unpacker first."
-  :already_counted => "No egg is counted twice, so these can't go back to that packer."
+  :already_counted => "That packer may have had these eggs already. Mend the line, and pour again."
   :other_cartons   => "Cartons of two sizes can't share a square. Unpack some of them first."
 }
 

@@ -137,6 +137,14 @@ test "the hen lays the belts round a person's packers, and the riddle comes out"
 test "the club counts a heap by itself, and goes on to another unless a person steps in" {
   set_time_limit(10m)
   tab = open_barn()
+  cells = Lattice(layout_of(tab).board, 100_000)
+  draw_frame(tab)
+  expect count_along(
+    tab,
+    cells.area.top_left + 0.2,
+    cells.area.center(),
+    color => color.r > color.g,
+  ) == 20
   tab.click("Fast")
   expect becomes_true(20s, () => tab.texts(css(".lit")) == ["1 lit"])
 
@@ -158,6 +166,21 @@ test "a line can be built by the keyboard, and stands still while it's paused" {
   expect tab.has_text(css(".clue"), "4s leave")
   tab.press("r")
   expect tab.texts(css(".lit, .clue")) == ["70 lit"]
+}
+
+test "a second finger doesn't disturb the belt that the first is drawing" {
+  set_time_limit(10m)
+  tab = open_barn()
+  tab.click("Try a puzzle")
+  (start, stray, end) = (
+    pages.pixel_of(tab, vec2(0.5, 2.5)),
+    pages.pixel_of(tab, vec2(6.5, 4.5)),
+    pages.pixel_of(tab, vec2(2.5, 2.5)),
+  )
+  tab.finger_down(css("canvas"), start.0, start.1)
+  tab.finger_down(css("canvas"), stray.0, stray.1, finger: 2)
+  tab.finger_move(css("canvas"), end.0, end.1)
+  expect tab.has_text(css("p[role=status]"), "Pick a carton size")
 }
 
 test "the game goes on from where it was when a lost GPU comes back" {

@@ -27,7 +27,7 @@ pub fn layout_of(tab: BrowserTab) -> Layout {
 }
 
 // The pixel of the canvas that shows a point of the scene.
-fn pixel_of(tab: BrowserTab, point: Vec2) -> (F64, F64) {
+pub fn pixel_of(tab: BrowserTab, point: Vec2) -> (F64, F64) {
   bounds = tab.bounding_box(css("canvas"))
   camera = layout_of(tab).camera
   uv = (point - camera.top_left) / camera.size

@@ -1,14 +1,18 @@
 // The numbers of the puzzles that have been solved in this browser.
+import json { Json }
 import storage
 import ./session
 
-live solved = storage.slot("solved", List<Int>())
+data Solved { numbers: List<Int> = [] }
+Solved is Json
 
-pub fn is_solved(number: Int) -> Bool { @solved.value.has(number) }
+live solved = storage.slot("solved", Solved {})
+
+pub fn is_solved(number: Int) -> Bool { @solved.value.numbers.has(number) }
 
 task remember {
   run while session.game.answer() is not none and session.puzzle_number != session.club_night
 
   number = session.puzzle_number
-  @solved.change(it => if not it.has(number) { it.push(number) })
+  @solved.change(it => if not it.numbers.has(number) { it.numbers.push(number) })
 }

@@ -15,6 +15,9 @@ var screen: HTMLCanvasElement? = none
 var has_gpu: Bool? = none
 var pointer: Vec2? = none
 
+// While one finger is drawing, any others are ignored.
+var drawing_finger: Int? = none
+
 // The total on the board that the pointer is over.
 pub var inspected: Int? = none
 
@@ -37,14 +40,25 @@ pub fn move_cursor(spot: Spot) { @pointer = layout.center_of(spot) }
 
 // The right button erases, whichever tool is chosen.
 fn press(event: PointerEvent) {
+  if is_stray(event) { return }
+  @drawing_finger = event.id
   @pointer = point_of(event)
   if @cursor is some(spot) { session.press(spot, event.button == 2) }
 }
 
 fn follow(event: PointerEvent) {
+  if is_stray(event) { return }
   @pointer = point_of(event)
   if @cursor is some(spot) { session.drag_to(spot) }
 }
+
+fn lift(event: PointerEvent) {
+  if is_stray(event) { return }
+  @drawing_finger = none
+  session.release()
+}
+
+fn is_stray(event: PointerEvent) -> Bool { @drawing_finger is some(id) and id != event.id }
 
 // A browser may take its GPU away, as after a long sleep, and then have none for a while.
 task find_gpu {
@@ -92,8 +106,8 @@ pub view Stage() {
       on.mount={@screen = element}
       on.pointerdown={press(event)}
       on.pointermove={follow(event)}
-      on.pointerup={session.release()}
-      on.pointercancel={session.release()}
+      on.pointerup={lift(event)}
+      on.pointercancel={lift(event)}
       on.pointerleave={@pointer = none}
       on.contextmenu={event.prevent_default()}
     ></canvas>

@@ -35,7 +35,7 @@ pub fn add_cell(
   if totals.objection(total) is some(clue) {
     tint = carton_color(totals.clues[clue].size)
     dimming = if clue == totals.clues.size - 1 { progress } else { 1 }
-    (paper, pen) = (gold.mix(slate + tint * 0.025, dimming), ink.mix(tint * 0.24, dimming))
+    (paper, pen) = (gold.mix(slate + tint * 0.025, dimming), ink.mix(tint * 0.32, dimming))
   }
 
   sketch.box(at, size / 2 - size.y * 0.06, size.y * 0.25, paper)

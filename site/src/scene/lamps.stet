@@ -1,14 +1,15 @@
 // One lamp for each possible total. A new clue crosses the board as a wave, and puts lamps out.
 import gpu
 import graphics { RenderPass }
+import math { pi }
 import shading {
-  Quad, Rgb, Vec2, exp, mix, noise, random, saturate, sin, smoothstep, sqrt, srgb, vec2,
+  Quad, Rgb, Vec2, exp, fract, mix, noise, random, saturate, sin, smoothstep, sqrt, srgb, vec2,
 }
 import ../field { Clue, Field }
 import ./colors { carton_color, gold }
 import ./lattice { Lattice }
 
-const amber = srgb(0xffa93a)
+const amber = srgb(0xff8f3a)
 
 data Spark { at: Vec2 = Vec2.zero(), radius: F32 = 1, light: Rgb = shading.black }
 
@@ -56,12 +57,27 @@ fn lit_radius(lattice: Lattice, lit: F32) -> F32 {
   max(min(room * 0.24, 0.03 + room * 0.03), lattice.cell.y * 0.4).clamp(0, 0.09)
 }
 
+// What all of the lamps share in one frame. The radii are those of a lit lamp.
+data Mood {
+  lattice: Lattice,
+  clue_count: F32,
+  age: F32,
+  time: F32,
+  radius_before: F32,
+  radius: F32,
+}
+
 pub fn Lamps.shine(edit self, lattice: Lattice, time: F32, pixel_size: F32) {
-  (clue_count, age) = (F32(@clues.size), @age)
-  radii = vec2(lit_radius(lattice, @lit_before), lit_radius(lattice, @lit))
-  @items.each((_, edit lamp) => {
-    lamp.glow = lamp.spark(lattice, clue_count, age, radii, time).at_least(pixel_size * 0.8)
-  })
+  mood = Mood {
+    lattice,
+    clue_count: F32(@clues.size),
+    age: @age,
+    time,
+    radius_before: lit_radius(lattice, @lit_before),
+    radius: lit_radius(lattice, @lit),
+  }
+
+  @items.each((_, edit lamp) => { lamp.glow = lamp.spark(mood).at_least(pixel_size) })
 }
 
 pub fn Lamps.draw(self, edit pass: RenderPass) {
@@ -76,26 +92,55 @@ pub fn Lamps.draw(self, edit pass: RenderPass) {
   )
 }
 
-// `radii` are those of a lit lamp before the latest clue, and after it.
-fn Lamp.spark(self, lattice: Lattice, clue_count: F32, age: F32, radii: Vec2, time: F32) -> Spark {
-  at = lattice.position(@total)
-  progress = if clue_count == 0 { 1 } else { wave(age, lattice.across(at)) }
-  drift = noise(at * 0.8 + vec2(time * -0.35, time * 0.1))
-  twinkle = 0.95 + sin(time * (1 + @flicker * 2) + @flicker * 400) * 0.3
-  (ember, ember_radius) =
-    (@tint * (0.022 + @passed * 0.09), lattice.cell.y * (0.4 + min(@passed, 2) * 0.1))
+fn Lamp.spark(self, mood: Mood) -> Spark {
+  at = mood.lattice.position(@total)
+  progress = wave(mood.age, mood.lattice.across(at))
+  if mood.clue_count == 0 { return @in_full_field(at, mood) }
+  if @passed < mood.clue_count - 1 { return @ember(at, mood) }
 
-  // A full field is kept low, or it would be one sheet of light.
-  thinning = saturate(clue_count - 1 + progress)
-  burning =
-    (amber.mix(gold + 0.1, drift) * (0.85 + drift * 0.5)).mix(gold * 1.5 + 0.3, thinning) * twinkle
-  if @passed == clue_count {
-    Spark { at, radius: mix(radii.x, radii.y, progress), light: burning }
-  } else if @passed == clue_count - 1 {
-    flare = burning.mix(@tint * 2, smoothstep(0, 0.2, progress))
-    Spark { at, radius: mix(radii.x, ember_radius, progress), light: flare.mix(ember, progress) }
+  before = if mood.clue_count == 1 {
+    @in_full_field(at, mood)
   } else {
-    Spark { at, radius: ember_radius, light: ember }
+    @star(at, mood.radius_before, mood)
+  }
+
+  if @passed == mood.clue_count { return before.mix(@star(at, mood.radius, mood), progress) }
+  flare = before.mix(Spark { ..before, light: @tint * 2 }, smoothstep(0, 0.2, progress))
+  flare.mix(@ember(at, mood), progress)
+}
+
+fn Lamp.star(self, at: Vec2, radius: F32, mood: Mood) -> Spark {
+  twinkle = 0.95 + sin(mood.time * (1 + @flicker * 2) + @flicker * 400) * 0.3
+  Spark { at, radius, light: (gold * 1.5 + 0.2) * twinkle }
+}
+
+fn Lamp.ember(self, at: Vec2, mood: Mood) -> Spark {
+  Spark {
+    at,
+    radius: mood.lattice.cell.y * (0.4 + min(@passed, 2) * 0.1),
+    light: @tint * (0.022 + @passed * 0.09),
+  }
+}
+
+// Lamps that are too small to tell apart would make one flat sheet. So they burn low, and take
+// turns to swell.
+fn Lamp.in_full_field(self, at: Vec2, mood: Mood) -> Spark {
+  pitch = mood.lattice.cell.y
+  drift = noise(at * vec2(0.45, 0.9) + vec2(mood.time * -0.3, sin(at.x + mood.time * 0.4) * 0.5))
+  level = mix(0.16 + drift * drift * 0.6, 0.9 + drift * 0.6, smoothstep(0.02, 0.06, pitch))
+  resting = Spark { at, radius: pitch * 0.4, light: amber.mix(gold, drift) * level }
+
+  share = pitch * pitch * 130
+  turn = fract(@flicker + mood.time * share / 3) / share
+  swell = sin(saturate(turn) * pi)
+  resting.mix(@star(at, max(0.012 + drift * 0.02, pitch * 0.45), mood), swell * swell)
+}
+
+fn Spark.mix(self, other: Spark, amount: F32) -> Spark {
+  Spark {
+    at: @at,
+    radius: mix(@radius, other.radius, amount),
+    light: @light.mix(other.light, amount),
   }
 }
 
