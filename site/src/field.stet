@@ -20,6 +20,10 @@ pub type Field {
     @lit.has(total)
       == (1 <= total <= @limit and every clue in @clues { total % clue.size == clue.left_over })
   }
+  // None is listed twice, so the size of the list is how many are lit.
+  claim every later in 0..@lit.size {
+    every earlier in 0..later { @lit[earlier] < @lit[later] }
+  }
 
 pub fn Field.new(limit: Total) -> Field {
   claim result.limit == limit and result.clues.is_empty()

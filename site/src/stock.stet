@@ -55,6 +55,28 @@ pub fn Stock.ready_at(self, spot: Spot) -> Load {
 pub fn Stock.move(edit self, from: Spot, to: Spot, loose: Size, cartons: Size) -> Bool {
   claim @total == old @total
   claim result or identical(self, old self)
+  spec source = old @stations[from]
+  spec target = old @stations[to]
+  spec moved = loose + cartons * source.load.carton_size
+  claim if result {
+    @stations[from].load.eggs() == source.load.eggs() - moved
+      and @stations[to].load.eggs() == target.load.eggs() + moved
+  }
+
+  claim every other in 0..spot_count {
+    other == from or other == to or @stations[other] == old @stations[other]
+  }
+
+  // No egg's stage ever falls, and a packer counts just the eggs that rise to its own. So none is
+  // counted twice.
+  claim @stations[from].stage == source.stage and @stations[from].taken == source.taken
+  claim if result { @stations[to].stage >= source.stage }
+  claim if target.load.eggs() > 0 { @stations[to].stage >= target.stage }
+  claim if result and target.machine is :packer(_) {
+    @stations[to].taken == target.taken + moved
+      and @stations[to].stage > source.stage
+      and (target.taken == 0 or @stations[to].stage == target.stage)
+  }
 
   ready = @ready_at(from)
   load = Load { ..ready, loose, cartons }
