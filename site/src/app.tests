@@ -44,6 +44,23 @@ test "eggs ride the belts, and end up in a stack of cartons" {
   expect count_along(tab, vec2(5.1, 4.1), vec2(5.9, 4.7), is_eggshell) >= 3
 }
 
+test "eggs leap into the hopper and pile up where a belt ends, while the hens look on" {
+  set_time_limit(10m)
+  tab = open_barn()
+  tab.type("Puzzle", "4. The bakery's order")
+  drag(tab, [(0, 2), (0, 4)])
+  wait(10s)
+  draw_frame(tab)
+  expect count_along(tab, vec2(-0.5, 1.1), vec2(-0.2, 2.1), is_eggshell) >= 3
+  expect count_along(tab, vec2(0.9, 4.5), vec2(1, 4.75), is_eggshell) >= 3
+  expect is_gold(color_at(tab, vec2(7.5, 0.5)))
+
+  // The gray hen is the only thing along the foot of the wall that's more blue than red.
+  places = layout_of(tab)
+  left = vec2(places.board.top_left.x + places.board.size.x * 0.72, places.wall_foot - 0.08)
+  expect count_along(tab, left, left + vec2(3.2, 0), color => color.b > color.r) > 0
+}
+
 test "the board's lamps go out where they disagree with a remainder" {
   set_time_limit(10m)
   tab = open_barn()
@@ -124,6 +141,7 @@ test "the hen lays the belts round a person's packers, and the riddle comes out"
     at => is_gold(color_at(tab, at))
   )
   cells = Lattice(layout_of(tab).board, 420)
+  expect not is_gold(color_at(tab, vec2(2.98, -0.06))) and is_gold(color_at(tab, vec2(4.97, 2.94)))
   zero = vec2(cells.position(301).x - 2.38, cells.area.center().y)
   expect is_gold(color_at(tab, zero + vec2(0.23, 0))) and not is_gold(color_at(tab, zero))
   expect color_at(tab, vec2(-2.26, 2.76)).b > 220
