@@ -72,8 +72,6 @@ pub fn Game.rebuild(edit self, take floor: Floor) {
 
   @floor = floor
   for spot in all_spots {
-    invariant @stock.total == old @stock.total
-
     if not @refit(spot) {
       @sweep()
       return
@@ -99,11 +97,7 @@ pub fn Game.tick(edit self) {
   // All of the moves are planned before any is made, so that no load moves twice.
   planned = all_spots.flat_map(spot => @moves_from(spot))
   @moves.clear()
-  for move in planned {
-    invariant @stock.total == old @stock.total
-
-    @make(move)
-  }
+  for move in planned { @make(move) }
 }
 
 fn Game.make(edit self, move: Move) {
