@@ -109,6 +109,7 @@ test "one egg left over holds back the second clue, until a chute brings it" {
   expect tab.has_text(css("p[role=status]"), "Packer 7 is 1 egg short of the whole heap.")
   draw_frame(tab)
   expect is_eggshell(color_at(tab, vec2(2.36, 0.42)))
+  expect not is_eggshell(color_at(tab, vec2(2.64, 0.42)))
   expect count_along(tab, vec2(2.5, 1.1), vec2(2.5, 1.35), color => color.b > 200) > 0
 
   draw_riddle_chute(tab)
