@@ -169,7 +169,7 @@ test "the club counts a heap by itself, and goes on to another unless a person s
 
   steps_in = each(false, true)
   if steps_in { drag(tab, [(0, 0), (0, 1)]) }
-  wait(3s)
+  wait(10s)
   expect tab.texts(css(".lit")) == [if steps_in { "1 lit" } else { "100,000 lit" }]
 }
 

@@ -23,9 +23,10 @@ pub var inspected: Int? = none
 
 pub live cursor = if @pointer is some(point) { spot_under(point) } else { none }
 
+// Nothing is hurried once the heap is counted, or the club would move on before its answer shows.
 live pace = if session.is_paused {
   0.0
-} else if session.is_fast {
+} else if session.is_fast and session.game.answer() is none {
   fast_ticks_per_second
 } else {
   ticks_per_second

@@ -1,12 +1,12 @@
 // The eggs that are standing still, which are the heap and whatever has run out of belt.
 import math { tau }
-import shading { Vec2, direction, random, sqrt, srgb, vec2 }
+import shading { Vec2, direction, random, sign, sqrt, srgb, vec2 }
 import ../game { Game }
 import ../grid { Spot, all_spots, hopper }
 import ../station { Load }
 import ./cartons { add_stack }
 import ./eggs { Pile, egg_radius }
-import ./layout { center_of }
+import ./layout { center_of, floor_size }
 import ./sketch { Sketch }
 
 const straw = srgb(0xdcb257)
@@ -41,12 +41,14 @@ pub fn loose_piles(game: Game) -> List<Pile> {
   })
 }
 
-// A packer's own stack stands at its corner, clear of its window.
+// A packer's own stack stands off the corner that faces the middle of the floor, clear of its
+// window.
 pub fn add_stacks(edit sketch: Sketch, game: Game) {
   for spot in all_spots {
     load = resting(game, spot)
     is_packer = game.floor.tiles[spot].machine is :packer(_)
-    at = center_of(spot) + (if is_packer { vec2(0.55, 0.55) } else { Vec2.zero() })
+    inward = (floor_size / 2 + 0.1 - center_of(spot)).map(sign)
+    at = center_of(spot) + (if is_packer { inward * 0.92 } else { Vec2.zero() })
     add_stack(edit sketch, at, load.cartons, load.carton_size)
   }
 }

@@ -78,10 +78,10 @@ pub fn Scene.draw(edit self, canvas: HTMLCanvasElement, game: Game, phase: F32, 
     @draw_board(edit pass, game, cells)
     @layer(edit pass, (edit sketch) => @add_background(edit sketch, game))
     @draw_floor(edit pass, game, phase)
-    @layer(edit pass, (edit sketch) => @add_foreground(edit sketch, game))
     @layer(edit pass, (edit sketch) => {
       if marks.cursor is some(spot) { pointing.add_cursor(edit sketch, spot) }
       if marks.beacon is some(spot) { pointing.add_beacon(edit sketch, spot, @time) }
+      @add_foreground(edit sketch, game)
       if marks.total is some(total) { pointing.add_lens(edit sketch, game.field, cells, total) }
     })
   })
