@@ -88,11 +88,16 @@ pub fn place(tab: BrowserTab, tool: Str, column: Int, row: Int) {
   drag(tab, [(column, row)])
 }
 
-// The old riddle always has 301 eggs. This packs them in fours and then in `second`s, with no
-// chute.
-pub fn start_riddle(second: Int) -> BrowserTab {
+// The old riddle always has 301 eggs.
+pub fn open_riddle() -> BrowserTab {
   tab = open_barn()
   tab.type("Puzzle", "3. The old riddle")
+  tab
+}
+
+// This packs the riddle's eggs in fours and then in `second`s, with no chute.
+pub fn start_riddle(second: Int) -> BrowserTab {
+  tab = open_riddle()
   place(tab, "Packer of 4", 2, 0)
   place(tab, "Packer of {second}", 4, 3)
   place(tab, "Unpacker", 4, 0)

@@ -1,0 +1,60 @@
+// A person and the hen, who share the floor of the old riddle.
+import shading { vec2 }
+import test_tabs { BrowserTab, css, wait }
+import ./pages { color_at, draw_frame, fast_forward, is_painted, open_riddle }
+
+with test_tabs
+
+const button = "Lay the belts for me"
+
+// These are in the order of the hen's line.
+const riddle_bays: List<(Int, Int)> = [(2, 0), (4, 3), (8, 0), (10, 3)]
+
+const solved: List<Text> = ["1 lit", "4s leave 1", "7s leave 0", "3s leave 1", "5s leave 1"]
+
+fn put_sizes(tab: BrowserTab, sizes: [Int]) {
+  for index, size in sizes {
+    pages.place(tab, "Packer of {size}", riddle_bays[index].0, riddle_bays[index].1)
+  }
+}
+
+fn evidence(tab: BrowserTab) -> List<Text> { tab.texts(css(".lit, .clue")) }
+
+fn evidence_at_rest(tab: BrowserTab) -> List<Text> {
+  fast_forward(tab)
+  evidence(tab)
+}
+
+// Whether the picture has the colors of 4, 7, 3 and 5 on the bays.
+fn shows_packers(tab: BrowserTab) -> Bool {
+  draw_frame(tab)
+  for index, paint in [0x5aa9f0, 0x9d8cf5, 0xc9cc52, 0xf277a4] {
+    (column, row) = riddle_bays[index]
+    if not is_painted(color_at(tab, vec2(F32(column), F32(row)) + 0.1), paint) { return false }
+  }
+
+  true
+}
+
+test "asking twice keeps the chosen packers, and the empty bays get the smallest carton" {
+  set_time_limit(10m)
+  tab = open_riddle()
+  put_sizes(tab, [4, 7])
+  tab.double_click(button)
+  expect evidence_at_rest(tab) == ["15 lit", "4s leave 1", "7s leave 0", "2s leave 1", "2s leave 1"]
+}
+
+test "the packers stay in view while she works, and when a belt stops her" {
+  set_time_limit(10m)
+  tab = open_riddle()
+  put_sizes(tab, [4, 7, 3, 5])
+  tab.click(button)
+  wait(2s)
+  expect shows_packers(tab)
+
+  pages.drag(tab, [(0, 3), (1, 3)])
+  expect evidence_at_rest(tab) == ["105 lit", "4s leave 1"]
+  expect shows_packers(tab)
+  tab.click(button)
+  expect evidence_at_rest(tab) == solved
+}
