@@ -1,6 +1,9 @@
 // The club's hen, who lays out a line one square at a time, just ahead of the eggs.
 import ./floor { Floor }
-import ./grid { Spot, heading_toward, hopper }
+import ./game { Game }
+import ./grid { Spot, heading_toward, hopper, spot_count }
+import ./plan
+import ./puzzles { Puzzle }
 import ./station { Machine }
 
 // `machine` goes on `to` before the belt does, so that no egg slips past it.
@@ -32,11 +35,35 @@ pub fn Builder.new(goal: Floor) -> Builder {
   Builder { chores }
 }
 
+spec fn keeps_packers(before: Floor, after: Floor) -> Bool {
+  every spot in 0..spot_count {
+    if before.tiles[spot].machine is :packer(size) { after.tiles[spot].machine == :packer(size) }
+  }
+}
+
+// Clears the way for a puzzle's line, and returns the hen who'll lay it. She gives any empty bay
+// the smallest carton, so the choice of sizes is still the player's.
+pub fn start_afresh(edit game: Game, puzzle: Puzzle) -> Builder {
+  claim keeps_packers(old game.floor, game.floor)
+
+  bays = game.floor.bays()
+  var goal = plan.built_floor(puzzle.plan, List.filled(bays.size, puzzle.sizes[0]))
+  for bay in bays {
+    if game.floor.tiles[bay].machine is :packer(size) { goal.place(bay, :packer(size)) }
+  }
+
+  game.rebuild(plan.bare_floor(puzzle.plan))
+  game.sweep()
+  Builder(goal)
+}
+
 // The square that she'll work on next, unless she has finished.
 pub fn Builder.spot(self) -> Spot? { @chores.get(@done)?.to }
 
 // Her first step lays two squares, which gives her a lead.
 pub fn Builder.work(edit self, edit floor: Floor) {
+  claim keeps_packers(old floor, floor)
+
   squares = if @done == 0 { 2 } else { 1 }
   for _ in 0..squares {
     chore = @chores.get(@done) else return

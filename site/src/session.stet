@@ -82,20 +82,10 @@ pub fn tick() {
   if is_round_over { next_round() }
 }
 
-// The hen lays the line afresh. She keeps the packers that were chosen, and gives any empty bay the
-// smallest carton, so the choice of sizes is still the player's.
 pub fn ask_for_belts() {
   take_over()
-  bays = @game.floor.bays()
-  var goal = plan.built_floor(@puzzle.plan, List.filled(bays.size, @puzzle.sizes[0]))
-  for bay in bays {
-    if @game.floor.tiles[bay].machine is :packer(size) { goal.place(bay, :packer(size)) }
-  }
-
   @history.record(@game.floor)
-  @game.rebuild(plan.bare_floor(@puzzle.plan))
-  @game.sweep()
-  @hen = Builder(goal)
+  @hen = builder.start_afresh(edit @game, @puzzle)
 }
 
 // The club steps back as soon as a person lays a hand on the floor.
