@@ -6,7 +6,7 @@ import ./plan
 import ./puzzles { Puzzle }
 import ./station { Machine }
 
-// `machine` goes on `to` before the belt does, so that no egg slips past it.
+// `machine` goes on `to` before the belt does, so that no egg slips past it. A packer that's there already stays.
 data Chore { from: Spot, to: Spot, machine: Machine }
 
 pub type Builder { chores: List<Chore>, done: Size = 0 }
@@ -46,15 +46,9 @@ spec fn keeps_packers(before: Floor, after: Floor) -> Bool {
 pub fn start_afresh(edit game: Game, puzzle: Puzzle) -> Builder {
   claim keeps_packers(old game.floor, game.floor)
 
-  bays = game.floor.bays()
-  var goal = plan.built_floor(puzzle.plan, List.filled(bays.size, puzzle.sizes[0]))
-  for bay in bays {
-    if game.floor.tiles[bay].machine is :packer(size) { goal.place(bay, :packer(size)) }
-  }
-
-  game.rebuild(plan.bare_floor(puzzle.plan))
+  game.rebuild(game.floor.packers_only())
   game.sweep()
-  Builder(goal)
+  Builder(plan.built_floor(puzzle.plan, List.filled(game.floor.bays().size, puzzle.sizes[0])))
 }
 
 // The square that she'll work on next, unless she has finished.
@@ -67,7 +61,7 @@ pub fn Builder.work(edit self, edit floor: Floor) {
   squares = if @done == 0 { 2 } else { 1 }
   for _ in 0..squares {
     chore = @chores.get(@done) else return
-    floor.place(chore.to, chore.machine)
+    if floor.tiles[chore.to].machine is not :packer(_) { floor.place(chore.to, chore.machine) }
     floor.link(chore.from, heading_toward(chore.from, chore.to))
     @done += 1
   }

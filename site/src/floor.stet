@@ -97,6 +97,15 @@ pub fn Floor.erase(edit self, spot: Spot) {
   for heading in Heading.all { @unlink(spot, heading) }
 }
 
+// The floor with its belts and unpackers taken up.
+pub fn Floor.packers_only(self) -> Floor {
+  tiles = @tiles.map(tile => Tile {
+    ground: tile.ground,
+    machine: if tile.machine is :packer(_) { tile.machine } else { :belt },
+  })
+  Floor { tiles }
+}
+
 fn Floor.unlink(edit self, spot: Spot, heading: Heading) {
   if neighbor(spot, heading) is some(other) { @tiles[other].close(heading.reversed()) }
 }
