@@ -58,3 +58,38 @@ test "the packers stay in view while she works, and when a belt stops her" {
   tab.click(button)
   expect evidence_at_rest(tab) == solved
 }
+
+test "she finishes her line with the sizes that are chosen while she works" {
+  set_time_limit(10m)
+  tab = open_riddle()
+  tab.click(button)
+  wait(2s)
+  put_sizes(tab, [4, 7, 3, 5])
+  expect shows_packers(tab)
+  expect evidence_at_rest(tab) == solved
+  expect tab.is_visible("One total is left lit. The heap has exactly 301 eggs!")
+}
+
+test "changing a packer that has had eggs pours the heap again, and she goes on" {
+  set_time_limit(10m)
+  tab = open_riddle()
+  put_sizes(tab, [6, 7, 3, 5])
+  tab.click(button)
+  wait(5s)
+  expect tab.attribute(css(".shares .boxed"), "style") != "flex-grow: 0;"
+  put_sizes(tab, [4])
+  expect tab.attribute(css(".shares .boxed"), "style") == "flex-grow: 0;"
+  expect evidence_at_rest(tab) == solved
+}
+
+test "she isn't stopped by a packer's own size, or by a tap that's refused" {
+  set_time_limit(10m)
+  tab = open_riddle()
+  put_sizes(tab, [4, 7, 3, 5])
+  tab.click(button)
+  wait(2s)
+  put_sizes(tab, [4])
+  pages.place(tab, "Packer of 4", 0, 0)
+  expect tab.is_visible("A packer needs one of the steel bays.")
+  expect evidence_at_rest(tab) == solved
+}
