@@ -6,7 +6,8 @@ import ./plan
 import ./puzzles { Puzzle }
 import ./station { Machine }
 
-// `machine` goes on `to` before the belt does, so that no egg slips past it. A packer that's there already stays.
+// `machine` goes on `to` before the belt does, so that no egg slips past it. A packer that's there
+// already stays.
 data Chore { from: Spot, to: Spot, machine: Machine }
 
 pub type Builder { chores: List<Chore>, done: Size = 0 }

@@ -93,3 +93,39 @@ test "she isn't stopped by a packer's own size, or by a tap that's refused" {
   expect tab.is_visible("A packer needs one of the steel bays.")
   expect evidence_at_rest(tab) == solved
 }
+
+fn is_working(tab: BrowserTab) -> Bool { tab.has_text(css("p[role=status]"), "How many eggs?") }
+
+// A real tap lasts a while, and the pointer may stir before it's lifted.
+fn slow_tap(tab: BrowserTab, square: (Int, Int), length: Duration, stirs: Bool) {
+  corner = vec2(F32(square.0), F32(square.1))
+  pages.point_at(tab, corner + 0.5)
+  tab.pointer_down()
+  wait(length)
+  if stirs { pages.point_at(tab, corner + 0.6) }
+  tab.pointer_up()
+}
+
+// A tab is slow to open, so all of the rounds are drawn in one.
+test "whatever is tapped with a size, and when, every bay ends with its true remainder" {
+  set_time_limit(10m)
+  tab = open_riddle()
+  var rng = random.new(301)
+  for _ in 0..8 {
+    var sizes = [2, 2, 2, 2]
+    tab.click(button)
+    while is_working(tab) {
+      anywhere = (rng.below(grid.columns), rng.below(grid.rows))
+      square = if rng.chance(0.75) { riddle_bays[rng.below(4)] } else { anywhere }
+      size = 2 + rng.below(6)
+      tab.click("Packer of {size}")
+      slow_tap(tab, square, 500ms * rng.below(4), rng.chance(0.5))
+      if riddle_bays.find(square) is some(bay) { sizes[bay] = size }
+      wait(500ms * rng.below(4))
+    }
+
+    expect evidence_at_rest(tab)[1..] == sizes.map(size => "{size}s leave {301 % size}")
+    tab.type("Puzzle", "2. Market day")
+    tab.type("Puzzle", "3. The old riddle")
+  }
+}
