@@ -38,6 +38,9 @@ pub var history = History<Floor>.new(max_steps: 200)
 pub live hint = if @hen.spot() is none { advise(@game) } else { advice.while_building(@game) }
 var drag: Stroke? = none
 
+// What a tap could have taken off its square, at the moment when it was pressed.
+var removable_at_press: Machine? = none
+
 fn dice() -> Rng { random.new(Random.below(1_000_000_000)) }
 
 fn new_game(chosen: Puzzle) -> Game {
@@ -88,7 +91,7 @@ pub fn ask_for_belts() {
   @hen = builder.start_afresh(edit @game, @puzzle)
 }
 
-// The club steps back as soon as a person lays a hand on the floor.
+// The club and the hen step back, and leave the floor to the person.
 fn take_over() {
   @host = none
   @hen = Builder.idle()
@@ -99,29 +102,45 @@ pub fn choose(chosen: Tool) { @tool = chosen }
 pub fn toggle_fast() { @is_fast = not @is_fast }
 pub fn toggle_pause() { @is_paused = not @is_paused }
 
+// Any touch takes over from the club. In a puzzle, the hen waits to see what the press turns into.
 pub fn press(spot: Spot, is_erasing: Bool) {
-  take_over()
+  if @puzzle_number == club_night { take_over() }
   @drag = Stroke(@game.floor, spot, is_erasing or @tool == :eraser)
+  @removable_at_press = removable_at(spot)
   drag_to(spot)
 }
 
 pub fn drag_to(spot: Spot) {
   if edit @drag is some(held) {
+    held.catch_up(@game.floor)
     held.reach(spot)
-    @game.rebuild(held.result())
+    if held.has_drawn() {
+      take_over()
+      @game.rebuild(held.result())
+    }
   }
 }
 
 pub fn release() {
-  finished = @drag.take() else return
+  var finished = @drag.take() else return
+  finished.catch_up(@game.floor)
   if finished.tapped() is some(spot) and @tool is :place(machine) { place(spot, machine) }
   if @game.floor != finished.before { @history.record(finished.before) }
 }
 
-// Tapping a machine with its own tool takes it off again.
+// No tap takes a packer off while the hen works.
+fn removable_at(spot: Spot) -> Machine? {
+  machine = @game.floor.tiles[spot].machine
+  if machine is :packer(_) and @hen.spot() is not none { none } else { machine }
+}
+
+// Tapping a machine with its own tool takes it off again. The hen may reach the square or finish in
+// the middle of a tap, so both of its ends have to agree.
 fn place(spot: Spot, machine: Machine) {
+  takes_off = @removable_at_press == machine and removable_at(spot) == machine
   var changed = @game.floor
-  if changed.place(spot, if changed.tiles[spot].machine == machine { :belt } else { machine }) {
+  if changed.place(spot, if takes_off { :belt } else { machine }) {
+    if machine is not :packer(_) { take_over() }
     @game.rebuild(changed)
   } else if machine is :packer(_) {
     toasts.show("A packer needs one of the steel bays.", duration: 3s)

@@ -125,7 +125,86 @@ test "whatever is tapped with a size, and when, every bay ends with its true rem
     }
 
     expect evidence_at_rest(tab)[1..] == sizes.map(size => "{size}s leave {301 % size}")
-    tab.type("Puzzle", "2. Market day")
-    tab.type("Puzzle", "3. The old riddle")
+
+    // Leaving the puzzle and coming back gives a bare floor.
+    for number in ["2", "3"] { tab.type("Puzzle", number) }
   }
+}
+
+test "a tap that began while she worked takes no packer off, though a later one does" {
+  set_time_limit(10m)
+  tab = open_riddle()
+  put_sizes(tab, [4, 7, 3, 5])
+  tab.click(button)
+  slow_tap(tab, (10, 3), 20s, true)
+  expect not is_working(tab)
+  expect evidence_at_rest(tab) == solved
+
+  pages.drag(tab, [(10, 3)])
+  expect evidence_at_rest(tab) == ["5 lit", "4s leave 1", "7s leave 0", "3s leave 1"]
+}
+
+table Touch    | stops_her: Bool {
+  belt         | true
+  erasure      | true
+  unpacker     | true
+  undo         | true
+  blocked_belt | false
+  on_bale      | false
+  size_by_key  | false
+  pour_again   | false
+}
+
+test "a belt, an erasure, an unpacker and Undo stop her, but not if they're refused" {
+  set_time_limit(10m)
+  tab = open_riddle()
+  for touch in Touch.all {
+    tab.click(button)
+    wait(2s)
+    match touch {
+      :belt => pages.drag(tab, [(0, 3), (1, 3)])
+      :erasure => pages.place(tab, "Eraser", 3, 0)
+      :unpacker => pages.place(tab, "Unpacker", 0, 0)
+      :undo => tab.click("Undo")
+      :blocked_belt => pages.drag(tab, [(0, 3), (0, 4)])
+      :on_bale => pages.place(tab, "Unpacker", 0, 4)
+      :size_by_key => {
+        tab.click("Packer of 7")
+        pages.point_at(tab, vec2(4.5, 3.5))
+        tab.press("t")
+      }
+      :pour_again => tab.click("Pour again")
+    }
+
+    expect (touch, is_working(tab)) == (touch, not touch.stops_her)
+  }
+
+  expect evidence_at_rest(tab) == ["30 lit", "2s leave 1", "7s leave 0", "2s leave 1", "2s leave 1"]
+}
+
+test "what she lays under a held pointer isn't lost to a drag, and isn't a step to undo" {
+  set_time_limit(10m)
+  tab = open_riddle()
+  tab.click(button)
+  slow_tap(tab, (0, 0), 2s, true)
+  tab.click("Undo")
+  expect tab.is_disabled("Undo")
+
+  put_sizes(tab, [4, 7, 3, 5])
+  tab.click(button)
+  pages.point_at(tab, vec2(0.5, 3.5))
+  tab.pointer_down()
+  wait(20s)
+  pages.point_at(tab, vec2(1.5, 3.5))
+  tab.pointer_up()
+  tab.click("Undo")
+  expect evidence_at_rest(tab) == solved
+}
+
+test "on club night, even a refused tap takes over" {
+  set_time_limit(10m)
+  tab = pages.open_barn()
+  expect is_working(tab) and not tab.is_visible("Watch the club")
+  pages.place(tab, "Packer of 4", 0, 2)
+  expect not is_working(tab) and tab.is_visible("Watch the club")
 }

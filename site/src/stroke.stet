@@ -9,6 +9,7 @@ pub type Stroke {
   path: List<Spot> = [],
   is_erasing: Bool,
   has_moved: Bool = false,
+  has_laid: Bool = false,
 }
 
 pub fn Stroke.new(take before: Floor, start: Spot, is_erasing: Bool) -> Stroke {
@@ -18,6 +19,15 @@ pub fn Stroke.new(take before: Floor, start: Spot, is_erasing: Bool) -> Stroke {
 // The spot that was pressed, if the pointer never left it.
 pub fn Stroke.tapped(self) -> Spot? {
   if @has_moved or @is_erasing { none } else { @start }
+}
+
+// Whether it erases, or has laid any belt, even one that it has taken up since.
+pub fn Stroke.has_drawn(self) -> Bool { @is_erasing or @has_laid }
+
+// The hen works on until a stroke draws something, so it has to start from the floor as she left
+// it.
+pub fn Stroke.catch_up(edit self, floor: Floor) {
+  if not @has_drawn() { @before = floor }
 }
 
 fn Stroke.back(self, steps: Int) -> Spot { @path.get(@path.size - 1 - steps) else @start }
@@ -34,6 +44,7 @@ pub fn Stroke.reach(edit self, target: Spot) {
       _ = @path.pop()
     } else if @before.can_link(@back(0), next) {
       @path.push(next)
+      @has_laid = true
     } else {
       return
     }
