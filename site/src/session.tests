@@ -208,3 +208,14 @@ test "on club night, even a refused tap takes over" {
   pages.place(tab, "Packer of 4", 0, 2)
   expect not is_working(tab) and tab.is_visible("Watch the club")
 }
+
+test "the notices of refused taps don't cover a bay" {
+  set_time_limit(10m)
+  tab = open_riddle()
+  if each(false, true) { tab.resize(390, 800) }
+  tab.click(button)
+  for _ in 0..3 { pages.place(tab, "Packer of 4", 0, 0) }
+  expect tab.count(css(".toast")) == 3
+  put_sizes(tab, [4, 7, 3, 5])
+  expect evidence_at_rest(tab) == solved
+}
