@@ -40,7 +40,8 @@ main > footer { display: grid; grid-template-columns: minmax(0, 1fr); gap: 0.3re
 .boxed { color: #6fb9c4; }
 .leftover { color: #ffc845; }
 
-.toasts { --toasts-inset: auto 1rem 9.5rem auto; }
+/* Notices go over the board, so that they neither hide the floor nor take its taps. */
+.toasts { --toasts-inset: 4.5rem 1rem auto auto; }
 
 .help { width: 44rem; max-width: calc(100vw - 1.5rem); }
 .help ol { display: grid; gap: 0.35rem; padding-left: 1.3rem; list-style: decimal; }
