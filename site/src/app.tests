@@ -125,6 +125,40 @@ test "one egg left over holds back the second clue, until a chute brings it" {
   }
 }
 
+test "cartons that went by before their unpacker was there have to be poured again" {
+  set_time_limit(10m)
+  tab = pages.open_riddle()
+  place(tab, "Packer of 4", 2, 0)
+  place(tab, "Packer of 7", 4, 3)
+  drag(tab, [(0, 2), (1, 2), (1, 0), (4, 0), (4, 4)])
+  draw_riddle_chute(tab)
+  fast_forward(tab)
+  shown = css(".lit, p[role=status]")
+  still_boxed = "A packer takes only loose eggs. These cartons need an unpacker first."
+  expect tab.texts(shown) == ["105 lit", still_boxed]
+
+  // This one comes before the first packer, so it's no help.
+  place(tab, "Unpacker", 1, 1)
+  wait(2s)
+  expect tab.texts(shown) == ["105 lit", still_boxed]
+  tab.click("Undo")
+
+  place(tab, "Unpacker", 4, 0)
+  wait(2s)
+  expect tab.texts(shown)
+    == ["105 lit", "These cartons went by before the unpacker was there. Pour again."]
+
+  // The ring round (4, 2) crosses the bare paving to its left.
+  draw_frame(tab)
+  expect count_along(tab, vec2(3.68, 2.5), vec2(3.88, 2.5), color => color.b > 200) > 0
+
+  tab.click("Pour again")
+  fast_forward(tab)
+  expect tab.texts(css(".lit, .clue")) == ["15 lit", "4s leave 1", "7s leave 0"]
+  draw_frame(tab)
+  expect count_along(tab, vec2(3.68, 2.5), vec2(3.88, 2.5), color => color.b > 200) == 0
+}
+
 test "the hen lays the belts round a person's packers, and the riddle comes out" {
   set_time_limit(10m)
   tab = start_riddle(7)
