@@ -1,6 +1,10 @@
+import random
 import ./helpers {
   chute, erase, first_packer, run_until_still, second_packer, small_game, unpacker,
 }
+import ./plan
+import ./puzzles { puzzles }
+import ./station { Load }
 
 fn advice_at_rest(take game: Game) -> Advice {
   run_until_still(edit game)
@@ -41,5 +45,48 @@ test "a sound line gets no warning, and its total isn't named early" {
   while game.answer() is none {
     expect advise(game).spot is none and not advise(game).text.contains("53")
     game.tick()
+  }
+}
+
+const needs_unpacker = "A packer takes only loose eggs. These cartons need an unpacker first."
+const went_by = "These cartons went by before the unpacker was there. Pour again."
+
+// The loads that come onto a square, if the heap is poured again.
+fn arrivals_at(take game: Game, spot: Spot) -> List<Load> {
+  var loads = List<Load>()
+  game.sweep()
+  loop {
+    game.tick()
+    if game.moves.is_empty() { return loads }
+    loads += game.moves.filter(move => move.to == spot).map(move => move.load)
+  }
+}
+
+test "waiting cartons are to be poured again just if they'd then arrive loose" (seed: Int) {
+  var rng = random.new(seed)
+  puzzle = puzzles[rng.below(puzzles.size)]
+  sizes = List.filled_by(5, _ => puzzle.sizes[rng.below(puzzle.sizes.size)])
+  var game = Game(plan.built_floor(puzzle.plan, sizes), puzzle.limit, puzzle.draw_total(edit rng))
+  for _ in 0..6 {
+    var floor = game.floor
+    for spot in all_spots.filter(at => game.floor.tiles[at].ground == :paving) {
+      floor.place(spot, if rng.chance(0.2) { :unpacker } else { :belt })
+    }
+
+    game.rebuild(floor)
+    for _ in 0..rng.below(60) { game.tick() }
+    advice = advise(game)
+    ring = advice.spot else continue
+    if game.stock.stations[ring].load.cartons == 0 { continue }
+    if game.refusal_at(ring) is none | some(:other_cartons) { continue }
+
+    // Nothing arrives if there'd be a jam further back.
+    loads = arrivals_at(game, ring)
+    if loads.is_empty() { continue }
+    if loads.any(load => load.cartons > 0) {
+      expect advice.text == needs_unpacker
+    } else {
+      expect advice.text == went_by
+    }
   }
 }
