@@ -54,7 +54,35 @@ table explain(refusal: Refusal) -> Str {
 }
 
 fn jam(game: Game) -> Advice? {
-  all_spots.filter_map(spot => Advice { text: explain(try game.refusal_at(spot)), spot }).first()
+  for spot in all_spots {
+    refusal = game.refusal_at(spot) else continue
+    if refusal != :other_cartons and missed_unpacker(game, spot) {
+      return Advice {
+        text: "These cartons went by before the unpacker was there. Pour again.",
+        spot,
+      }
+    }
+
+    return Advice { text: explain(refusal), spot }
+  }
+
+  none
+}
+
+// Whether a spot has cartons that the belts, as they now stand, would have unpacked on the way. The
+// packer that made them may be off the main line, as when a chute feeds it.
+fn missed_unpacker(game: Game, spot: Spot) -> Bool {
+  (floor, load) = (game.floor, game.stock.stations[spot].load)
+  if load.cartons == 0 { return false }
+
+  makers = floor.bays()
+    .filter(bay => size_at(game, bay) == load.carton_size and game.stock.stations[bay].taken > 0)
+  sources = makers + [hopper]
+  fed = floor.fed_spots()
+  sources.any(source => floor.last_machine(source, spot) is some(:unpacker))
+    and not sources.any(
+      source => fed.has(source) and floor.last_machine(source, spot) is some(:packer(_))
+    )
 }
 
 fn size_at(game: Game, spot: Spot) -> Int? {

@@ -1,4 +1,6 @@
 import random
+import ./field { CartonSize }
+import ./floor { Floor }
 import ./helpers {
   chute, erase, first_packer, run_until_still, second_packer, small_game, unpacker,
 }
@@ -89,4 +91,88 @@ test "waiting cartons are to be poured again just if they'd then arrive loose" (
       expect advice.text == went_by
     }
   }
+}
+
+// Runs a floor until it jams, with a packer of the next size on each bay from left to right.
+fn jammed(picture: Str, sizes: [CartonSize]) -> Game {
+  var floor = plan.built_floor(picture, sizes)
+  for index, bay in floor.bays().sorted_by(grid.column_of) {
+    floor.place(bay, :packer(sizes[index]))
+  }
+
+  var game = Game(floor, 70, 53)
+  run_until_still(edit game)
+  game
+}
+
+fn advice_after(take game: Game, mend: fn(edit Floor)) -> Advice {
+  var floor = game.floor
+  mend(edit floor)
+  game.rebuild(floor)
+  advice_at_rest(game)
+}
+
+// The cartons wait on 28.
+const no_unpacker = """
+  . . .   . . . . . . . .
+  . > >   > v . . . . . .
+  > > P>v > > > > P . . .
+  . . >   > > ^ . . . . .
+  . . .   . . . . . . . .
+  """
+
+test "an unpacker counts only between the cartons and the packer that made them" {
+  (spot, text) = each(
+    (Spot(25), went_by),
+    (Spot(27), went_by),
+    (Spot(23), needs_unpacker),
+    (Spot(36), needs_unpacker),
+    (Spot(15), needs_unpacker),
+  )
+  advice = advice_after(jammed(no_unpacker, [8, 9]), (edit floor) => floor.place(spot, :unpacker))
+  expect advice == Advice { text, spot: 28 }
+}
+
+test "an unpacker counts once the main line is turned through it" {
+  advice = advice_after(jammed(no_unpacker, [8, 9]), (edit floor) => {
+    floor.place(15, :unpacker)
+    floor.link(23, :north)
+  })
+
+  expect advice == Advice { text: went_by, spot: 28 }
+}
+
+test "a dead end matters after the cartons' packer, and not before it" {
+  (turned, text) = each((hopper, went_by), (Spot(27), needs_unpacker))
+  advice = advice_after(jammed(no_unpacker, [8, 9]), (edit floor) => {
+    floor.place(25, :unpacker)
+    floor.link(turned, :north)
+  })
+
+  expect advice == Advice { text, spot: 28 }
+}
+
+test "cartons that were packed from leftovers need an unpacker on their own belt" {
+  picture = """
+    . . .   .  . . . . . . .
+    . . .   .  . . . . . . .
+    > > P>v U> > > > P . . .
+    . . >   P> > ^ . . . . .
+    . . .   .  . . . . . . .
+    """
+  game = jammed(picture, [8, 2, 9])
+  expect advise(game).spot == 28 and advise(game).text != went_by
+  expect advice_after(game, (edit floor) => floor.place(37, :unpacker))
+    == Advice { text: went_by, spot: 28 }
+}
+
+test "cartons that loop back to a packer aren't said to have missed its unpacker" {
+  picture = """
+    . . .   .  . . . . . . .
+    . . .   .  . v <  . . . .
+    > > P>v U> > > P^ . . . .
+    . . >   >  ^ . . . . . .
+    . . .   .  . . . . . . .
+    """
+  expect advise(jammed(picture, [4, 6])).text.starts_with("That packer may have had these eggs")
 }

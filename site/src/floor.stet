@@ -57,6 +57,26 @@ pub fn Floor.route(self, start: Spot) -> List<Spot> {
   spots
 }
 
+// The last packer or unpacker on the belt from `start` to `end`, if the belt gets there.
+pub fn Floor.last_machine(self, start: Spot, end: Spot) -> Machine? {
+  spots = @route(start)
+  length = 1 + try spots.find(end)
+  spots[..length].map(spot => @tiles[spot].machine).last_where(machine => machine != :belt)
+}
+
+// The spots that belts and chutes lead to from the hopper.
+pub fn Floor.fed_spots(self) -> Set<Spot> {
+  var fed = Set<Spot>(), ahead: List<Spot> = [hopper]
+  while ahead.pop() is some(spot) {
+    if fed.has(spot) { continue }
+    fed.add(spot)
+    if @next(spot) is some(next) { ahead.push(next) }
+    if @down_chute(spot) is some(next) { ahead.push(next) }
+  }
+
+  fed
+}
+
 pub fn Floor.can_link(self, from: Spot, to: Spot) -> Bool {
   to != hopper and @tiles[from].ground != :bale and @tiles[to].ground != :bale
 }
