@@ -123,6 +123,7 @@ pub fn Floor.packers_only(self) -> Floor {
     ground: tile.ground,
     machine: if tile.machine is :packer(_) { tile.machine } else { :belt },
   })
+
   Floor { tiles }
 }
 
