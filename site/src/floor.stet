@@ -15,6 +15,7 @@ pub data Tile {
 
 pub type Floor { pub readonly tiles: List<Tile> }
   claim @tiles.size == spot_count
+  claim @tiles[hopper].machine == :belt
   claim every tile in @tiles {
     if tile.machine is :packer(_) { tile.ground == :bay }
   }

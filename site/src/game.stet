@@ -1,7 +1,7 @@
 // One heap on one floor. The belts move a square at each tick, and complete passes dim the field.
 import ./field { Clue, Field, Total }
 import ./floor { Floor }
-import ./grid { Heading, Spot, all_spots, neighbor, spot_count }
+import ./grid { Heading, Spot, all_spots, hopper, neighbor, spot_count }
 import ./station { Load, Refusal }
 import ./stock { Stock }
 
@@ -23,6 +23,8 @@ pub type Game {
   claim @field.lit.has(@stock.total)
   // Every clue comes from a packer that's still standing, and that the whole heap has reached.
   claim every clue in @field.clues { is_evidence(clue, @stock) }
+  // The machines that handle the eggs are the ones on the floor's plan.
+  claim every spot in 0..spot_count { @stock.stations[spot].machine == @floor.tiles[spot].machine }
 
 spec fn is_evidence(clue: Clue, stock: Stock) -> Bool {
   any station in stock.stations {
@@ -32,9 +34,15 @@ spec fn is_evidence(clue: Clue, stock: Stock) -> Bool {
   }
 }
 
+// Every egg is on the heap, and the board has no clues.
+spec fn is_swept(game: Game) -> Bool {
+  game.stock.stations[hopper].load.loose == game.stock.total and game.field.clues.is_empty()
+}
+
 pub fn Game.new(take floor: Floor, limit: Total, total: Total) -> Game {
   require total <= limit
   claim result.stock.total == total and result.field.limit == limit
+  claim result.floor == floor and is_swept(result)
 
   stock = Stock(total, floor.tiles.map(tile => tile.machine))
   Game { floor, stock, field: Field(limit), came_by: List.filled(spot_count, none) }
@@ -60,7 +68,8 @@ pub fn Game.is_blocked(self, spot: Spot) -> Bool {
 
 // Sweeps every egg back onto the heap, and wipes the evidence.
 pub fn Game.sweep(edit self) {
-  claim @stock.total == old @stock.total and @field.clues.is_empty()
+  claim @stock.total == old @stock.total and @field.limit == old @field.limit
+  claim @floor == old @floor and is_swept(self)
 
   self = Game(@floor, @field.limit, @stock.total)
 }
@@ -68,27 +77,36 @@ pub fn Game.sweep(edit self) {
 // Most changes to the floor leave the eggs running. They're swept up if the square under some of
 // them is taken away, or if a packer comes, goes or changes where they've already been.
 pub fn Game.rebuild(edit self, take floor: Floor) {
-  claim @stock.total == old @stock.total
+  claim @stock.total == old @stock.total and @field.limit == old @field.limit
+  claim @floor == floor
+  claim is_swept(self) or (@field == old @field and moves_no_egg(old @stock, @stock))
 
-  @floor = floor
-  for spot in all_spots {
-    if not @refit(spot) {
-      @sweep()
+  for spot in 0..spot_count {
+    invariant @stock.total == old @stock.total and moves_no_egg(old @stock, @stock)
+    invariant every done in 0..spot { @stock.stations[done].machine == floor.tiles[done].machine }
+
+    if not refit(edit @stock, floor, spot, @came_by[spot] is not none) {
+      self = Game(floor, @field.limit, @stock.total)
       return
     }
   }
+
+  @floor = floor
 }
 
-fn Game.refit(edit self, spot: Spot) -> Bool {
-  claim @stock.total == old @stock.total
-
-  (station, machine) = (@stock.stations[spot], @floor.tiles[spot].machine)
-  if station.load.eggs() > 0 and not @floor.is_built(spot) { return false }
-  if machine is :packer(_) and machine != station.machine and @came_by[spot] is not none {
-    return false
+spec fn moves_no_egg(before: Stock, after: Stock) -> Bool {
+  every spot in 0..spot_count {
+    after.stations[spot].load.eggs() == before.stations[spot].load.eggs()
   }
+}
 
-  @stock.fit(spot, machine)
+fn refit(edit stock: Stock, floor: Floor, spot: Spot, has_had_eggs: Bool) -> Bool {
+  claim stock.total == old stock.total
+
+  (station, machine) = (stock.stations[spot], floor.tiles[spot].machine)
+  if station.load.eggs() > 0 and not floor.is_built(spot) { return false }
+  if machine is :packer(_) and machine != station.machine and has_had_eggs { return false }
+  stock.fit(spot, machine)
 }
 
 pub fn Game.tick(edit self) {

@@ -18,6 +18,9 @@ spec fn eggs_from_stage(stations: [Station], stage: Int) -> Int {
 pub fn Stock.new(total: Total, machines: [Machine]) -> Stock {
   require machines.size == spot_count
   claim result.total == total and result.stations[hopper].load.loose == total
+  claim every spot in 0..spot_count {
+    result.stations[spot].machine == if spot == hopper { :belt } else { machines[spot] }
+  }
 
   var stations = machines.map(machine => Station { machine })
   stations[hopper] = Station { load: Load { loose: total } }
@@ -55,6 +58,7 @@ pub fn Stock.ready_at(self, spot: Spot) -> Load {
 pub fn Stock.move(edit self, from: Spot, to: Spot, loose: Size, cartons: Size) -> Bool {
   claim @total == old @total
   claim result or identical(self, old self)
+  claim every spot in 0..spot_count { @stations[spot].machine == old @stations[spot].machine }
   spec source = old @stations[from]
   spec target = old @stations[to]
   spec moved = loose + cartons * source.load.carton_size
@@ -97,6 +101,9 @@ pub fn Stock.move(edit self, from: Spot, to: Spot, loose: Size, cartons: Size) -
 // come or go where there are eggs, or where some have been counted.
 pub fn Stock.fit(edit self, spot: Spot, machine: Machine) -> Bool {
   claim @total == old @total
+  claim if result { @stations[spot].machine == machine } else { identical(self, old self) }
+  claim @stations[spot].load.eggs() == old @stations[spot].load.eggs()
+  claim every other in 0..spot_count { other == spot or @stations[other] == old @stations[other] }
 
   station = @stations[spot]
   if station.machine == machine { return true }
