@@ -1,5 +1,5 @@
 // One heap on one floor. The belts move a square at each tick, and complete passes dim the field.
-import ./field { Clue, Field, Total }
+import ./field { CartonSize, Clue, Field, Total }
 import ./floor { Floor }
 import ./grid { Heading, Spot, all_spots, hopper, neighbor, spot_count }
 import ./station { Load, Refusal }
@@ -23,6 +23,9 @@ pub type Game {
   claim @field.lit.has(@stock.total)
   // Every clue comes from a packer that's still standing, and that the whole heap has reached.
   claim every clue in @field.clues { is_evidence(clue, @stock) }
+  // Each complete pass has put its clue on the board, and just once.
+  claim @field.clues.size == @stock.stations.count(station => station.taken == @stock.total)
+  claim every size: CartonSize { clues_in(size, @field.clues) == passes_in(size, @stock) }
   // The machines that handle the eggs are the ones on the floor's plan.
   claim every spot in 0..spot_count { @stock.stations[spot].machine == @floor.tiles[spot].machine }
 
@@ -32,6 +35,13 @@ spec fn is_evidence(clue: Clue, stock: Stock) -> Bool {
       and station.taken == stock.total
       and station.tray_mark == clue.left_over
   }
+}
+
+spec fn clues_in(size: CartonSize, clues: [Clue]) -> Int { clues.count(clue => clue.size == size) }
+
+// How many packers of a size the whole heap has reached.
+spec fn passes_in(size: CartonSize, stock: Stock) -> Int {
+  stock.stations.count(station => station.machine == :packer(size) and station.taken == stock.total)
 }
 
 // Every egg is on the heap, and the board has no clues.

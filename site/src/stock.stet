@@ -82,6 +82,9 @@ pub fn Stock.move(edit self, from: Spot, to: Spot, loose: Size, cartons: Size) -
       and (target.taken == 0 or @stations[to].stage == target.stage)
   }
 
+  // A pass is completed only once, since its packer takes nothing after that.
+  claim if result { target.taken < @total }
+
   ready = @ready_at(from)
   load = Load { ..ready, loose, cartons }
   stage = @stations[from].stage
