@@ -1,5 +1,5 @@
 // The club's hen, who lays out a line one square at a time, just ahead of the eggs.
-import ./floor { Floor }
+import ./floor { Floor, has_same_ground }
 import ./game { Game }
 import ./grid { Spot, heading_toward, hopper, spot_count }
 import ./plan
@@ -46,6 +46,7 @@ spec fn keeps_packers(before: Floor, after: Floor) -> Bool {
 // the smallest carton, so the choice of sizes is still the player's.
 pub fn start_afresh(edit game: Game, puzzle: Puzzle) -> Builder {
   claim keeps_packers(old game.floor, game.floor)
+  claim has_same_ground(game.floor, old game.floor)
 
   game.rebuild(game.floor.packers_only())
   game.sweep()
@@ -58,6 +59,7 @@ pub fn Builder.spot(self) -> Spot? { @chores.get(@done)?.to }
 // Her first step lays two squares, which gives her a lead.
 pub fn Builder.work(edit self, edit floor: Floor) {
   claim keeps_packers(old floor, floor)
+  claim has_same_ground(floor, old floor)
 
   squares = if @done == 0 { 2 } else { 1 }
   for _ in 0..squares {

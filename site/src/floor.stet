@@ -23,6 +23,11 @@ pub type Floor { pub readonly tiles: List<Tile> }
     if tile.ground == :bale { tile == Tile { ground: :bale } }
   }
 
+// No edit adds, moves or removes a bay or a bale.
+pub spec fn has_same_ground(one: Floor, other: Floor) -> Bool {
+  every spot in 0..spot_count { one.tiles[spot].ground == other.tiles[spot].ground }
+}
+
 pub fn Floor.new(grounds: [Ground]) -> Floor {
   require grounds.size == spot_count
 
@@ -85,6 +90,8 @@ pub fn Floor.can_link(self, from: Spot, to: Spot) -> Bool {
 // Runs a belt from a spot to its neighbor, unless something's in the way. The first belt out of a
 // packer takes its cartons, and the second is its chute.
 pub fn Floor.link(edit self, from: Spot, heading: Heading) -> ignorable Bool {
+  claim has_same_ground(self, old self)
+
   to = neighbor(from, heading) else return false
   if not @can_link(from, to) { return false }
 
@@ -106,6 +113,8 @@ pub fn Floor.can_place(self, spot: Spot, machine: Machine) -> Bool {
 }
 
 pub fn Floor.place(edit self, spot: Spot, machine: Machine) -> ignorable Bool {
+  claim has_same_ground(self, old self)
+
   if not @can_place(spot, machine) { return false }
   @tiles[spot].machine = machine
   if machine is not :packer(_) { @tiles[spot].chute = none }
@@ -114,12 +123,16 @@ pub fn Floor.place(edit self, spot: Spot, machine: Machine) -> ignorable Bool {
 
 // Takes up whatever is on a spot, and the ends of the belts that ran onto it.
 pub fn Floor.erase(edit self, spot: Spot) {
+  claim has_same_ground(self, old self)
+
   @tiles[spot] = Tile { ground: @tiles[spot].ground }
   for heading in Heading.all { @unlink(spot, heading) }
 }
 
 // The floor with its belts and unpackers taken up.
 pub fn Floor.packers_only(self) -> Floor {
+  claim has_same_ground(result, self)
+
   tiles = @tiles.map(tile => Tile {
     ground: tile.ground,
     machine: if tile.machine is :packer(_) { tile.machine } else { :belt },

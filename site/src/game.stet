@@ -24,7 +24,7 @@ pub type Game {
   // Every clue comes from a packer that's still standing, and that the whole heap has reached.
   claim every clue in @field.clues { is_evidence(clue, @stock) }
   // Each complete pass has put its clue on the board, and just once.
-  claim @field.clues.size == @stock.stations.count(station => station.taken == @stock.total)
+  claim @field.clues.size == passes(@stock)
   claim every size: CartonSize { clues_in(size, @field.clues) == passes_in(size, @stock) }
   // The machines that handle the eggs are the ones on the floor's plan.
   claim every spot in 0..spot_count { @stock.stations[spot].machine == @floor.tiles[spot].machine }
@@ -39,9 +39,23 @@ spec fn is_evidence(clue: Clue, stock: Stock) -> Bool {
 
 spec fn clues_in(size: CartonSize, clues: [Clue]) -> Int { clues.count(clue => clue.size == size) }
 
-// How many packers of a size the whole heap has reached.
+// How many packers the whole heap has reached.
+spec fn passes(stock: Stock) -> Int {
+  stock.stations.count(station => station.taken == stock.total)
+}
+
 spec fn passes_in(size: CartonSize, stock: Stock) -> Int {
   stock.stations.count(station => station.machine == :packer(size) and station.taken == stock.total)
+}
+
+// Floor space is limited. However the packers are swapped, there are no more clues than bays.
+pub proof fn one_clue_for_each_bay(game: Game) {
+  claim game.field.clues.size <= game.floor.tiles.count(tile => tile.ground == :bay)
+
+  prove every end in 0..=spot_count {
+    game.stock.stations[..end].count(station => station.taken == game.stock.total)
+      <= game.floor.tiles[..end].count(tile => tile.ground == :bay)
+  }
 }
 
 // Every egg is on the heap, and the board has no clues.
@@ -94,6 +108,7 @@ pub fn Game.rebuild(edit self, take floor: Floor) {
   for spot in 0..spot_count {
     invariant @stock.total == old @stock.total and moves_no_egg(old @stock, @stock)
     invariant every done in 0..spot { @stock.stations[done].machine == floor.tiles[done].machine }
+    invariant has_same_passes(old @stock, @stock)
 
     if not refit(edit @stock, floor, spot, @came_by[spot] is not none) {
       self = Game(floor, @field.limit, @stock.total)
@@ -110,8 +125,13 @@ spec fn moves_no_egg(before: Stock, after: Stock) -> Bool {
   }
 }
 
+spec fn has_same_passes(before: Stock, after: Stock) -> Bool {
+  passes(after) == passes(before)
+    and every size: CartonSize { passes_in(size, after) == passes_in(size, before) }
+}
+
 fn refit(edit stock: Stock, floor: Floor, spot: Spot, has_had_eggs: Bool) -> Bool {
-  claim stock.total == old stock.total
+  claim stock.total == old stock.total and has_same_passes(old stock, stock)
 
   (station, machine) = (stock.stations[spot], floor.tiles[spot].machine)
   if station.load.eggs() > 0 and not floor.is_built(spot) { return false }

@@ -41,6 +41,10 @@ var drag: Stroke? = none
 // What a tap could have taken off its square, at the moment when it was pressed.
 var removable_at_press: Machine? = none
 
+// Nothing brings in another puzzle's floor, as an old step of Undo or a held drag might.
+tested claim @game.floor.bays() == plan.bare_floor(@puzzle.plan).bays()
+  and @game.field.limit == @puzzle.limit
+
 fn dice() -> Rng { random.new(Random.below(1_000_000_000)) }
 
 fn new_game(chosen: Puzzle) -> Game {

@@ -219,3 +219,21 @@ test "the notices of refused taps don't cover a bay" {
   put_sizes(tab, [4, 7, 3, 5])
   expect evidence_at_rest(tab) == solved
 }
+
+test "neither Undo nor a held drag brings one puzzle's bays into another" {
+  set_time_limit(10m)
+  tab = pages.open_barn()
+  tab.type("Puzzle", "7")
+  pages.drag(tab, [(0, 2), (0, 1)])
+  pages.point_at(tab, vec2(0.5, 3.5))
+  tab.pointer_down()
+  pages.point_at(tab, vec2(1.5, 3.5))
+  tab.type("Puzzle", "3")
+  pages.point_at(tab, vec2(1.5, 4.5))
+  tab.pointer_up()
+  expect tab.is_disabled("Undo")
+
+  put_sizes(tab, [4, 7, 3, 5])
+  tab.click(button)
+  expect evidence_at_rest(tab) == solved
+}

@@ -1,5 +1,5 @@
 // One press and drag over the floor, which lays a belt or erases.
-import ./floor { Floor }
+import ./floor { Floor, has_same_ground }
 import ./grid { Spot, heading_toward, neighbor }
 
 // The stroke is laid afresh over `before` each time, so that backing up takes the belt up again.
@@ -52,6 +52,8 @@ pub fn Stroke.reach(edit self, target: Spot) {
 }
 
 pub fn Stroke.result(self) -> Floor {
+  claim has_same_ground(result, @before)
+
   var floor = @before, at = @start
   if @is_erasing { floor.erase(at) }
   for spot in @path {
