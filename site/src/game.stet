@@ -2,14 +2,12 @@
 import ./field { CartonSize, Clue, Field, Total }
 import ./floor { Floor }
 import ./grid { Heading, Spot, all_spots, hopper, neighbor, spot_count }
-import ./station { Load, Refusal }
+import ./moves { Move, accounts_for, eggs_off, has_cartons_for, rides_belt, takes_cartons_once }
+import ./station { Load, Refusal, keeps_cartons }
 import ./stock { Stock }
 
 // Any heap takes about this many ticks to pour, so the time gives away next to nothing.
 const pouring_ticks = 48
-
-// A load that came onto `from` by one heading, and is leaving for `to` by another.
-pub data Move { from: Spot, to: Spot, came_by: Heading, heading: Heading, load: Load }
 
 // `moves` are those of the latest tick, and `came_by` is how eggs last came onto each spot.
 pub type Game {
@@ -140,16 +138,64 @@ fn refit(edit stock: Stock, floor: Floor, spot: Spot, has_had_eggs: Bool) -> Boo
 }
 
 pub fn Game.tick(edit self) {
-  claim @stock.total == old @stock.total
+  claim @stock.total == old @stock.total and @floor == old @floor
+
+  // Eggs move only along belts.
+  claim accounts_for(@moves, old @stock, @stock)
+  claim every move in @moves { rides_belt(move, @floor) }
+
+  // No square passes on more than it had when the tick began.
+  claim every spot in 0..spot_count {
+    eggs_off(spot, @moves) <= old @stock.stations[spot].load.eggs()
+  }
 
   // All of the moves are planned before any is made, so that no load moves twice.
-  planned = all_spots.flat_map(spot => @moves_from(spot))
+  planned = @plan_moves()
   @moves.clear()
-  for move in planned { @make(move) }
+  for at, move in planned {
+    invariant @stock.total == old @stock.total and @floor == old @floor
+    invariant accounts_for(@moves, old @stock, @stock)
+    invariant every made in @moves { rides_belt(made, @floor) }
+    invariant every spot in 0..spot_count {
+      eggs_off(spot, @moves) <= eggs_off(spot, planned[..at])
+    }
+
+    invariant every later in at..planned.size { has_cartons_for(planned[later], @stock) }
+
+    @make(move)
+  }
+}
+
+fn Game.plan_moves(self) -> List<Move> {
+  claim every move in result { rides_belt(move, @floor) and has_cartons_for(move, @stock) }
+  claim takes_cartons_once(result)
+  claim every spot in 0..spot_count { eggs_off(spot, result) <= @stock.stations[spot].load.eggs() }
+
+  var planned = List<Move>()
+  for spot in 0..spot_count {
+    invariant every move in planned {
+      move.from < spot and rides_belt(move, @floor) and has_cartons_for(move, @stock)
+    }
+
+    invariant takes_cartons_once(planned)
+    invariant every other in 0..spot_count {
+      eggs_off(other, planned) <= if other < spot { @stock.stations[other].load.eggs() } else { 0 }
+    }
+
+    planned += @moves_from(spot)
+  }
+
+  planned
 }
 
 fn Game.make(edit self, move: Move) {
-  claim @stock.total == old @stock.total
+  proved require has_cartons_for(move, @stock)
+  claim @stock.total == old @stock.total and @floor == old @floor
+  claim identical(self, old self)
+    or (@moves == old @moves + [move] and accounts_for([move], old @stock, @stock))
+  claim every spot in 0..spot_count {
+    spot == move.from or keeps_cartons(old @stock.stations[spot].load, @stock.stations[spot].load)
+  }
 
   if not @stock.move(move.from, move.to, move.load.loose, move.load.cartons) { return }
   @moves.push(move)
@@ -158,6 +204,13 @@ fn Game.make(edit self, move: Move) {
 }
 
 fn Game.moves_from(self, spot: Spot) -> List<Move> {
+  claim every move in result {
+    move.from == spot and rides_belt(move, @floor) and has_cartons_for(move, @stock)
+  }
+
+  claim takes_cartons_once(result)
+  claim eggs_off(spot, result) <= @stock.stations[spot].load.eggs()
+
   (tile, ready) = (@floor.tiles[spot], @stock.ready_at(spot))
   scoop = @stock.total.ceil_div(pouring_ticks)
   load = Load {

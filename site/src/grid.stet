@@ -28,6 +28,11 @@ pub fn spot_at(column: Int, row: Int) -> Spot? {
 }
 
 pub fn neighbor(spot: Spot, heading: Heading) -> Spot? {
+  // The two squares share a side, so no belt wraps round an edge of the floor.
+  claim if result is some(next) {
+    (next % columns - spot % columns).abs() + (next / columns - spot / columns).abs() == 1
+  }
+
   spot_at(column_of(spot) + heading.across, row_of(spot) + heading.down)
 }
 

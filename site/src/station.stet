@@ -9,6 +9,11 @@ pub data Load { loose: Size = 0, cartons: Size = 0, carton_size: CartonSize = 2 
 pub fn Load.boxed(self) -> Int { @cartons * @carton_size }
 pub fn Load.eggs(self) -> Int { @loose + @boxed() }
 
+// If there were cartons, there still are, and of the same size.
+pub spec fn keeps_cartons(before: Load, after: Load) -> Bool {
+  before.cartons == 0 or (after.cartons > 0 and after.carton_size == before.carton_size)
+}
+
 // At a packer, the loose eggs are those in its tray, and `taken` counts all that it has been given.
 // `tray_mark` is how full the tray was after the last of them.
 //

@@ -1,7 +1,7 @@
 // Where every egg is. Only this file can move one, so its claims hold whatever belts are drawn.
 import ./field { Clue, Total }
 import ./grid { Spot, hopper, spot_count }
-import ./station { Load, Machine, Station, is_packed_properly }
+import ./station { Load, Machine, Station, is_packed_properly, keeps_cartons }
 
 pub type Stock { pub readonly total: Total, pub readonly stations: List<Station> }
   claim @stations.size == spot_count
@@ -67,6 +67,7 @@ pub fn Stock.move(edit self, from: Spot, to: Spot, loose: Size, cartons: Size) -
       and @stations[to].load.eggs() == target.load.eggs() + moved
   }
 
+  claim keeps_cartons(target.load, @stations[to].load)
   claim every other in 0..spot_count {
     other == from or other == to or @stations[other] == old @stations[other]
   }

@@ -1,8 +1,9 @@
 // The eggs and cartons that are on the move.
 import math { pi }
 import shading { Vec2, fract, random, sin, sqrt, vec2 }
-import ../game { Game, Move }
+import ../game { Game }
 import ../grid { hopper }
+import ../moves { Move }
 import ./belts { Track }
 import ./cartons { add_full_carton }
 import ./eggs { Pile, egg, egg_radius }
