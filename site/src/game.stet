@@ -2,7 +2,10 @@
 import ./field { CartonSize, Clue, Field, Total }
 import ./floor { Floor }
 import ./grid { Heading, Spot, all_spots, hopper, neighbor, spot_count }
-import ./moves { Move, accounts_for, eggs_off, has_cartons_for, rides_belt, takes_cartons_once }
+import ./moves {
+  Move, accounts_for, can_make, eggs_off, has_cartons_for, is_held_up, rides_belt,
+  takes_cartons_once,
+}
 import ./station { Load, Refusal, keeps_cartons }
 import ./stock { Stock }
 
@@ -149,6 +152,11 @@ pub fn Game.tick(edit self) {
     eggs_off(spot, @moves) <= old @stock.stations[spot].load.eggs()
   }
 
+  // The belts don't stop while any egg could go on.
+  claim if @moves.is_empty() {
+    every spot: Spot { is_held_up(spot, @floor, @stock) }
+  }
+
   // All of the moves are planned before any is made, so that no load moves twice.
   planned = @plan_moves()
   @moves.clear()
@@ -158,6 +166,10 @@ pub fn Game.tick(edit self) {
     invariant every made in @moves { rides_belt(made, @floor) }
     invariant every spot in 0..spot_count {
       eggs_off(spot, @moves) <= eggs_off(spot, planned[..at])
+    }
+
+    invariant if @moves.is_empty() {
+      identical(@stock, old @stock) and every tried in planned[..at] { not can_make(tried, @stock) }
     }
 
     invariant every later in at..planned.size { has_cartons_for(planned[later], @stock) }
@@ -170,6 +182,9 @@ fn Game.plan_moves(self) -> List<Move> {
   claim every move in result { rides_belt(move, @floor) and has_cartons_for(move, @stock) }
   claim takes_cartons_once(result)
   claim every spot in 0..spot_count { eggs_off(spot, result) <= @stock.stations[spot].load.eggs() }
+  claim if every move in result { not can_make(move, @stock) } {
+    every spot: Spot { is_held_up(spot, @floor, @stock) }
+  }
 
   var planned = List<Move>()
   for spot in 0..spot_count {
@@ -178,6 +193,10 @@ fn Game.plan_moves(self) -> List<Move> {
     }
 
     invariant takes_cartons_once(planned)
+    invariant if every move in planned { not can_make(move, @stock) } {
+      every done: Spot { done >= spot or is_held_up(done, @floor, @stock) }
+    }
+
     invariant every other in 0..spot_count {
       eggs_off(other, planned) <= if other < spot { @stock.stations[other].load.eggs() } else { 0 }
     }
@@ -191,8 +210,12 @@ fn Game.plan_moves(self) -> List<Move> {
 fn Game.make(edit self, move: Move) {
   proved require has_cartons_for(move, @stock)
   claim @stock.total == old @stock.total and @floor == old @floor
-  claim identical(self, old self)
-    or (@moves == old @moves + [move] and accounts_for([move], old @stock, @stock))
+  claim if can_make(move, old @stock) {
+    @moves == old @moves + [move] and accounts_for([move], old @stock, @stock)
+  } else {
+    identical(self, old self)
+  }
+
   claim every spot in 0..spot_count {
     spot == move.from or keeps_cartons(old @stock.stations[spot].load, @stock.stations[spot].load)
   }
@@ -210,6 +233,7 @@ fn Game.moves_from(self, spot: Spot) -> List<Move> {
 
   claim takes_cartons_once(result)
   claim eggs_off(spot, result) <= @stock.stations[spot].load.eggs()
+  claim is_held_up(spot, @floor, @stock) or any move in result { can_make(move, @stock) }
 
   (tile, ready) = (@floor.tiles[spot], @stock.ready_at(spot))
   scoop = @stock.total.ceil_div(pouring_ticks)

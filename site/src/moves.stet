@@ -49,3 +49,24 @@ pub spec fn takes_cartons_once(moves: [Move]) -> Bool {
     }
   }
 }
+
+// A square has nothing to send, or no belt to send it by, or the next square refuses it.
+pub spec fn is_held_up(spot: Spot, floor: Floor, stock: Stock) -> Bool {
+  station = stock.stations[spot]
+  if station.machine is not :packer(_) {
+    return is_stuck(station.load, station.stage, floor.next(spot), stock)
+  }
+
+  leftovers = Load { loose: if station.taken == stock.total { station.load.loose } else { 0 } }
+  is_stuck(Load { ..station.load, loose: 0 }, station.stage, floor.next(spot), stock)
+    and is_stuck(leftovers, station.stage, floor.down_chute(spot), stock)
+}
+
+spec fn is_stuck(load: Load, stage: Int, way: Spot?, stock: Stock) -> Bool {
+  to = way else return true
+  load.eggs() == 0 or stock.stations[to].refusal(load, stage) is not none
+}
+
+pub spec fn can_make(move: Move, stock: Stock) -> Bool {
+  stock.can_move(move.from, move.to, move.load.loose, move.load.cartons)
+}

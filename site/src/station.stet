@@ -44,6 +44,15 @@ pub type Refusal = still_boxed | already_counted | other_cartons
 
 // Why this station won't take a load that comes from the given stage.
 pub fn Station.refusal(self, load: Load, stage: Int) -> Refusal? {
+  // Nothing is refused without its reason.
+  claim match result {
+    some(:still_boxed) => @machine is :packer(_) and load.cartons > 0
+    some(:already_counted) => @machine is :packer(_) and @taken > 0 and stage >= @stage
+    some(:other_cartons) => min(load.cartons, @load.cartons) > 0
+      and load.carton_size != @load.carton_size
+    none => true
+  }
+
   if @machine is :packer(_) {
     if @taken > 0 and stage >= @stage { return :already_counted }
     if load.cartons > 0 { return :still_boxed }

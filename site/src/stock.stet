@@ -54,9 +54,19 @@ pub fn Stock.ready_at(self, spot: Spot) -> Load {
   if is_packing { Load { ..station.load, loose: 0 } } else { station.load }
 }
 
+pub spec fn Stock.can_move(self, from: Spot, to: Spot, loose: Size, cartons: Size) -> Bool {
+  ready = @ready_at(from)
+  from != to
+    and loose + cartons > 0
+    and loose <= ready.loose
+    and cartons <= ready.cartons
+    and @stations[to].refusal(Load { ..ready, loose, cartons }, @stations[from].stage) is none
+}
+
 // Moves some loose eggs and some cartons, or else returns false and moves nothing.
 pub fn Stock.move(edit self, from: Spot, to: Spot, loose: Size, cartons: Size) -> Bool {
   claim @total == old @total
+  claim result == (old self).can_move(from, to, loose, cartons)
   claim result or identical(self, old self)
   claim every spot in 0..spot_count { @stations[spot].machine == old @stations[spot].machine }
   spec source = old @stations[from]
