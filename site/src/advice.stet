@@ -1,5 +1,6 @@
 // A few words on how things stand, and on what to do next.
-import ./field { Field }
+import ./factors { are_coprime, share_no_factor }
+import ./field { Field, comes_round_every }
 import ./game { Game }
 import ./grid { Spot, all_spots, hopper }
 import ./station { Refusal }
@@ -127,8 +128,12 @@ fn pouring(game: Game) -> Advice? {
 }
 
 fn shared_factor(totals: Field) -> Advice? {
+  claim (result is none) == share_no_factor(totals.sizes())
+
   for index, later in totals.clues {
     earlier = totals.clues[..index].first_where(clue => clue.size.gcd(later.size) > 1) else continue
+    prove not are_coprime(earlier.size, later.size)
+    prove every at in 0..=index { totals.sizes()[at] == totals.clues[at].size }
     sharing = "{earlier.size} and {later.size} share the factor {earlier.size.gcd(later.size)}"
     return Advice { text: "{sharing}, so {repeats(totals)}. Swap one of them." }
   }
@@ -161,9 +166,16 @@ fn idle_bay(game: Game) -> Advice? {
 }
 
 fn too_small(totals: Field) -> Advice {
+  proved require share_no_factor(totals.sizes())
+
   Advice { text: "No factor is shared, but {repeats(totals)}. Try a larger carton." }
 }
 
 fn repeats(totals: Field) -> Text {
+  claim any eggs: Int {
+    comes_round_every(eggs, totals.clues)
+      and result == "the same leftovers come round every {eggs.with_commas()} eggs"
+  }
+
   "the same leftovers come round every {totals.spacing().with_commas()} eggs"
 }

@@ -1,5 +1,6 @@
 // Club night, when the club counts one heap after another by itself.
 import random { Rng }
+import ./factors { spacing_of }
 import ./field { CartonSize, most_eggs }
 import ./floor { Floor }
 import ./game { Game }
@@ -41,14 +42,14 @@ pub fn Club.new(round: Int, edit rng: Rng) -> Club {
 
 // The sizes share no factor and settle any heap, but it takes every one of them.
 fn is_just_enough(sizes: [CartonSize]) -> Bool {
-  field.spacing_of(sizes) == product(sizes) >= most_eggs
+  spacing_of(sizes) == product(sizes) >= most_eggs
     and product(sizes[..sizes.size - 1]) <= most_eggs / 2
 }
 
 // The sizes look large enough, but are sure to leave several totals lit.
 fn is_tempting(sizes: [CartonSize]) -> Bool {
   product(sizes) >= most_eggs
-    and field.spacing_of(sizes) <= most_eggs / 2
+    and spacing_of(sizes) <= most_eggs / 2
     and Set.of(sizes).size == sizes.size
 }
 

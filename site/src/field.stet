@@ -1,4 +1,5 @@
 // The field of possible totals, and the clues that dim it.
+import ./factors { fills_all, product_of, same_leftover, share_no_factor, spacing_of }
 
 pub const most_eggs = 100_000
 
@@ -51,11 +52,40 @@ pub fn Field.objection(self, total: Int) -> Int? {
 }
 
 // How far apart the lit totals are.
-pub fn Field.spacing(self) -> Int { spacing_of(@clues.map(clue => clue.size)) }
+pub fn Field.spacing(self) -> Int {
+  claim 1 <= result <= product_of(@sizes())
+  claim (result == product_of(@sizes())) == share_no_factor(@sizes())
+  claim comes_round_every(result, @clues)
+  claim every one in @lit {
+    every other in 1..=@limit { @lit.has(other) == ((other - one).abs() % result == 0) }
+  }
 
-// That's the least common multiple of the sizes.
-pub fn spacing_of(sizes: [CartonSize]) -> Int {
-  var spacing = 1
-  for size in sizes { spacing = spacing / spacing.gcd(size) * size }
-  spacing
+  prove every one: Size {
+    every other: Size {
+      leave_alike(one, other, @clues) == fills_all((other - one).abs(), @sizes())
+    }
+  } by {
+    prove every clue in @clues {
+      (one % clue.size == other % clue.size) == ((other - one).abs() % clue.size == 0)
+    } by {
+      same_leftover(one, other, clue.size)
+    }
+  }
+
+  spacing_of(@clues.map(clue => clue.size))
+}
+
+pub spec fn Field.sizes(self) -> [CartonSize] { @clues.map(clue => clue.size) }
+
+// Two heaps of any size leave the same leftovers just if they're a multiple of `eggs` apart.
+pub spec fn comes_round_every(eggs: Int, clues: [Clue]) -> Bool {
+  eggs >= 1 and every one: Size {
+    every other: Size {
+      leave_alike(one, other, clues) == ((other - one).abs() % eggs == 0)
+    }
+  }
+}
+
+spec fn leave_alike(one: Int, other: Int, clues: [Clue]) -> Bool {
+  every clue in clues { one % clue.size == other % clue.size }
 }
