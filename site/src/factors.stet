@@ -75,3 +75,15 @@ pub proof fn same_leftover(one: Size, other: Size, size: CartonSize) {
     division_is_unique(high, size, (high - low) / size + low / size, low % size)
   }
 }
+
+// The Chinese remainder theorem, or the half of it that the puzzle needs.
+pub proof fn leftovers_tell_apart(sizes: [CartonSize], one: Size, other: Size) {
+  require share_no_factor(sizes)
+  require 1 <= one < other <= product_of(sizes)
+  claim any size in sizes { one % size != other % size }
+
+  if every size in sizes { one % size == other % size } {
+    prove every size in sizes { (other - one) % size == 0 } by { same_leftover(one, other, size) }
+    multiple_of_product(sizes, other - one)
+  }
+}

@@ -1,4 +1,5 @@
 // One heap on one floor. The belts move a square at each tick, and complete passes dim the field.
+import ./factors { leftovers_tell_apart, product_of, share_no_factor }
 import ./field { CartonSize, Clue, Field, Total }
 import ./floor { Floor }
 import ./grid { Heading, Spot, all_spots, hopper, neighbor, spot_count }
@@ -76,6 +77,16 @@ pub fn Game.new(take floor: Floor, limit: Total, total: Total) -> Game {
 // The heap's exact count, once the leftovers have given it away.
 pub fn Game.answer(self) -> Int? {
   claim result == if @field.lit.size == 1 { some(Int(@stock.total)) } else { none }
+
+  // Sizes that share no factor single out any total up to their product.
+  spec is_enough = share_no_factor(@field.sizes()) and @field.limit <= product_of(@field.sizes())
+  claim if is_enough { result == @stock.total }
+
+  prove if is_enough { @field.lit.size <= 1 } by {
+    if @field.lit.size > 1 {
+      leftovers_tell_apart(@field.sizes(), @field.lit[0], @field.lit[1])
+    }
+  }
 
   @field.answer()
 }

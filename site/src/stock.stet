@@ -132,6 +132,12 @@ pub data Tally { loose: Int, boxed: Int, left_over: Int }
 
 pub fn Stock.tally(self) -> Tally {
   claim result.loose + result.boxed + result.left_over == @total
+  claim result.boxed == @stations.sum(station => station.load.cartons * station.load.carton_size)
+  claim result.left_over == @stations.sum(station => if station.machine is :packer(_) {
+    Int(station.load.loose)
+  } else {
+    0
+  })
 
   var tally = Tally { loose: 0, boxed: 0, left_over: 0 }
   for at, station in @stations {

@@ -135,3 +135,16 @@ proof fn is_greatest(one: Int, other: Int, factor: Int) {
 
   if one % factor == 0 and other % factor == 0 { euclids_lemma(one, other, 1, factor) }
 }
+
+proof fn multiple_of_product(sizes: [CartonSize], eggs: Int) {
+  require share_no_factor(sizes), eggs >= 0, fills_all(eggs, sizes)
+  claim eggs % product_of(sizes) == 0
+
+  if sizes.last() is some(last) {
+    rest = sizes[..sizes.size - 1]
+    multiple_of_product(rest, eggs)
+    divides_both(product_of(rest), last)
+    coprime_to_product(rest, last, common_factor(product_of(rest), last))
+    common_multiple(product_of(rest), last, 1, product_of(sizes), eggs)
+  }
+}
