@@ -1,9 +1,12 @@
 // A few words on how things stand, and on what to do next.
 import ./factors { are_coprime, share_no_factor }
-import ./field { Field, comes_round_every }
+import ./field { CartonSize, Field, comes_round_every }
+import ./floor { Floor }
 import ./game { Game }
-import ./grid { Spot, all_spots, hopper }
-import ./station { Refusal }
+import ./grid { Spot, all_spots, hopper, spot_count }
+import ./station { Refusal, Station }
+
+part proofs/advice
 
 // `spot` is the square that needs attention, if there is one.
 pub data Advice { text: Text, spot: Spot? = none }
@@ -32,6 +35,36 @@ pub fn advise(game: Game) -> Advice {
     else too_small(game.field)
 }
 
+// The advice keeps the total hidden. It goes by where there are eggs, and never by how many.
+pub proof fn counts_no_eggs(one: Game, other: Game) {
+  require looks_alike(one, other)
+  claim advise(one) == advise(other)
+  claim while_building(one) == while_building(other)
+
+  same_jam(one, other)
+  same_idle_bay(one, other)
+  prove stranded_leftovers(one) == stranded_leftovers(other)
+  prove pouring(one) == pouring(other)
+}
+
+spec fn looks_alike(one: Game, other: Game) -> Bool {
+  identical(one.floor, other.floor)
+    and identical(one.field, other.field)
+    and one.moves.is_empty() == other.moves.is_empty()
+    and every spot: Spot {
+      one.stock.clue_at(spot) == other.stock.clue_at(spot)
+        and holds_alike(one.stock.stations[spot], other.stock.stations[spot])
+    }
+}
+
+spec fn holds_alike(one: Station, other: Station) -> Bool {
+  (one.load.loose == 0) == (other.load.loose == 0)
+    and (one.load.cartons == 0) == (other.load.cartons == 0)
+    and (one.taken == 0) == (other.taken == 0)
+    and one.load.carton_size == other.load.carton_size
+    and one.stage == other.stage
+}
+
 pub fn while_building(game: Game) -> Advice {
   limit = game.field.limit.with_commas()
   Advice {
@@ -55,29 +88,27 @@ table explain(refusal: Refusal) -> Str {
 }
 
 fn jam(game: Game) -> Advice? {
-  for spot in all_spots {
-    refusal = game.refusal_at(spot) else continue
-    if refusal != :other_cartons and missed_unpacker(game, spot) {
-      return Advice {
-        text: "These cartons went by before the unpacker was there. Pour again.",
-        spot,
-      }
-    }
-
-    return Advice { text: explain(refusal), spot }
+  spot = try all_spots.first_where(at => game.refusal_at(at) is not none)
+  refusal = try game.refusal_at(spot)
+  if refusal != :other_cartons and missed_unpacker(game, spot) {
+    return Advice { text: "These cartons went by before the unpacker was there. Pour again.", spot }
   }
 
-  none
+  Advice { text: explain(refusal), spot }
 }
 
 // Whether a spot has cartons that the belts, as they now stand, would have unpacked on the way. The
 // packer that made them may be off the main line, as when a chute feeds it.
 fn missed_unpacker(game: Game, spot: Spot) -> Bool {
-  (floor, load) = (game.floor, game.stock.stations[spot].load)
-  if load.cartons == 0 { return false }
+  load = game.stock.stations[spot].load
+  load.cartons > 0 and unpacks_before(game.floor, spot, makers_of(game, load.carton_size))
+}
 
-  makers = floor.bays()
-    .filter(bay => size_at(game, bay) == load.carton_size and game.stock.stations[bay].taken > 0)
+fn makers_of(game: Game, size: CartonSize) -> List<Spot> {
+  game.floor.bays().filter(bay => size_at(game, bay) == size and game.stock.stations[bay].taken > 0)
+}
+
+fn unpacks_before(floor: Floor, spot: Spot, makers: [Spot]) -> Bool {
   sources = makers + [hopper]
   fed = floor.fed_spots()
   sources.any(source => floor.last_machine(source, spot) is some(:unpacker))

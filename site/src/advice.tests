@@ -1,6 +1,7 @@
 import random
-import ./field { CartonSize }
+import ./field { CartonSize, Total }
 import ./floor { Floor }
+import ./grid { Heading }
 import ./helpers {
   chute, erase, first_packer, run_until_still, second_packer, small_game, unpacker,
 }
@@ -175,4 +176,56 @@ test "cartons that loop back to a packer aren't said to have missed its unpacker
     . . .   .  . . . . . . .
     """
   expect advise(jammed(picture, [4, 6])).text.starts_with("That packer may have had these eggs")
+}
+
+// Breaks or turns a square of the line, or changes its machine.
+fn meddled(take floor: Floor, sizes: [CartonSize], edit rng: random.Rng) -> Floor {
+  fed = all_spots.filter(spot => floor.is_built(spot))
+  spot = fed[rng.below(fed.size)]
+  match rng.below(6) {
+    0 => floor.erase(spot)
+    1 => floor.place(spot, :belt)
+    2 => floor.place(spot, :unpacker)
+    3 => floor.place(
+      floor.bays()[rng.below(floor.bays().size)],
+      :packer(sizes[rng.below(sizes.size)]),
+    )
+    else => floor.link(spot, Heading.all[rng.below(4)])
+  }
+
+  floor
+}
+
+// Builds each floor in turn, once the belts have stopped. It ends early if they loop for ever.
+fn games_at_rest(floors: [Floor], limit: Total, total: Total) -> List<Game> {
+  var game = Game(floors[0], limit, total), games = List<Game>()
+  for floor in floors {
+    game.rebuild(floor)
+    for _ in 0..200 {
+      game.tick()
+      if game.moves.is_empty() { break }
+    }
+
+    if not game.moves.is_empty() { break }
+    games.push(game)
+  }
+
+  games
+}
+
+test "at rest, two heaps with the same clues get the same advice, on any floor" (seed: Int) {
+  var rng = random.new(seed)
+  puzzle = puzzles[rng.below(4)]
+  sizes = List.filled_by(5, _ => puzzle.sizes[rng.below(puzzle.sizes.size)])
+  var floors: List<Floor> = [plan.built_floor(puzzle.plan, sizes)]
+
+  // The worst floor comes first, and is mended a step at a time.
+  for _ in 0..4 { floors.insert(0, meddled(floors[0], puzzle.sizes, edit rng)) }
+  for step, game in games_at_rest(floors, puzzle.limit, puzzle.draw_total(edit rng)) {
+    rivals = game.field.lit.filter(total => total != game.stock.total and total > puzzle.limit / 3)
+    rival = rng.choice(rivals) else continue
+    twins = games_at_rest(floors[..step + 1], puzzle.limit, Total(rival))
+    twin = twins.get(step) else continue
+    if twin.field.clues == game.field.clues { expect advise(twin) == advise(game) }
+  }
 }

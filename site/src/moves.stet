@@ -7,8 +7,8 @@ import ./stock { Stock }
 // A load that came onto `from` by one heading, and is leaving for `to` by another.
 pub data Move { from: Spot, to: Spot, came_by: Heading, heading: Heading, load: Load }
 
-// A load goes one square, along a belt of the plan. Out of a packer, cartons take the first belt and
-// leftovers the chute.
+// A load goes one square, along a belt of the plan. Out of a packer, cartons take the first belt
+// and leftovers the chute.
 pub spec fn rides_belt(move: Move, floor: Floor) -> Bool {
   tile = floor.tiles[move.from]
   loose_exit = if tile.machine is :packer(_) { tile.chute } else { tile.exit }

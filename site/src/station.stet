@@ -48,8 +48,8 @@ pub fn Station.refusal(self, load: Load, stage: Int) -> Refusal? {
   claim match result {
     some(:still_boxed) => @machine is :packer(_) and load.cartons > 0
     some(:already_counted) => @machine is :packer(_) and @taken > 0 and stage >= @stage
-    some(:other_cartons) => min(load.cartons, @load.cartons) > 0
-      and load.carton_size != @load.carton_size
+    some(:other_cartons) =>
+      min(load.cartons, @load.cartons) > 0 and load.carton_size != @load.carton_size
     none => true
   }
 
