@@ -2,11 +2,14 @@ import widgets/toasts
 import widgets/tooltips
 import ./advice
 import ./controls { Shelf, TopBar }
+import ./heaps { Heaps, RandomHeaps }
 import ./keys
 import ./puzzles { puzzles }
 import ./readout { Ledger }
 import ./session
 import ./stage { Stage }
+
+with Heaps = RandomHeaps {}
 
 view Page() {
   <main class="dark" on.keydown={keys.press(event)}>

@@ -1,7 +1,19 @@
 // Helpers for the tests that open the page.
 import shading { Vec2 }
 import test_tabs { BrowserTab, TestColor, css, open_blank_tab, wait }
+import ./field { Total }
+import ./heaps { Heaps }
+import ./puzzles { Puzzle }
 import ./scene/layout { Layout }
+
+// Gives these totals in turn to the puzzle with this title. Any other gets its largest heap.
+pub data ChosenHeaps { title: Text, totals: List<Total> }
+
+pub ChosenHeaps is Heaps {
+  fn draw(edit self, puzzle: Puzzle) -> Total {
+    if puzzle.title == @title { @totals.remove(0) } else { puzzle.limit }
+  }
+}
 
 // The GPU is drawn in software, so frames are few, and are only drawn when a test looks.
 pub fn open_barn() -> BrowserTab {

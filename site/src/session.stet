@@ -8,6 +8,7 @@ import ./club { Club, club_puzzle }
 import ./floor { Floor }
 import ./game { Game }
 import ./grid { Spot }
+import ./heaps { Heaps }
 import ./plan
 import ./puzzles { Puzzle, puzzles }
 import ./station { Machine }
@@ -48,8 +49,7 @@ tested claim @game.floor.bays() == plan.bare_floor(@puzzle.plan).bays()
 fn dice() -> Rng { random.new(Random.below(1_000_000_000)) }
 
 fn new_game(chosen: Puzzle) -> Game {
-  var rng = dice()
-  Game(plan.bare_floor(chosen.plan), chosen.limit, chosen.draw_total(edit rng))
+  Game(plan.bare_floor(chosen.plan), chosen.limit, Heaps.draw(chosen))
 }
 
 // The page opens with the club already at work.

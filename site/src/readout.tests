@@ -1,0 +1,73 @@
+// The page's words keep the total hidden until just one is lit.
+import test_tabs { BrowserTab, css, wait }
+import ./heaps { Heaps }
+import ./pages { ChosenHeaps, drag, layout_of, place, point_at }
+import ./scene/lattice { Lattice }
+
+// Everything that the page says, and each time that it changes.
+fn note_words(edit said: List<Text>, tab: BrowserTab) {
+  words = "{tab.title()}\n{tab.screen()}"
+  if said.last() != words { said.push(words) }
+}
+
+fn watch(edit said: List<Text>, tab: BrowserTab, frames: Int) {
+  for _ in 0..frames {
+    wait(250ms)
+    note_words(edit said, tab)
+  }
+}
+
+// Packs the first basket in fours and sixes, by way of a jam and some stranded leftovers.
+fn words_in_play(tab: BrowserTab) -> List<Text> {
+  var said = List<Text>()
+  for number in ["2", "1"] { tab.type("Puzzle", number) }
+  tab.click("Packer of 4")
+  note_words(edit said, tab)
+  place(tab, "Packer of 4", 3, 2)
+  place(tab, "Packer of 6", 8, 2)
+  drag(tab, [(0, 2), (10, 2)])
+  watch(edit said, tab, 18)
+
+  place(tab, "Unpacker", 7, 2)
+  watch(edit said, tab, 18)
+  drag(tab, [(3, 2), (3, 1), (7, 1), (7, 2)])
+  watch(edit said, tab, 6)
+
+  cells = Lattice(layout_of(tab).board, 70)
+  for total in [29, 53, 30, 33] {
+    point_at(tab, cells.position(F32(total)))
+    watch(edit said, tab, 1)
+  }
+
+  tab.click("Lay the belts for me")
+  watch(edit said, tab, 1)
+  said
+}
+
+test "two heaps with the same clues get the same words, from start to finish"
+    with test_tabs, Heaps = ChosenHeaps { title: "The first basket", totals: [29, 53] } {
+  set_time_limit(20m)
+  tab = pages.open_barn()
+  tab.click("Fast")
+  (first, second) = (words_in_play(tab), words_in_play(tab))
+  expect first == second
+  for phrase in [
+    "There are at most 70 eggs.",
+    "Packing in 4s.",
+    "These cartons need an unpacker first.",
+    "Packer 6 is 1 egg short",
+    "come round every 12 eggs",
+    "29 is lit",
+    "53 is lit",
+    "33 is out",
+    "How many eggs?",
+  ] {
+    expect (phrase, first.any(words => words.contains(phrase))) == (phrase, true)
+  }
+
+  place(tab, "Packer of 8", 3, 2)
+  place(tab, "Packer of 9", 8, 2)
+  wait(5s)
+  expect tab.is_visible("One total is left lit. The heap has exactly 53 eggs!")
+  expect tab.texts(css(".legend span")) == ["0 loose", "45 boxed", "8 leftover"]
+}
