@@ -74,6 +74,11 @@ pub fn while_building(game: Game) -> Advice {
 
 // Why a total is lit or dim.
 pub fn verdict(totals: Field, total: Int) -> Text {
+  claim if 1 <= total <= totals.limit {
+    totals.lit.has(total)
+      == (result == "{total.with_commas()} is lit, since no remainder rules it out.")
+  }
+
   number = total.with_commas()
   objection =
     totals.objection(total) else return "{number} is lit, since no remainder rules it out."

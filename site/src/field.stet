@@ -47,8 +47,23 @@ pub fn Field.answer(self) -> Int? {
 // The position of the first clue that dimmed a total.
 pub fn Field.objection(self, total: Int) -> Int? {
   claim if 1 <= total <= @limit { (result is none) == @lit.has(total) }
+  claim if result is some(at) {
+    0 <= at < @clues.size
+      and total % @clues[at].size != @clues[at].left_over
+      and every clue in @clues[..at] { total % clue.size == clue.left_over }
+  }
 
   @clues.find_where(clue => not clue.allows(total))
+}
+
+// A total is `just_dimmed` if only the latest clue rules it out.
+pub type Standing = lit | just_dimmed | dim
+
+pub fn Field.standing(self, total: Int) -> Standing {
+  claim if 1 <= total <= @limit { (result == :lit) == @lit.has(total) }
+
+  objection = @objection(total) else return :lit
+  if objection == @clues.size - 1 { :just_dimmed } else { :dim }
 }
 
 // How far apart the lit totals are.

@@ -34,7 +34,7 @@ pub fn add_cell(
   var paper = gold, pen = ink
   if totals.objection(total) is some(clue) {
     tint = carton_color(totals.clues[clue].size)
-    dimming = if clue == totals.clues.size - 1 { progress } else { 1 }
+    dimming = if totals.standing(total) == :just_dimmed { progress } else { 1 }
     (paper, pen) = (gold.mix(slate + tint * 0.025, dimming), ink.mix(tint * 0.32, dimming))
   }
 

@@ -5,7 +5,7 @@ import math { pi }
 import shading {
   Quad, Rgb, Vec2, exp, fract, mix, noise, random, saturate, sin, smoothstep, sqrt, srgb, vec2,
 }
-import ../field { Clue, Field }
+import ../field { Clue, Field, Standing }
 import ./colors { carton_color, gold }
 import ./lattice { Lattice }
 
@@ -15,7 +15,14 @@ data Spark { at: Vec2 = Vec2.zero(), radius: F32 = 1, light: Rgb = shading.black
 
 // `passed` is how many clues the total agreed with before one dimmed it, and `tint` is that one's
 // color.
-data Lamp { total: F32, passed: F32, tint: Rgb, flicker: F32, glow: Spark = Spark {} }
+data Lamp {
+  total: u32,
+  standing: Standing,
+  passed: F32,
+  tint: Rgb,
+  flicker: F32,
+  glow: Spark = Spark {},
+}
 
 // `age` is the seconds since the latest clue.
 pub type Lamps {
@@ -27,18 +34,27 @@ pub type Lamps {
 }
 
 pub fn Lamps.new(totals: Field) -> Lamps {
-  items = List.filled_by(totals.limit, index => {
+  lit = F32(totals.lit.size)
+  Lamps { items: gpu.Buffer.of(lamps_for(totals)), clues: totals.clues, lit_before: lit, lit }
+}
+
+fn lamps_for(totals: Field) -> List<Lamp> {
+  // There's a lamp for each total, and it's lit just if that total is.
+  claim result.size == totals.limit
+  claim every index, lamp in result {
+    lamp.total == index + 1 and (lamp.standing == :lit) == totals.lit.has(index + 1)
+  }
+
+  List.filled_by(totals.limit, index => {
     objection = totals.objection(index + 1)
     Lamp {
-      total: F32(index + 1),
+      total: u32(index + 1),
+      standing: totals.standing(index + 1),
       passed: F32(objection else totals.clues.size),
       tint: if objection is some(clue) { carton_color(totals.clues[clue].size) } else { gold },
       flicker: random(index),
     }
   })
-
-  lit = F32(totals.lit.size)
-  Lamps { items: gpu.Buffer.of(items), clues: totals.clues, lit_before: lit, lit }
 }
 
 pub fn Lamps.follow(edit self, totals: Field, seconds: F32) {
@@ -93,10 +109,10 @@ pub fn Lamps.draw(self, edit pass: RenderPass) {
 }
 
 fn Lamp.spark(self, mood: Mood) -> Spark {
-  at = mood.lattice.position(@total)
+  at = mood.lattice.position(F32(@total))
   progress = wave(mood.age, mood.lattice.across(at))
   if mood.clue_count == 0 { return @in_full_field(at, mood) }
-  if @passed < mood.clue_count - 1 { return @ember(at, mood) }
+  if @standing == :dim { return @ember(at, mood) }
 
   before = if mood.clue_count == 1 {
     @in_full_field(at, mood)
@@ -104,7 +120,7 @@ fn Lamp.spark(self, mood: Mood) -> Spark {
     @star(at, mood.radius_before, mood)
   }
 
-  if @passed == mood.clue_count { return before.mix(@star(at, mood.radius, mood), progress) }
+  if @standing == :lit { return before.mix(@star(at, mood.radius, mood), progress) }
   flare = before.mix(Spark { ..before, light: @tint * 2 }, smoothstep(0, 0.2, progress))
   flare.mix(@ember(at, mood), progress)
 }
