@@ -1,8 +1,9 @@
 import shading { vec2 }
 import test_tabs { becomes_true, css, open_tab, wait }
+import ./heaps { Heaps }
 import ./pages {
-  color_at, count_along, drag, draw_frame, draw_riddle_chute, fast_forward, is_eggshell, is_gold,
-  is_painted, layout_of, open_barn, place, point_at, start_riddle,
+  ChosenHeaps, color_at, count_along, drag, draw_frame, draw_riddle_chute, fast_forward,
+  is_eggshell, is_gold, is_painted, layout_of, open_barn, place, point_at, start_riddle,
 }
 import ./scene/lattice { Lattice }
 
@@ -84,6 +85,33 @@ test "the board's lamps go out where they disagree with a remainder" {
   expect tab.has_text(css("p[role=status]"), "{(1_001 + lit).with_commas()} is lit")
   top = vec2(lamps[lit].x + 1.56, cells.area.top_left.y)
   expect count_along(tab, top, top + vec2(0, cells.area.size.y), is_gold) is 2 | 3
+}
+
+test "on the largest board, the true total's lamp burns on through five clues"
+    with Heaps = ChosenHeaps { title: "Only small cartons", totals: [77_777] } {
+  set_time_limit(40m)
+  tab = open_barn()
+  tab.type("Puzzle", "7. Only small cartons")
+  for (size, column, row) in [(7, 1, 0), (8, 3, 2), (11, 5, 2), (13, 7, 3), (15, 10, 1)] {
+    place(tab, "Packer of {size}", column, row)
+  }
+
+  tab.click("Lay the belts for me")
+  tab.click("Fast")
+  cells = Lattice(layout_of(tab).board, 100_000)
+
+  // Each rival is lit until that clue. After it, some light may still spill from a lamp nearby.
+  for (lit, rival) in [
+    ("14,285", 77_780), ("1,785", 77_784), ("163", 77_833), ("12", 78_393), ("1", 85_785),
+  ] {
+    expect becomes_true(20s, () => tab.texts(css(".lit")) == ["{lit} lit"])
+    tab.click("Pause")
+    wait(2s)
+    draw_frame(tab)
+    expect color_at(tab, cells.position(77_777)).r > 190
+    expect color_at(tab, cells.position(F32(rival))).r < 140
+    tab.click("Pause")
+  }
 }
 
 test "an edit can be erased and undone, and a packer is refused outside a bay" {

@@ -42,7 +42,10 @@ fn check_wave(edit lamps: Lamps, totals: Field, aspect: F32) {
 test "on the largest board, each of five clues leaves just its own totals bright" {
   (total, aspect): (Int, F32) = each((1, 0.55), (77_777, 1.7), (100_000, 2.3))
   var totals = Field(100_000), lamps = Lamps(totals)
-  for size in [7, 8, 11, 13, 15] {
+
+  // A dim lamp glows more for each clue that it passed, so the second line makes the brightest.
+  sizes: List<CartonSize> = each([7, 8, 11, 13, 15], [4, 4, 4, 4, 8])
+  for size in sizes {
     totals.learn(Clue { size, left_over: total % size })
     check_wave(edit lamps, totals, aspect)
   }
@@ -51,16 +54,16 @@ test "on the largest board, each of five clues leaves just its own totals bright
 // A board can become any other between two frames, since a slow frame has several ticks.
 data Board {
   is_larger: Bool,
-  total: Int where 1 <= it <= 600,
+  total: Int where 1 <= it <= 8_000,
   sizes: List<CartonSize> where it.size <= 5,
 }
 
 type Boards = List<Board> where it.size <= 6
 
 test "the lamps keep up with any change of board" (boards: Boards) {
-  var lamps = Lamps(Field(600))
+  var lamps = Lamps(Field(8_000))
   for board in boards {
-    var totals = Field(if board.is_larger { 900 } else { 600 })
+    var totals = Field(if board.is_larger { 30_000 } else { 8_000 })
     for size in board.sizes { totals.learn(Clue { size, left_over: board.total % size }) }
     check_wave(edit lamps, totals, 1.7)
   }
