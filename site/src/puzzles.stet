@@ -13,6 +13,8 @@ pub data Puzzle {
 
 // A heap is always over a third of its limit, so that there's something to pour.
 pub fn Puzzle.draw_total(self, edit rng: Rng) -> Total {
+  claim if @known_total is none { @limit / 3 < result <= @limit }
+
   @known_total else Total(@limit - rng.below(@limit - @limit / 3))
 }
 

@@ -42,3 +42,8 @@ test "each plan carries the whole heap through every bay" {
   expect game.field.clues.map(clue => clue.size) == sizes
   expect game.answer() == total
 }
+
+test "each shelf starts with its smallest carton, which is the one that the hen takes" {
+  puzzle = puzzles[each(0..puzzles.size)]
+  expect puzzle.sizes.min() == puzzle.sizes[0]
+}
