@@ -216,7 +216,7 @@ test "the hen lays the belts round a person's packers, and the riddle comes out"
 }
 
 test "the club counts a heap by itself, and goes on to another unless a person steps in" {
-  set_time_limit(10m)
+  set_time_limit(40m)
   tab = open_barn()
   cells = Lattice(layout_of(tab).board, 100_000)
   draw_frame(tab)

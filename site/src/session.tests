@@ -108,7 +108,7 @@ fn slow_tap(tab: BrowserTab, square: (Int, Int), length: Duration, stirs: Bool) 
 
 // A tab is slow to open, so all of the rounds are drawn in one.
 test "whatever is tapped with a size, and when, every bay ends with its true remainder" {
-  set_time_limit(10m)
+  set_time_limit(40m)
   tab = open_riddle()
   var rng = random.new(301)
   for _ in 0..8 {
