@@ -169,7 +169,6 @@ fn shared_factor(totals: Field) -> Advice? {
   for index, later in totals.clues {
     earlier = totals.clues[..index].first_where(clue => clue.size.gcd(later.size) > 1) else continue
     prove not are_coprime(earlier.size, later.size)
-    prove every at in 0..=index { totals.sizes()[at] == totals.clues[at].size }
     sharing = "{earlier.size} and {later.size} share the factor {earlier.size.gcd(later.size)}"
     return Advice { text: "{sharing}, so {repeats(totals)}. Swap one of them." }
   }

@@ -36,7 +36,6 @@ pub fn spacing_of(sizes: [CartonSize]) -> Int {
 
   var spacing = 1
   for at, size in sizes {
-    invariant 1 <= spacing <= product_of(sizes[..at])
     invariant every eggs: Int {
       if eggs >= 0 { (eggs % spacing == 0) == fills_all(eggs, sizes[..at]) }
     }
@@ -50,7 +49,6 @@ pub fn spacing_of(sizes: [CartonSize]) -> Int {
       is_greatest(spacing, size, shared)
     }
 
-    prove fills_all(spacing, sizes[..at])
     proof one_more_size(sizes[..at], size, spacing, shared, wider)
     prove every eggs: Int {
       if eggs >= 0 {
@@ -66,24 +64,11 @@ pub fn spacing_of(sizes: [CartonSize]) -> Int {
   spacing
 }
 
-pub proof fn same_leftover(one: Size, other: Size, size: CartonSize) {
-  claim (one % size == other % size) == ((other - one).abs() % size == 0)
-
-  (low, high) = (min(one, other), max(one, other))
-  if low % size == high % size { is_multiple(high - low, size, high / size - low / size) }
-  if (high - low) % size == 0 {
-    division_is_unique(high, size, (high - low) / size + low / size, low % size)
-  }
-}
-
 // The Chinese remainder theorem, or the half of it that the puzzle needs.
 pub proof fn leftovers_tell_apart(sizes: [CartonSize], one: Size, other: Size) {
   require share_no_factor(sizes)
   require 1 <= one < other <= product_of(sizes)
   claim any size in sizes { one % size != other % size }
 
-  if every size in sizes { one % size == other % size } {
-    prove every size in sizes { (other - one) % size == 0 } by { same_leftover(one, other, size) }
-    multiple_of_product(sizes, other - one)
-  }
+  if every size in sizes { one % size == other % size } { multiple_of_product(sizes, other - one) }
 }

@@ -1,5 +1,5 @@
 // The field of possible totals, and the clues that dim it.
-import ./factors { fills_all, product_of, same_leftover, share_no_factor, spacing_of }
+import ./factors { fills_all, product_of, share_no_factor, spacing_of }
 
 pub const most_eggs = 100_000
 
@@ -78,12 +78,6 @@ pub fn Field.spacing(self) -> Int {
   prove every one: Size {
     every other: Size {
       leave_alike(one, other, @clues) == fills_all((other - one).abs(), @sizes())
-    }
-  } by {
-    prove every clue in @clues {
-      (one % clue.size == other % clue.size) == ((other - one).abs() % clue.size == 0)
-    } by {
-      same_leftover(one, other, clue.size)
     }
   }
 

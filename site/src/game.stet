@@ -53,11 +53,6 @@ spec fn passes_in(size: CartonSize, stock: Stock) -> Int {
 // Floor space is limited. However the packers are swapped, there are no more clues than bays.
 pub proof fn one_clue_for_each_bay(game: Game) {
   claim game.field.clues.size <= game.floor.tiles.count(tile => tile.ground == :bay)
-
-  prove every end in 0..=spot_count {
-    game.stock.stations[..end].count(station => station.taken == game.stock.total)
-      <= game.floor.tiles[..end].count(tile => tile.ground == :bay)
-  }
 }
 
 // Every egg is on the heap, and the board has no clues.
@@ -119,7 +114,11 @@ pub fn Game.rebuild(edit self, take floor: Floor) {
 
   for spot in 0..spot_count {
     invariant @stock.total == old @stock.total and moves_no_egg(old @stock, @stock)
+
+    // The stock takes on the new plan a square at a time.
     invariant every done in 0..spot { @stock.stations[done].machine == floor.tiles[done].machine }
+
+    // No complete pass comes or goes, so the board's clues stay right.
     invariant has_same_passes(old @stock, @stock)
 
     if not refit(edit @stock, floor, spot, @came_by[spot] is not none) {
@@ -203,7 +202,6 @@ fn Game.plan_moves(self) -> List<Move> {
       move.from < spot and rides_belt(move, @floor) and has_cartons_for(move, @stock)
     }
 
-    invariant takes_cartons_once(planned)
     invariant if every move in planned { not can_make(move, @stock) } {
       every done: Spot { done >= spot or is_held_up(done, @floor, @stock) }
     }

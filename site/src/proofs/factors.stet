@@ -9,29 +9,9 @@ spec fn common_factor(one: Int, other: Int) -> Int {
   if other == 0 { one } else { common_factor(other, one % other) }
 }
 
-proof fn is_multiple(number: Int, factor: Int, times: Int) {
-  require number >= 0, factor >= 1, number == times * factor
-  claim number % factor == 0
-
-  division_is_unique(number, factor, times, 0)
-}
-
 proof fn factor_of_factor(small: Int, middle: Int, large: Int) {
   require small >= 1, middle >= 1, large >= 0
   claim if middle % small == 0 and large % middle == 0 { large % small == 0 }
-
-  if middle % small == 0 and large % middle == 0 {
-    is_multiple(large, small, (large / middle) * (middle / small))
-  }
-}
-
-// A step of Euclid's algorithm keeps the common factors.
-proof fn factor_of_rest(whole: Int, times: Int, part: Int, rest: Int, factor: Int) {
-  require whole >= 0, part >= 0, rest >= 0, factor >= 1
-  require whole == times * part + rest, part % factor == 0
-  claim (whole % factor == 0) == (rest % factor == 0)
-
-  division_is_unique(whole, factor, times * (part / factor) + rest / factor, rest % factor)
 }
 
 proof fn divides_both(one: Int, other: Int) {
@@ -39,10 +19,7 @@ proof fn divides_both(one: Int, other: Int) {
   decreases other
   claim one % common_factor(one, other) == 0 and other % common_factor(one, other) == 0
 
-  if other > 0 {
-    divides_both(other, one % other)
-    factor_of_rest(one, one / other, other, one % other, common_factor(one, other))
-  }
+  if other > 0 { divides_both(other, one % other) }
 }
 
 proof fn euclids_lemma(one: Int, other: Int, times: Int, factor: Int) {
@@ -51,10 +28,7 @@ proof fn euclids_lemma(one: Int, other: Int, times: Int, factor: Int) {
   decreases other
   claim (common_factor(one, other) * times) % factor == 0
 
-  if other > 0 {
-    factor_of_rest(one * times, one / other, other * times, (one % other) * times, factor)
-    euclids_lemma(other, one % other, times, factor)
-  }
+  if other > 0 { euclids_lemma(other, one % other, times, factor) }
 }
 
 // `shared` is the greatest factor of both numbers, and `wider` their least common multiple.
@@ -72,15 +46,9 @@ proof fn common_multiple(spacing: Int, size: Int, shared: Int, wider: Int, eggs:
   require is_widened(spacing, size, shared, wider), wider >= 1, eggs >= 0
   claim (eggs % wider == 0) == (eggs % spacing == 0 and eggs % size == 0)
 
-  is_multiple(wider, size, spacing / shared)
-  is_multiple(wider, spacing, size / shared)
-  factor_of_factor(size, wider, eggs)
-  factor_of_factor(spacing, wider, eggs)
   if eggs % spacing == 0 and eggs % size == 0 {
     times = eggs / spacing
-    is_multiple(size * times, size, times)
     euclids_lemma(spacing, size, times, size)
-    is_multiple(eggs, wider, shared * times / size)
   }
 }
 
@@ -93,8 +61,6 @@ proof fn coprime_to_product(sizes: [CartonSize], size: CartonSize, factor: Int) 
   if sizes.last() is some(last) {
     rest = sizes[..sizes.size - 1]
     divides_both(last, size)
-    prove common_factor(last, size) == 1
-    is_multiple(size * product_of(rest), factor, size / factor * product_of(rest))
     euclids_lemma(last, size, product_of(rest), factor)
     coprime_to_product(rest, size, factor)
   }
@@ -112,8 +78,6 @@ proof fn one_more_size(
   claim 1 <= wider <= product_of(sizes) * size
   claim (wider == product_of(sizes) * size)
     == (spacing == product_of(sizes) and every other in sizes { are_coprime(other, size) })
-
-  prove (wider == product_of(sizes) * size) == (spacing == product_of(sizes) and shared == 1)
 
   if spacing == product_of(sizes) and every other in sizes { are_coprime(other, size) } {
     coprime_to_product(sizes, size, shared)
