@@ -229,3 +229,41 @@ test "at rest, two heaps with the same clues get the same advice, on any floor" 
     if twin.field.clues == game.field.clues { expect advise(twin) == advise(game) }
   }
 }
+
+const packing_in_nines = "Packing in 9s. The remainder counts once the whole heap has arrived."
+
+test "a line that has just been mended isn't to be poured again" {
+  var game = small_game(53, [8, 9])
+  erase(edit game, chute)
+  run_until_still(edit game)
+  game.rebuild(small_game(53, [8, 9]).floor)
+  expect advise(game).text == packing_in_nines
+}
+
+test "a packer isn't short of leftovers that it has had" {
+  var game = small_game(53, [8, 9])
+  erase(edit game, unpacker)
+  run_until_still(edit game)
+  expect game.stock.stations[second_packer].taken == 5
+  game.rebuild(small_game(53, [8, 9]).floor)
+  erase(edit game, chute)
+  game.tick()
+  expect advise(game).text == packing_in_nines
+}
+
+test "eggs that circle for ever aren't waited for" {
+  picture = """
+    v < .   .  . .  . . . . .
+    > ^ .   .  . .  . . . . .
+    > ^ P>v U> > P> . . . . .
+    . . >   >  ^ .  . . . . .
+    . . .   .  . .  . . . . .
+    """
+  var floor = plan.built_floor(picture, [8]), game = Game(floor, 70, 53)
+  for _ in 0..5 { game.tick() }
+  floor.link(23, :east)
+  game.rebuild(floor)
+  for _ in 0..100 { game.tick() }
+  expect advise(game).text
+    == "Some eggs never reached packer 8, so its tray proves nothing. Pour again."
+}
