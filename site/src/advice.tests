@@ -267,3 +267,32 @@ test "eggs that circle for ever aren't waited for" {
   expect advise(game).text
     == "Some eggs never reached packer 8, so its tray proves nothing. Pour again."
 }
+
+fn says_to_wait(advice: Advice) -> Bool {
+  advice.text.starts_with("Packing in") or advice.text == "The heap is ready to pour."
+}
+
+test "it says to wait if that brings the next remainder, and never says so for ever" (seed: Int) {
+  set_time_limit(5m)
+  var rng = random.new(seed)
+  puzzle = puzzles[rng.below(puzzles.size)]
+  sound = plan.built_floor(puzzle.plan, rng.sample(puzzle.sizes, 5))
+  var game = Game(sound, 2_000, Total(30 + rng.below(200)))
+  for _ in 0..8 {
+    game.rebuild(if rng.chance(0.4) { sound } else { meddled(game.floor, puzzle.sizes, edit rng) })
+    for _ in 0..[0, 0, 1, 20, 60, 120][rng.below(6)] { game.tick() }
+
+    // These come first, whatever the eggs would do.
+    if game.answer() is not none or game.floor.next(hopper) is none { continue }
+    if all_spots.any(spot => game.refusal_at(spot) is not none) { continue }
+
+    awaited = game.floor.route(hopper).first_where(spot => {
+      game.floor.tiles[spot].machine is :packer(_) and game.stock.clue_at(spot) is none
+    }) else continue
+
+    var later = copy game
+    for _ in 0..200 { later.tick() }
+    if later.stock.clue_at(awaited) is not none { expect says_to_wait(advise(game)) }
+    expect not says_to_wait(advise(later))
+  }
+}
