@@ -28,8 +28,8 @@ pub fn advise(game: Game) -> Advice {
   }
 
   jam(game)
-    else stranded_leftovers(game)
     else pouring(game)
+    else stranded_leftovers(game)
     else shared_factor(game.field)
     else idle_bay(game)
     else too_small(game.field)
@@ -42,9 +42,9 @@ pub proof fn counts_no_eggs(one: Game, other: Game) {
   claim while_building(one) == while_building(other)
 
   same_jam(one, other)
+  same_pouring(one, other)
   same_idle_bay(one, other)
   prove stranded_leftovers(one) == stranded_leftovers(other)
-  prove pouring(one) == pouring(other)
 }
 
 spec fn looks_alike(one: Game, other: Game) -> Bool {
@@ -156,11 +156,27 @@ fn stranded_leftovers(game: Game) -> Advice? {
 }
 
 fn pouring(game: Game) -> Advice? {
-  if game.moves.is_empty() { return none }
   busy = try packers_in_line(game).first_where(spot => game.stock.clue_at(spot) is none)
+  if not all_spots.any(spot => has_eggs_for(game, spot, busy)) { return none }
+  if game.moves.is_empty() and game.stock.stations[hopper].load.loose > 0 {
+    return Advice { text: "The heap is ready to pour." }
+  }
+
   Advice {
     text: "Packing in {try size_at(game, busy)}s. The remainder counts once the whole heap has arrived.",
   }
+}
+
+// Whether a spot has eggs that may leave it, by a belt that leads to the packer.
+fn has_eggs_for(game: Game, spot: Spot, packer: Spot) -> Bool {
+  (floor, ready) = (game.floor, game.stock.ready_at(spot))
+  loose_way = if size_at(game, spot) is none { floor.next(spot) } else { floor.down_chute(spot) }
+  (ready.cartons > 0 and leads_to(floor, floor.next(spot), packer))
+    or (ready.loose > 0 and leads_to(floor, loose_way, packer))
+}
+
+fn leads_to(floor: Floor, way: Spot?, end: Spot) -> Bool {
+  way is some(start) and floor.route(start).has(end)
 }
 
 fn shared_factor(totals: Field) -> Advice? {
@@ -188,10 +204,6 @@ fn idle_bay(game: Game) -> Advice? {
 
   if not packers_in_line(game).has(spot) {
     return Advice { text: "Run the belt on through packer {size}.", spot }
-  }
-
-  if game.stock.stations[hopper].load.loose > 0 {
-    return Advice { text: "The heap is ready to pour." }
   }
 
   Advice {

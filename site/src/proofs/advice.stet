@@ -31,6 +31,23 @@ proof fn same_jam(one: Game, other: Game) {
   }
 }
 
+proof fn same_eggs_for(one: Game, other: Game, spot: Spot, packer: Spot) {
+  require looks_alike(one, other)
+  claim has_eggs_for(one, spot, packer) == has_eggs_for(other, spot, packer)
+}
+
+proof fn same_pouring(one: Game, other: Game) {
+  require looks_alike(one, other)
+  claim pouring(one) == pouring(other)
+
+  busy = packers_in_line(one).first_where(spot => one.stock.clue_at(spot) is none) else return
+  prove every spot: Spot {
+    has_eggs_for(one, spot, busy) == has_eggs_for(other, spot, busy)
+  } by {
+    same_eggs_for(one, other, spot, busy)
+  }
+}
+
 proof fn same_idle_bay(one: Game, other: Game) {
   require looks_alike(one, other)
   claim idle_bay(one) == idle_bay(other)
