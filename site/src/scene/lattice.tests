@@ -19,3 +19,11 @@ test "a lit lamp can be picked from nearby" {
   cells = Lattice(Layout(2).board, 8_000)
   expect cells.total_at(cells.position(871) + vec2(0.1, 0), totals) == 871
 }
+
+test "a lit lamp can be picked when others are close beside it" {
+  var totals = Field(100_000)
+  totals.learn(Clue { size: 10, left_over: 1 })
+  totals.learn(Clue { size: 21, left_over: 1 })
+  cells = Lattice(Layout(1.79).board, 100_000)
+  expect cells.total_at(cells.position(99_961), totals) == 99_961
+}
