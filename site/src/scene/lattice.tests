@@ -1,4 +1,6 @@
+import random
 import ../field { Clue, Total }
+import ../puzzles { puzzles }
 import ./layout { Layout }
 
 test "every total has a place of its own on the board, in any window" {
@@ -26,4 +28,20 @@ test "a lit lamp can be picked when others are close beside it" {
   totals.learn(Clue { size: 21, left_over: 1 })
   cells = Lattice(Layout(1.79).board, 100_000)
   expect cells.total_at(cells.position(99_961), totals) == 99_961
+}
+
+test "pointing straight at a lit lamp picks it, whatever the clues and the window" (seed: Int) {
+  set_time_limit(5m)
+  var rng = random.new(seed)
+  puzzle = puzzles[rng.below(puzzles.size)]
+  heap = puzzle.draw_total(edit rng)
+  var totals = Field(puzzle.limit)
+  for size in rng.sample(puzzle.sizes, 2 + rng.below(2)) {
+    totals.learn(Clue { size, left_over: heap % size })
+  }
+
+  cells = Lattice(Layout(F32(0.5 + rng.float() * 2)).board, puzzle.limit)
+  for total in rng.sample(totals.lit, min(totals.lit.size, 20)) {
+    expect cells.total_at(cells.position(F32(total)), totals) == total
+  }
 }
