@@ -29,11 +29,18 @@ pub fn Lattice.position(self, total: F32) -> Vec2 {
 // How far across the board a point is, from 0 to 1.
 pub fn Lattice.across(self, point: Vec2) -> F32 { (point.x - @area.top_left.x) / @area.size.x }
 
-// The total under a point. A lamp is too small to hit, so a lit one draws the pointer from nearby.
+// The total under a point. A lamp is too small to hit, so the nearest lit one draws the pointer.
 pub fn Lattice.total_at(self, point: Vec2, totals: Field) -> Int? {
   place = ((point - @area.top_left) / @cell).map(floor)
   total = try (place.x * @rows + place.y + 1).to_int()
   if place.y < 0 or place.y >= @rows or total < 1 or total > totals.limit { return none }
   if @is_numbered or totals.lit.size > most_numbered { return total }
-  totals.lit.first_where(lit => (@position(F32(lit)) - point).length() < 0.14) else total
+
+  var nearest = total, reach: F32 = 0.14
+  for lit in totals.lit {
+    distance = (@position(F32(lit)) - point).length()
+    if distance < reach { (nearest, reach) = (lit, distance) }
+  }
+
+  nearest
 }
