@@ -237,3 +237,36 @@ test "neither Undo nor a held drag brings one puzzle's bays into another" {
   tab.click(button)
   expect evidence_at_rest(tab) == solved
 }
+
+fn advice_shown(tab: BrowserTab) -> Text { tab.texts(css("p[role=status]")).join("") }
+
+const no_belt =
+  "There are at most 420 eggs. Drag a belt from the copper hopper through a steel bay."
+
+const no_packer = "Pick a carton size, and tap the empty bay to put a packer there."
+const has_packer = "Run the belt on through packer 4."
+
+// These are two steps to undo, and the advice tells which of them stand.
+fn lay_belt_and_packer(tab: BrowserTab) {
+  tab.click("Packer of 4")
+  pages.drag(tab, [(0, 2), (1, 2)])
+  pages.drag(tab, [(2, 0)])
+}
+
+fn hold_eraser_past_packer(tab: BrowserTab) {
+  tab.click("Eraser")
+  pages.point_at(tab, vec2(2.5, 0.5))
+  tab.pointer_down()
+  pages.point_at(tab, vec2(3.5, 1.5))
+}
+
+test "an erasure can be undone, though a key was pressed in the middle of it" {
+  set_time_limit(10m)
+  tab = open_riddle()
+  lay_belt_and_packer(tab)
+  hold_eraser_past_packer(tab)
+  tab.press("backspace")
+  tab.pointer_up()
+  tab.click("Undo")
+  expect advice_shown(tab) == has_packer
+}
