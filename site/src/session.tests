@@ -2,6 +2,7 @@
 import shading { vec2 }
 import test_tabs { BrowserTab, css, wait }
 import ./pages { color_at, draw_frame, fast_forward, is_painted, open_riddle }
+import ./keys
 
 with test_tabs
 
@@ -269,4 +270,26 @@ test "an erasure can be undone, though a key was pressed in the middle of it" {
   tab.pointer_up()
   tab.click("Undo")
   expect advice_shown(tab) == has_packer
+}
+
+test "whatever key interrupts a drag, Undo goes back through every floor in order" {
+  set_time_limit(40m)
+  tab = open_riddle()
+  tab.click("Pause")
+  for key in keys.commands.map(command => Text(command.keys)) + ["up", "shift+up", "enter"] {
+    lay_belt_and_packer(tab)
+    hold_eraser_past_packer(tab)
+    tab.focus(button)
+    tab.press(key)
+    tab.pointer_up()
+
+    var floors = List<Text>()
+    while not tab.is_disabled("Undo") {
+      tab.click("Undo")
+      floors.insert(0, advice_shown(tab))
+    }
+
+    floors.truncate(3)
+    expect (key, floors) == (key, [no_belt, no_packer, has_packer])
+  }
 }
