@@ -90,6 +90,7 @@ pub fn tick() {
 }
 
 pub fn ask_for_belts() {
+  end_stroke()
   take_over()
   @history.record(@game.floor)
   @hen = builder.start_afresh(edit @game, @puzzle)
@@ -108,6 +109,7 @@ pub fn toggle_pause() { @is_paused = not @is_paused }
 
 // Any touch takes over from the club. In a puzzle, the hen waits to see what the press turns into.
 pub fn press(spot: Spot, is_erasing: Bool) {
+  end_stroke()
   if @puzzle_number == club_night { take_over() }
   @drag = Stroke(@game.floor, spot, is_erasing or @tool == :eraser)
   @removable_at_press = removable_at(spot)
@@ -126,10 +128,14 @@ pub fn drag_to(spot: Spot) {
 }
 
 pub fn release() {
-  var finished = @drag.take() else return
-  finished.catch_up(@game.floor)
-  if finished.tapped() is some(spot) and @tool is :place(machine) { place(spot, machine) }
-  if @game.floor != finished.before { @history.record(finished.before) }
+  if @drag?.tapped() is some(spot) and @tool is :place(machine) { place(spot, machine) }
+  end_stroke()
+}
+
+// What a stroke has drawn is one step of Undo, however it ends.
+fn end_stroke() {
+  finished = @drag.take() else return
+  if finished.has_drawn() and @game.floor != finished.before { @history.record(finished.before) }
 }
 
 // No tap takes a packer off while the hen works.
@@ -145,6 +151,7 @@ fn place(spot: Spot, machine: Machine) {
   var changed = @game.floor
   if changed.place(spot, if takes_off { :belt } else { machine }) {
     if machine is not :packer(_) { take_over() }
+    if changed != @game.floor { @history.record(@game.floor) }
     @game.rebuild(changed)
   } else if machine is :packer(_) {
     toasts.show("A packer needs one of the steel bays.", duration: 3s)

@@ -280,7 +280,7 @@ test "whatever key interrupts a drag, Undo goes back through every floor in orde
     lay_belt_and_packer(tab)
     hold_eraser_past_packer(tab)
     tab.focus(button)
-    tab.press(key)
+    tab.press(key.replace("mod", "ctrl"))
     tab.pointer_up()
 
     var floors = List<Text>()
