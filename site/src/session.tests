@@ -293,3 +293,25 @@ test "whatever key interrupts a drag, Undo goes back through every floor in orde
     expect (key, floors) == (key, [no_belt, no_packer, has_packer])
   }
 }
+
+// A phone does this when a call comes in, or when it takes the touch for a palm.
+fn canceled_touch(tab: BrowserTab, squares: [(Int, Int)]) {
+  for index, (column, row) in squares {
+    (x, y) = pages.pixel_of(tab, vec2(F32(column), F32(row)) + 0.5)
+    if index == 0 {
+      tab.finger_down(css("canvas"), x, y)
+    } else {
+      tab.finger_move(css("canvas"), x, y)
+    }
+  }
+
+  tab.cancel_touch()
+}
+
+test "a canceled touch doesn't take a packer off" {
+  set_time_limit(10m)
+  tab = open_riddle()
+  lay_belt_and_packer(tab)
+  canceled_touch(tab, [(2, 0)])
+  expect advice_shown(tab) == has_packer
+}
