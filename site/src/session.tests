@@ -315,3 +315,25 @@ test "a canceled touch doesn't take a packer off" {
   canceled_touch(tab, [(2, 0)])
   expect advice_shown(tab) == has_packer
 }
+
+test "a canceled touch places nothing, and what it has already drawn can be undone" {
+  set_time_limit(20m)
+  tab = open_riddle()
+  for tool in ["Packer of 4", "Packer of 7", "Unpacker"] {
+    lay_belt_and_packer(tab)
+    tab.click(tool)
+    for square in [(2, 0), (4, 3), (1, 2), (0, 0), (0, 4)] { canceled_touch(tab, [square]) }
+    expect (tool, advice_shown(tab), tab.count(css(".toast"))) == (tool, has_packer, 0)
+    for _ in 0..2 { tab.click("Undo") }
+    expect tab.is_disabled("Undo")
+  }
+
+  canceled_touch(tab, [(0, 2), (1, 2)])
+  tab.click("Eraser")
+  canceled_touch(tab, [(1, 2)])
+  expect advice_shown(tab) == no_belt
+  for earlier in [no_packer, no_belt] {
+    tab.click("Undo")
+    expect advice_shown(tab) == earlier
+  }
+}
