@@ -133,7 +133,7 @@ pub fn release() {
 }
 
 // What a stroke has drawn is one step of Undo, however it ends.
-fn end_stroke() {
+pub fn end_stroke() {
   finished = @drag.take() else return
   if finished.has_drawn() and @game.floor != finished.before { @history.record(finished.before) }
 }

@@ -59,6 +59,13 @@ fn lift(event: PointerEvent) {
   session.release()
 }
 
+// A touch that the browser interrupts isn't a tap.
+fn cancel(event: PointerEvent) {
+  if is_stray(event) { return }
+  @drawing_finger = none
+  session.end_stroke()
+}
+
 fn is_stray(event: PointerEvent) -> Bool { @drawing_finger is some(id) and id != event.id }
 
 // A browser may take its GPU away, as after a long sleep, and then have none for a while.
@@ -108,7 +115,7 @@ pub view Stage() {
       on.pointerdown={press(event)}
       on.pointermove={follow(event)}
       on.pointerup={lift(event)}
-      on.pointercancel={lift(event)}
+      on.pointercancel={cancel(event)}
       on.pointerleave={@pointer = none}
       on.contextmenu={event.prevent_default()}
     ></canvas>
