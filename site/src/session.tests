@@ -337,3 +337,10 @@ test "a canceled touch places nothing, and what it has already drawn can be undo
     expect advice_shown(tab) == earlier
   }
 }
+
+test "the key for Undo doesn't stop the club when there's nothing to undo" {
+  set_time_limit(10m)
+  tab = pages.open_barn()
+  tab.press("ctrl+z")
+  expect is_working(tab) and not tab.is_visible("Watch the club")
+}
