@@ -154,6 +154,9 @@ table Touch    | stops_her: Bool {
   on_bale      | false
   size_by_key  | false
   pour_again   | false
+  blocked_key  | false
+  held_undo    | false
+  canceled_tap | false
 }
 
 test "a belt, an erasure, an unpacker and Undo stop her, but not if they're refused" {
@@ -175,6 +178,21 @@ test "a belt, an erasure, an unpacker and Undo stop her, but not if they're refu
         tab.press("t")
       }
       :pour_again => tab.click("Pour again")
+      :blocked_key => {
+        pages.point_at(tab, vec2(0.5, 4.5))
+        for key in ["u", "shift+left", "shift+up"] { tab.press(key) }
+      }
+      :held_undo => {
+        tab.click("Packer of 7")
+        pages.point_at(tab, vec2(4.5, 3.5))
+        tab.pointer_down()
+        tab.press("ctrl+z")
+        tab.pointer_up()
+      }
+      :canceled_tap => {
+        tab.click("Unpacker")
+        canceled_touch(tab, [(0, 0)])
+      }
     }
 
     expect (touch, is_working(tab)) == (touch, not touch.stops_her)
