@@ -159,7 +159,9 @@ fn place(spot: Spot, machine: Machine) {
 }
 
 pub fn undo_edit() {
-  take_over()
   var earlier = @game.floor
-  if @drag is none and @history.undo(edit earlier) { @game.rebuild(earlier) }
+  if @drag is none and @history.undo(edit earlier) {
+    take_over()
+    @game.rebuild(earlier)
+  }
 }
