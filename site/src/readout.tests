@@ -71,3 +71,16 @@ test "two heaps with the same clues get the same words, from start to finish"
   expect tab.is_visible("One total is left lit. The heap has exactly 53 eggs!")
   expect tab.texts(css(".legend span")) == ["0 loose", "45 boxed", "8 leftover"]
 }
+
+test "a total from the last puzzle's board isn't called lit" with test_tabs {
+  set_time_limit(10m)
+  tab = pages.open_barn()
+  point_at(tab, Lattice(layout_of(tab).board, 100_000).position(60_000))
+  wait(500ms)
+  expect tab.has_text(css("p[role=status]"), "is lit")
+
+  // With no GPU, there's no next frame to put it right.
+  tab.lose_gpu()
+  tab.type("Puzzle", "1")
+  expect tab.has_text(css("p[role=status]"), "There are at most 70 eggs.")
+}
