@@ -74,10 +74,8 @@ pub fn while_building(game: Game) -> Advice {
 
 // Why a total is lit or dim.
 pub fn verdict(totals: Field, total: Int) -> Text {
-  claim if 1 <= total <= totals.limit {
-    totals.lit.has(total)
-      == (result == "{total.with_commas()} is lit, since no remainder rules it out.")
-  }
+  claim totals.lit.has(total)
+    == (result == "{total.with_commas()} is lit, since no remainder rules it out.")
 
   number = total.with_commas()
   objection =
