@@ -72,11 +72,13 @@ pub fn while_building(game: Game) -> Advice {
   }
 }
 
-// Why a total is lit or dim.
-pub fn verdict(totals: Field, total: Int) -> Text {
+// Why a total is lit or dim, if it's on this board.
+pub fn verdict(totals: Field, total: Int) -> Text? {
+  claim (result is not none) == (1 <= total <= totals.limit)
   claim totals.lit.has(total)
     == (result == "{total.with_commas()} is lit, since no remainder rules it out.")
 
+  if total < 1 or total > totals.limit { return none }
   number = total.with_commas()
   objection =
     totals.objection(total) else return "{number} is lit, since no remainder rules it out."

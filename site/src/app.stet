@@ -26,8 +26,8 @@ view Status() {
 
   <div class="status-line">
     <p role="status" class.counted={@is_counted}>
-      if stage.inspected is some(total) {
-        {advice.verdict(session.game.field, total)}
+      if stage.inspected is some(total) and advice.verdict(session.game.field, total) is some(why) {
+        {why}
       } else {
         {session.hint.text}
       }
