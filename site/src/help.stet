@@ -18,7 +18,8 @@ pub view Help(on.close) {
     </ol>
     <p class="muted">
       "Point at the board to see why a total is lit or dim. A right-click erases. "
-      "The arrow keys move over the floor, and lay a belt with Shift."
+      "The arrow keys move over the floor, and lay a belt with Shift. "
+      "L, N and J go back along the board with Shift."
     </p>
     <shortcuts.Sheet commands={keys.commands}/>
     <button class="primary" on.click={on.close()}>"Got it"</button>

@@ -17,6 +17,14 @@ test "the keyboard can find the lit totals, and read why another is out" {
   expect status(tab) == "49 is lit, since no remainder rules it out."
   tab.press("n")
   expect status(tab) == "50 is out. In 4s it would leave 2, but the heap left 1."
+  for key in ["shift+j", "shift+l", "shift+n"] { tab.press(key) }
+  expect status(tab).starts_with("20 is out.")
+
+  tab.press("escape")
+  expect status(tab).starts_with("Pick a carton size")
+  tab.press("l")
+  tab.type("Puzzle", "1")
+  expect status(tab).starts_with("There are at most 70 eggs.")
 }
 
 test "whatever the pointer can read on the board, so can the keyboard" {

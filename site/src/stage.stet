@@ -3,6 +3,7 @@ import browser
 import gpu
 import graphics
 import shading { Vec2, vec2 }
+import ./browse { Stride }
 import ./grid { Spot }
 import ./scene/layout { Layout, spot_under }
 import ./scene/scene { Marks, Scene }
@@ -18,8 +19,10 @@ var pointer: Vec2? = none
 // While one finger is drawing, any others are ignored.
 var drawing_finger: Int? = none
 
-// The total on the board that the pointer is over.
-pub var inspected: Int? = none
+// The totals on the board that the pointer is over, and that the keyboard has gone to.
+var pointed: Int? = none
+var browsed: Int? = none
+pub live inspected = @browsed else @pointed
 
 pub live cursor = if @pointer is some(point) { spot_under(point) } else { none }
 
@@ -39,9 +42,22 @@ fn point_of(event: PointerEvent) -> Vec2 {
 
 pub fn move_cursor(spot: Spot) { @pointer = layout.center_of(spot) }
 
+pub fn browse_board(stride: Stride, is_back: Bool) {
+  @browsed = browse.go(session.game.field, @inspected, stride, is_back)
+}
+
+pub fn leave_board() { @browsed = none }
+
+task leave_old_board {
+  restart on session.puzzle_number
+
+  leave_board()
+}
+
 // The right button erases, whichever tool is chosen.
 fn press(event: PointerEvent) {
   if is_stray(event) { return }
+  leave_board()
   @drawing_finger = event.id
   @pointer = point_of(event)
   if @cursor is some(spot) { session.press(spot, event.button == 2) }
@@ -49,6 +65,7 @@ fn press(event: PointerEvent) {
 
 fn follow(event: PointerEvent) {
   if is_stray(event) { return }
+  leave_board()
   @pointer = point_of(event)
   if @cursor is some(spot) { session.drag_to(spot) }
 }
@@ -100,7 +117,7 @@ task play {
 
     graphics.resize_to_display(canvas)
     picture.advance(session.game, session.hen.spot(), F32(seconds))
-    @inspected = if @pointer is some(point) { picture.total_at(point, session.game) } else { none }
+    @pointed = if @pointer is some(point) { picture.total_at(point, session.game) } else { none }
     marks = Marks { cursor: @cursor, total: @inspected, beacon: session.hint.spot }
     picture.draw(canvas, session.game, F32(phase), marks)
   }
