@@ -78,6 +78,13 @@ pub fn verdict(totals: Field, total: Int) -> Text? {
   claim totals.lit.has(total)
     == (result == "{total.with_commas()} is lit, since no remainder rules it out.")
 
+  // The reason that's given for a dim one is true.
+  claim result is none or totals.lit.has(total) or any seen in totals.clues {
+    total % seen.size != seen.left_over
+      and result
+        == "{total.with_commas()} is out. In {seen.size}s it would leave {total % seen.size}, but the heap left {seen.left_over}."
+  }
+
   if total < 1 or total > totals.limit { return none }
   number = total.with_commas()
   objection =

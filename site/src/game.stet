@@ -7,7 +7,7 @@ import ./moves {
   Move, accounts_for, can_make, eggs_off, has_cartons_for, is_held_up, rides_belt,
   takes_cartons_once,
 }
-import ./station { Load, Refusal, keeps_cartons }
+import ./station { Load, Refusal, Station, keeps_cartons }
 import ./stock { Stock }
 
 // Any heap takes about this many ticks to pour, so the time gives away next to nothing.
@@ -112,6 +112,10 @@ pub fn Game.rebuild(edit self, take floor: Floor) {
   claim @floor == floor
   claim is_swept(self) or (@field == old @field and moves_no_egg(old @stock, @stock))
 
+  // No clue is lost to a change that leaves the packers alone, and a belt under every egg.
+  spec is_harmless = every spot: Spot { spares(old @stock.stations[spot], old floor, spot) }
+  claim if is_harmless { @field == old @field and moves_no_egg(old @stock, @stock) }
+
   for spot in 0..spot_count {
     invariant @stock.total == old @stock.total and moves_no_egg(old @stock, @stock)
 
@@ -128,6 +132,12 @@ pub fn Game.rebuild(edit self, take floor: Floor) {
   }
 
   @floor = floor
+}
+
+spec fn spares(station: Station, floor: Floor, spot: Spot) -> Bool {
+  (was, now) = (station.machine, floor.tiles[spot].machine)
+  (was == now or (was is not :packer(_) and now is not :packer(_)))
+    and (station.load.eggs() == 0 or floor.is_built(spot))
 }
 
 spec fn moves_no_egg(before: Stock, after: Stock) -> Bool {

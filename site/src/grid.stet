@@ -33,6 +33,14 @@ pub fn neighbor(spot: Spot, heading: Heading) -> Spot? {
     (next % columns - spot % columns).abs() + (next / columns - spot / columns).abs() == 1
   }
 
+  // A belt leads the way that it points, unless that's off the floor.
+  claim result == match heading {
+    :east => if spot % columns < columns - 1 { some(spot + 1) } else { none }
+    :south => if spot + columns < spot_count { some(spot + columns) } else { none }
+    :west => if spot % columns > 0 { some(spot - 1) } else { none }
+    :north => if spot >= columns { some(spot - columns) } else { none }
+  }
+
   spot_at(column_of(spot) + heading.across, row_of(spot) + heading.down)
 }
 
