@@ -1,4 +1,6 @@
+import random
 import ./field { CartonSize }
+import ./floor { Ground }
 import ./helpers {
   belt_end, chute, erase, first_packer, run_until_still, second_packer, small_game, unpacker,
 }
@@ -71,6 +73,14 @@ test "erasing the square under some eggs sweeps them up" {
   expect game.stock.stations[grid.hopper].load.loose == 53
 }
 
+test "erasing the only belt onto the eggs' square sweeps them up too" {
+  var game = small_game(53, [8, 9])
+  link(edit game, belt_end, :east)
+  run_until_still(edit game)
+  erase(edit game, belt_end)
+  expect game.field.clues.is_empty() and game.stock.stations[grid.hopper].load.loose == 53
+}
+
 type NearLine = Int where 22 <= it <= 39
 type Meddling = link(NearLine, Heading) | place(NearLine, Machine) | erase(NearLine) | wait(u8)
 
@@ -91,4 +101,29 @@ test "no meddling loses an egg, dims the total or hides a clue" (meddlings: List
       spot => game.stock.stations[spot].machine == game.floor.tiles[spot].machine
     )
   }
+}
+
+test "a sound line gives every clue, wherever its unpackers stand and its chutes rejoin" (
+  seed: Int,
+) {
+  set_time_limit(5m)
+  var rng = random.new(seed)
+  bays: List<Spot> = [23, 27, 31]
+  sizes = bays.map(_ => CartonSize(2 + rng.below(29)))
+  var floor = Floor(all_spots.map(spot => if bays.has(spot) { Ground.bay } else { Ground.paving }))
+  for index, bay in bays { floor.place(bay, :packer(sizes[index])) }
+  for spot in hopper..32 { floor.link(spot, :east) }
+  for (bay, side, row) in [(23, Heading.north, -grid.columns), (27, :south, grid.columns)] {
+    floor.place(Spot(bay + 1 + rng.below(3)), :unpacker)
+    junction = bay + 1 + rng.below(4)
+    floor.link(Spot(bay), side)
+    for along in bay..junction { floor.link(Spot(along + row), :east) }
+    floor.link(Spot(junction + row), side.reversed())
+  }
+
+  total = Total(1 + rng.below(if rng.chance(0.5) { 100 } else { 100_000 }))
+  var game = Game(floor, total, total)
+  run_until_still(edit game)
+  expect game.field.clues == sizes.map(size => Clue { size, left_over: total % size })
+  expect game.stock.stations[32].load.boxed() == total - total % sizes[2]
 }
