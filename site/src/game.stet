@@ -10,7 +10,7 @@ import ./moves {
 import ./station { Load, Refusal, Station, keeps_cartons }
 import ./stock { Stock }
 
-// Any heap takes about this many ticks to pour, so the time gives away next to nothing.
+// A large heap takes this many ticks to pour, whatever its size. A small one may take fewer.
 const pouring_ticks = 48
 
 // `moves` are those of the latest tick, and `came_by` is how eggs last came onto each spot.
