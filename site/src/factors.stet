@@ -40,6 +40,7 @@ pub fn spacing_of(sizes: [CartonSize]) -> Int {
       if eggs >= 0 { (eggs % spacing == 0) == fills_all(eggs, sizes[..at]) }
     }
 
+    // Once a factor is shared, the spacing never catches up with the product.
     invariant (spacing == product_of(sizes[..at])) == share_no_factor(sizes[..at])
 
     shared = spacing.gcd(size)

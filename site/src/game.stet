@@ -216,6 +216,7 @@ fn Game.plan_moves(self) -> List<Move> {
       every done: Spot { done >= spot or is_held_up(done, @floor, @stock) }
     }
 
+    // Each square is planned for once, so none of its eggs is promised twice.
     invariant every other in 0..spot_count {
       eggs_off(other, planned) <= if other < spot { @stock.stations[other].load.eggs() } else { 0 }
     }
