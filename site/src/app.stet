@@ -12,7 +12,7 @@ import ./stage { Stage }
 with Heaps = RandomHeaps {}
 
 view Page() {
-  <main class="dark" on.keydown={keys.press(event)} on.click={stage.leave_board()}>
+  <main class="dark" on.keydown={keys.press(event)}>
     <TopBar/>
     <Stage/>
     <footer><Status/><Shelf/></footer>

@@ -48,8 +48,9 @@ pub fn browse_board(stride: Stride, is_back: Bool) {
 
 pub fn leave_board() { @browsed = none }
 
-task leave_old_board {
-  restart on session.puzzle_number
+// The sentence about a total takes the advice's place, so it gives way when there's news.
+task show_new_advice {
+  restart on session.puzzle_number, session.hint
 
   leave_board()
 }
