@@ -153,6 +153,26 @@ test "one egg left over holds back the second clue, until a chute brings it" {
   }
 }
 
+test "a packer that has had no eggs isn't said to be just one short" {
+  set_time_limit(10m)
+  tab = pages.open_riddle()
+  place(tab, "Packer of 4", 2, 0)
+  place(tab, "Packer of 7", 4, 3)
+  place(tab, "Unpacker", 4, 0)
+  drag(tab, [(0, 2), (1, 2), (1, 0), (4, 0)])
+  fast_forward(tab)
+  drag(tab, [(3, 0), (3, 1), (4, 1), (4, 3)])
+  wait(2s)
+  expect tab.texts(css("p[role=status]")) == [
+    "Packer 7 needs the whole heap, and packer 4 left 1 egg over. Drag a second belt out of packer 4, to bring its leftovers.",
+  ]
+
+  drag(tab, [(2, 0), (2, 1), (3, 1)])
+  wait(6s)
+  expect tab.texts(css("p[role=status]"))
+    == ["Some eggs never reached packer 7, so its tray proves nothing. Pour again."]
+}
+
 test "cartons that went by before their unpacker was there have to be poured again" {
   set_time_limit(10m)
   tab = pages.open_riddle()
