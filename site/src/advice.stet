@@ -5,6 +5,7 @@ import ./floor { Floor }
 import ./game { Game }
 import ./grid { Spot, all_spots, hopper, spot_count }
 import ./station { Refusal, Station }
+import ./stock { Stock }
 
 part proofs/advice
 
@@ -137,7 +138,27 @@ fn packers_in_line(game: Game) -> List<Spot> {
   game.floor.route(hopper).filter(spot => size_at(game, spot) is not none)
 }
 
+// One packer has yet to get the whole heap, and the other has had it and left that many over.
+spec fn tells_of_leftovers(text: Str, stock: Stock, waiting: Station, done: Station) -> Bool {
+  :packer(next_size) = waiting.machine else return false
+  :packer(size) = done.machine else return false
+  eggs = (stock.total % size).with_noun("egg", "eggs")
+  waiting.taken != stock.total
+    and done.taken == stock.total
+    and stock.total % size > 0
+    and text.starts_with(
+      "Packer {next_size} needs the whole heap, and packer {size} left {eggs} over."
+    )
+}
+
 fn stranded_leftovers(game: Game) -> Advice? {
+  // What it says is true, wherever the other eggs are.
+  claim if result is some(advice) {
+    any waiting in game.stock.stations {
+      any done in game.stock.stations { tells_of_leftovers(advice.text, game.stock, waiting, done) }
+    }
+  }
+
   packers = packers_in_line(game)
   for index in 1..packers.size {
     (earlier, later) = (packers[index - 1], packers[index])
