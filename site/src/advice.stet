@@ -165,16 +165,17 @@ fn stranded_leftovers(game: Game) -> Advice? {
     clue = game.stock.clue_at(earlier) else continue
     if clue.left_over == 0 or game.stock.clue_at(later) is not none { continue }
 
-    short = "Packer {try size_at(game, later)} is {clue.left_over.with_noun("egg", "eggs")} short of the whole heap."
+    eggs = clue.left_over.with_noun("egg", "eggs")
+    need = "Packer {try size_at(game, later)} needs the whole heap, and packer {clue.size} left {eggs} over."
     start = game.floor.down_chute(earlier) else return Advice {
-      text: "{short} Drag a second belt out of packer {clue.size}, to bring its leftovers.",
+      text: "{need} Drag a second belt out of packer {clue.size}, to bring its leftovers.",
       spot: earlier,
     }
 
     chute = game.floor.route(start)
     if not chute.has(later) {
       return Advice {
-        text: "{short} The leftovers' belt has to lead to it too.",
+        text: "{need} The leftovers' belt has to lead to it too.",
         spot: chute.last(),
       }
     }

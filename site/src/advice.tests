@@ -22,11 +22,14 @@ test "it says why several totals are still lit" {
 }
 
 test "it points to the packer that has no chute, or to where a chute stops short" {
-  (erased, trouble) = each((chute, first_packer), (Spot(chute + 2), Spot(chute + 1)))
+  (erased, trouble, remedy) = each(
+    (chute, first_packer, "Drag a second belt out of packer 8, to bring its leftovers."),
+    (Spot(chute + 2), Spot(chute + 1), "The leftovers' belt has to lead to it too."),
+  )
   var game = small_game(53, [8, 9])
   erase(edit game, erased)
-  advice = advice_at_rest(game)
-  expect advice.text.starts_with("Packer 9 is 5 eggs short") and advice.spot == trouble
+  text = "Packer 9 needs the whole heap, and packer 8 left 5 eggs over. {remedy}"
+  expect advice_at_rest(game) == Advice { text, spot: trouble }
 }
 
 test "it points to cartons that need unpacking, and to an empty bay" {

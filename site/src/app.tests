@@ -134,7 +134,10 @@ test "one egg left over holds back the second clue, until a chute brings it" {
   expect tab.texts(css(".lit")) == ["420 lit"]
   fast_forward(tab)
   expect tab.texts(css(".lit, .clue")) == ["105 lit", "4s leave 1"]
-  expect tab.has_text(css("p[role=status]"), "Packer 7 is 1 egg short of the whole heap.")
+  expect tab.has_text(
+    css("p[role=status]"),
+    "Packer 7 needs the whole heap, and packer 4 left 1 egg over.",
+  )
   draw_frame(tab)
   expect is_eggshell(color_at(tab, vec2(2.36, 0.42)))
   expect not is_eggshell(color_at(tab, vec2(2.64, 0.42)))

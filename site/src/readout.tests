@@ -55,7 +55,7 @@ test "two heaps with the same clues get the same words, from start to finish"
     "There are at most 70 eggs.",
     "Packing in 4s.",
     "These cartons need an unpacker first.",
-    "Packer 6 is 1 egg short",
+    "Packer 6 needs the whole heap, and packer 4 left 1 egg over.",
     "come round every 12 eggs",
     "29 is lit",
     "53 is lit",
