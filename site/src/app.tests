@@ -235,7 +235,7 @@ test "the hen lays the belts round a person's packers, and the riddle comes out"
   tab.click("Next puzzle")
   expect tab.texts(css(".lit, .clue")) == ["8,000 lit"]
   tab.reload()
-  expect tab.texts(css("option")).filter(title => title.ends_with("✓")) == ["3. The old riddle ✓"]
+  expect pages.ticked(tab) == ["3. The old riddle ✓"]
 }
 
 test "the club counts a heap by itself, and goes on to another unless a person steps in" {

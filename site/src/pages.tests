@@ -124,3 +124,25 @@ pub fn fast_forward(tab: BrowserTab) {
   wait(12s)
   tab.click("Fast")
 }
+
+// These are in the order of the hen's line.
+pub const riddle_bays: List<(Int, Int)> = [(2, 0), (4, 3), (8, 0), (10, 3)]
+
+pub fn put_sizes(tab: BrowserTab, sizes: [Int]) {
+  for index, size in sizes {
+    place(tab, "Packer of {size}", riddle_bays[index].0, riddle_bays[index].1)
+  }
+}
+
+pub fn evidence(tab: BrowserTab) -> List<Text> { tab.texts(css(".lit, .clue")) }
+
+pub fn evidence_at_rest(tab: BrowserTab) -> List<Text> {
+  fast_forward(tab)
+  evidence(tab)
+}
+
+pub fn advice_shown(tab: BrowserTab) -> Text { tab.texts(css("p[role=status]")).join("") }
+
+pub fn ticked(tab: BrowserTab) -> List<Text> {
+  tab.texts(css("option")).filter(title => title.ends_with("✓"))
+}

@@ -1,30 +1,17 @@
 // A person and the hen, who share the floor of the old riddle.
 import shading { vec2 }
 import test_tabs { BrowserTab, css, wait }
-import ./pages { color_at, draw_frame, fast_forward, is_painted, open_riddle }
+import ./pages {
+  advice_shown, color_at, draw_frame, evidence_at_rest, is_painted, open_riddle, put_sizes,
+  riddle_bays,
+}
 import ./keys
 
 with test_tabs
 
 const button = "Lay the belts for me"
 
-// These are in the order of the hen's line.
-const riddle_bays: List<(Int, Int)> = [(2, 0), (4, 3), (8, 0), (10, 3)]
-
 const solved: List<Text> = ["1 lit", "4s leave 1", "7s leave 0", "3s leave 1", "5s leave 1"]
-
-fn put_sizes(tab: BrowserTab, sizes: [Int]) {
-  for index, size in sizes {
-    pages.place(tab, "Packer of {size}", riddle_bays[index].0, riddle_bays[index].1)
-  }
-}
-
-fn evidence(tab: BrowserTab) -> List<Text> { tab.texts(css(".lit, .clue")) }
-
-fn evidence_at_rest(tab: BrowserTab) -> List<Text> {
-  fast_forward(tab)
-  evidence(tab)
-}
 
 // Whether the picture has the colors of 4, 7, 3 and 5 on the bays.
 fn shows_packers(tab: BrowserTab) -> Bool {
@@ -256,8 +243,6 @@ test "neither Undo nor a held drag brings one puzzle's bays into another" {
   tab.click(button)
   expect evidence_at_rest(tab) == solved
 }
-
-fn advice_shown(tab: BrowserTab) -> Text { tab.texts(css("p[role=status]")).join("") }
 
 const no_belt =
   "There are at most 420 eggs. Drag a belt from the copper hopper through a steel bay."
