@@ -1,5 +1,5 @@
 // A few words on how things stand, and on what to do next.
-import ./factors { are_coprime, share_no_factor }
+import ./factors { share_no_factor }
 import ./field { CartonSize, Field, comes_round_every }
 import ./floor { Floor }
 import ./game { Game }
@@ -13,11 +13,14 @@ part proofs/advice
 pub data Advice { text: Text, spot: Spot? = none }
 
 // The most pressing matter comes first.
-pub fn advise(game: Game) -> Advice {
+pub fn advise(game: Game, is_club_night: Bool = false) -> Advice {
   if game.answer() is some(total) {
-    return Advice {
-      text: "One total is left lit. The heap has exactly {total.with_commas()} eggs!",
+    count = "The heap has exactly {total.with_commas()} eggs"
+    if not is_club_night and sharing(game.field) is some(fault) {
+      return Advice { text: "{count}, but {fault}. Swap one of them to solve the puzzle." }
     }
+
+    return Advice { text: "One total is left lit. {count}!" }
   }
 
   if game.floor.next(hopper) is none {
@@ -37,9 +40,9 @@ pub fn advise(game: Game) -> Advice {
 }
 
 // The advice keeps the total hidden. It goes by where there are eggs, and never by how many.
-pub proof fn counts_no_eggs(one: Game, other: Game) {
+pub proof fn counts_no_eggs(one: Game, other: Game, is_club_night: Bool) {
   require looks_alike(one, other)
-  claim advise(one) == advise(other)
+  claim advise(one, is_club_night) == advise(other, is_club_night)
   claim while_building(one) == while_building(other)
 
   same_jam(one, other)
@@ -211,14 +214,12 @@ fn leads_to(floor: Floor, way: Spot?, end: Spot) -> Bool {
 fn shared_factor(totals: Field) -> Advice? {
   claim (result is none) == share_no_factor(totals.sizes())
 
-  for index, later in totals.clues {
-    earlier = totals.clues[..index].first_where(clue => clue.size.gcd(later.size) > 1) else continue
-    prove not are_coprime(earlier.size, later.size)
-    sharing = "{earlier.size} and {later.size} share the factor {earlier.size.gcd(later.size)}"
-    return Advice { text: "{sharing}, so {repeats(totals)}. Swap one of them." }
-  }
+  Advice { text: "{try sharing(totals)}, so {repeats(totals)}. Swap one of them." }
+}
 
-  none
+fn sharing(totals: Field) -> Text? {
+  (earlier, later) = try totals.sharing_pair()
+  "{earlier} and {later} share the factor {earlier.gcd(later)}"
 }
 
 fn idle_bay(game: Game) -> Advice? {

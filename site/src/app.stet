@@ -37,7 +37,7 @@ view Status() {
         <button class="small" on.click={session.next_round()}>"Watch the club"</button>
       }
       <button class="primary small" on.click={session.open_puzzle(1)}>"Try a puzzle"</button>
-    } else if @is_counted {
+    } else if session.is_won {
       next = (session.puzzle_number + 1) % (puzzles.size + 1)
       <button class="primary small" on.click={session.open_puzzle(next)}>
         if next == session.club_night { "Back to club night" } else { "Next puzzle" }

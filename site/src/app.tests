@@ -112,6 +112,8 @@ test "on the largest board, the true total's lamp burns on through five clues"
     expect color_at(tab, cells.position(F32(rival))).r < 140
     tab.click("Pause")
   }
+
+  expect pages.ticked(tab) == ["7. Only small cartons ✓"] and tab.is_visible("Back to club night")
 }
 
 test "an edit can be erased and undone, and a packer is refused outside a bay" {

@@ -1,5 +1,5 @@
 // The field of possible totals, and the clues that dim it.
-import ./factors { fills_all, product_of, share_no_factor, spacing_of }
+import ./factors { are_coprime, fills_all, product_of, share_no_factor, spacing_of }
 
 pub const most_eggs = 100_000
 
@@ -42,6 +42,28 @@ pub fn Field.learn(edit self, clue: Clue) {
 // The last total that's lit, once there's only one.
 pub fn Field.answer(self) -> Int? {
   if @lit.size == 1 { @lit[0] } else { none }
+}
+
+// The first of the clues' sizes to share a factor with an earlier one, and the first such one.
+pub fn Field.sharing_pair(self) -> (CartonSize, CartonSize)? {
+  claim (result is none) == share_no_factor(@sizes())
+  claim if result is some((earlier, later)) {
+    @sizes().has(earlier) and @sizes().has(later) and not are_coprime(earlier, later)
+  }
+
+  for index, later in @clues {
+    earlier = @clues[..index].first_where(clue => clue.size.gcd(later.size) > 1) else continue
+    prove not are_coprime(earlier.size, later.size)
+    return (earlier.size, later.size)
+  }
+
+  none
+}
+
+pub fn Field.solves_puzzle(self) -> Bool {
+  claim result == (@lit.size == 1 and share_no_factor(@sizes()))
+
+  @answer() is not none and @sharing_pair() is none
 }
 
 // The position of the first clue that dimmed a total.

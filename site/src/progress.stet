@@ -15,7 +15,7 @@ fn Solved.mark(edit self, number: Int, totals: Field) {
     @numbers.has(other) == ((old @numbers).has(other) or (other == number and is_earned))
   }
 
-  if totals.answer() is not none and not @numbers.has(number) { @numbers.push(number) }
+  if totals.solves_puzzle() and not @numbers.has(number) { @numbers.push(number) }
 }
 
 live solved = storage.slot("solved", Solved {})

@@ -1,21 +1,84 @@
 // What solves a puzzle.
-import test_tabs { css }
-import ./pages { advice_shown, evidence_at_rest, fast_forward, place, put_sizes, ticked }
+import test_tabs { BrowserTab, becomes_true, css, wait }
+import ./advice { advise }
+import ./field { CartonSize, Total }
+import ./game { Game }
+import ./heaps { Heaps }
+import ./helpers { run_until_still }
+import ./plan
+import ./puzzles { puzzles }
+import ./scene/colors
+import ./scene/fanfare
+import ./scene/sketch { Sketch }
+import ./pages {
+  ChosenHeaps, advice_shown, color_at, evidence, fast_forward, is_painted, place, put_sizes, ticked,
+}
 
 const fours_and_sixes = "The heap has exactly 301 eggs, but 4 and 6 share the factor 2. Swap one of them to solve the puzzle."
+
+fn finished_line(number: Int, sizes: [CartonSize], total: Total) -> Game {
+  puzzle = puzzles[number - 1]
+  var game = Game(plan.built_floor(puzzle.plan, sizes), puzzle.limit, total)
+  run_until_still(edit game)
+  game
+}
+
+fn earns_tick(game: Game) -> Bool {
+  var ticks = Solved {}
+  ticks.mark(1, game.field)
+  not ticks.numbers.is_empty()
+}
+
+test "at the county fair, a lucky heap doesn't make up for a shared factor" {
+  lucky = finished_line(5, [11, 13, 14, 18], 15_000)
+  expect lucky.field.lit == [15_000] and not earns_tick(lucky)
+  expect advise(lucky).text
+    == "The heap has exactly 15,000 eggs, but 14 and 18 share the factor 2. Swap one of them to solve the puzzle."
+
+  unlucky = finished_line(5, [11, 13, 14, 18], 20_000)
+  expect unlucky.field.lit == [1_982, 20_000] and not earns_tick(unlucky)
+  expect advise(unlucky).text
+    == "14 and 18 share the factor 2, so the same leftovers come round every 18,018 eggs. Swap one of them."
+}
+
+test "the pair that's named is the first to share a factor along the line" {
+  expect advise(finished_line(5, [10, 9, 21, 22], 25_000)).text.starts_with("9 and 21 share")
+  expect advise(finished_line(5, [10, 27, 21, 22], 15_000)).text.contains("but 27 and 21 share")
+}
+
+test "sizes that share no factor solve a puzzle on a lucky heap" {
+  lucky = finished_line(7, [7, 9, 10, 11, 13], 50_000)
+  expect lucky.field.lit == [50_000] and earns_tick(lucky)
+  expect advise(lucky).text == "One total is left lit. The heap has exactly 50,000 eggs!"
+  expect not earns_tick(finished_line(7, [7, 9, 10, 11, 13], 95_000))
+}
+
+// Hurries on to the last clue, and then looks for the yellow-green scraps where they'd have fallen.
+fn ends_in_confetti(tab: BrowserTab) -> Bool {
+  tab.click("Fast")
+  expect becomes_true(20s, () => tab.texts(css(".lit")) == ["1 lit"])
+  tab.click("Fast")
+  wait(3s)
+  pages.draw_frame(tab)
+  var confetti = Sketch()
+  fanfare.add_confetti(edit confetti, pages.layout_of(tab), 3.25)
+  scraps = confetti.shapes.filter(scrap => scrap.color == colors.carton_color(3))
+  scraps.count(scrap => is_painted(color_at(tab, scrap.at), 0xc9cc52)) * 2 > scraps.size
+}
 
 test "sizes that share a factor count the riddle's heap, but don't solve it" with test_tabs {
   set_time_limit(20m)
   tab = pages.open_riddle()
   put_sizes(tab, [4, 7, 6, 5])
   tab.click("Lay the belts for me")
-  expect evidence_at_rest(tab) == ["1 lit", "4s leave 1", "7s leave 0", "6s leave 1", "5s leave 1"]
+  expect not ends_in_confetti(tab)
+  expect evidence(tab) == ["1 lit", "4s leave 1", "7s leave 0", "6s leave 1", "5s leave 1"]
   expect ticked(tab).is_empty() and not tab.is_visible("Next puzzle")
   expect advice_shown(tab) == fours_and_sixes
   expect tab.texts(css(".legend span")) == ["0 loose", "300 boxed", "1 leftover"]
 
   place(tab, "Packer of 3", 8, 0)
-  fast_forward(tab)
+  expect ends_in_confetti(tab)
   expect advice_shown(tab) == "One total is left lit. The heap has exactly 301 eggs!"
   expect ticked(tab) == ["3. The old riddle ✓"] and tab.is_visible("Next puzzle")
 
@@ -23,4 +86,21 @@ test "sizes that share a factor count the riddle's heap, but don't solve it" wit
   fast_forward(tab)
   expect advice_shown(tab) == fours_and_sixes
   expect ticked(tab) == ["3. The old riddle ✓"] and not tab.is_visible("Next puzzle")
+}
+
+test "on club night, one lit total is enough, whatever the sizes"
+    with test_tabs, Heaps = ChosenHeaps { title: "Club night", totals: [77_777, 77_777] } {
+  set_time_limit(40m)
+  tab = pages.open_barn()
+  tab.click("Fast")
+  expect becomes_true(20s, () => not advice_shown(tab).starts_with("How many eggs?"))
+  tab.click("Fast")
+  for (size, column, row) in [(26, 2, 4), (27, 5, 0), (28, 7, 3), (29, 10, 1)] {
+    place(tab, "Packer of {size}", column, row)
+  }
+
+  expect ends_in_confetti(tab)
+  expect evidence(tab) == ["1 lit", "26s leave 11", "27s leave 17", "28s leave 21", "29s leave 28"]
+  expect advice_shown(tab) == "One total is left lit. The heap has exactly 77,777 eggs!"
+  expect ticked(tab).is_empty()
 }

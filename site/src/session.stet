@@ -36,8 +36,20 @@ pub var tool = Tool.place(:unpacker)
 pub var is_fast = false
 pub var is_paused = false
 pub var history = History<Floor>.new(max_steps: 200)
-pub live hint = if @hen.spot() is none { advise(@game) } else { advice.while_building(@game) }
 var drag: Stroke? = none
+
+pub live hint = if @hen.spot() is none {
+  advise(@game, is_club_night: @puzzle_number == club_night)
+} else {
+  advice.while_building(@game)
+}
+
+// The club is content with the count, whatever sizes gave it.
+pub live is_won = if @puzzle_number == club_night {
+  @game.answer() is not none
+} else {
+  @game.field.solves_puzzle()
+}
 
 // What a tap could have taken off its square, at the moment when it was pressed.
 var removable_at_press: Machine? = none

@@ -120,7 +120,7 @@ task play {
     picture.advance(session.game, session.hen.spot(), F32(seconds))
     @pointed = if @pointer is some(point) { picture.total_at(point, session.game) } else { none }
     marks = Marks { cursor: @cursor, total: @inspected, beacon: session.hint.spot }
-    picture.draw(canvas, session.game, F32(phase), marks)
+    picture.draw(canvas, session.game, session.is_won, F32(phase), marks)
   }
 }
 

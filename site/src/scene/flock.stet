@@ -1,11 +1,26 @@
 // The members of the math club, who are hens.
 import shading { Rgb, Vec2, abs, exp, floor, fract, random, saturate, sin, smoothstep, srgb, vec2 }
+import ../field { Field }
 import ./hen { Hen }
 import ./layout { Area, Layout }
 
 const plumages: List<Rgb> = [
   srgb(0xc9682e), srgb(0xf3e6cf), srgb(0x8d93a3), srgb(0xe6b35a), srgb(0xa8472a),
 ]
+
+// They cheer a win at length and a clue briefly, but not a count that falls short of a win. `age`
+// is the seconds since the latest clue.
+pub fn delight_at(totals: Field, is_won: Bool, age: F32) -> F32 {
+  cheering: F32 = if is_won {
+    7
+  } else if totals.clues.is_empty() or totals.answer() is not none {
+    0
+  } else {
+    1.4
+  }
+
+  smoothstep(0, 0.2, age) * smoothstep(cheering, cheering - 0.4, age)
+}
 
 // They have no state, since the time alone says where each one is. `delight` goes from 0 to 1.
 pub fn onlookers(places: Layout, time: F32, delight: F32) -> List<Hen> {

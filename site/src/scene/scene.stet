@@ -2,7 +2,7 @@
 import browser
 import gpu
 import graphics { Frame, RenderPass, Texture }
-import shading { Quad, Vec2, black, smoothstep, vec2 }
+import shading { Quad, Vec2, black, vec2 }
 import ../game { Game }
 import ../grid { Spot, hopper }
 import ./barn
@@ -65,7 +65,7 @@ pub fn Scene.total_at(self, point: Vec2, game: Game) -> Int? {
 }
 
 // `phase` goes from 0 to 1 while the latest tick's moves are played out.
-pub fn Scene.draw(edit self, canvas: HTMLCanvasElement, game: Game, phase: F32, marks: Marks) {
+pub fn Scene.draw(edit self, canvas: HTMLCanvasElement, game: Game, is_won: Bool, phase: F32, marks: Marks) {
   frame = Frame.new(canvas)
   @places = Layout(F32(frame.width) / F32(frame.height))
   @pixel_size = @places.camera.size.y / F32(frame.height)
@@ -76,12 +76,12 @@ pub fn Scene.draw(edit self, canvas: HTMLCanvasElement, game: Game, phase: F32, 
     pass.camera = @places.camera
     pass.fill(pixel => barn.backdrop(pixel.position_2d(), @places, @pixel_size))
     @draw_board(edit pass, game, cells)
-    @layer(edit pass, (edit sketch) => @add_background(edit sketch, game))
+    @layer(edit pass, (edit sketch) => @add_background(edit sketch, game, is_won))
     @draw_floor(edit pass, game, phase)
     @layer(edit pass, (edit sketch) => {
       if marks.cursor is some(spot) { pointing.add_cursor(edit sketch, spot) }
       if marks.beacon is some(spot) { pointing.add_beacon(edit sketch, spot, @time) }
-      @add_foreground(edit sketch, game)
+      @add_foreground(edit sketch, game, is_won)
       if marks.total is some(total) { pointing.add_lens(edit sketch, game.field, cells, total) }
     })
   })
@@ -112,25 +112,17 @@ fn Scene.draw_floor(self, edit pass: RenderPass, game: Game, phase: F32) {
   @layer(edit pass, (edit sketch) => cargo.add_pouring(edit sketch, game, heap, @time))
 }
 
-fn Scene.add_background(self, edit sketch: Sketch, game: Game) {
-  cheering: F32 = if game.answer() is not none {
-    7
-  } else if game.field.clues.is_empty() {
-    0
-  } else {
-    1.4
-  }
-
-  delight = smoothstep(0, 0.2, @lamps.age) * smoothstep(cheering, cheering - 0.4, @lamps.age)
+fn Scene.add_background(self, edit sketch: Sketch, game: Game, is_won: Bool) {
+  delight = flock.delight_at(game.field, is_won, @lamps.age)
   fanfare.add_bunting(edit sketch, @places, @time)
   piles.add_nest(edit sketch, @places.heap, game.field.limit)
   for member in flock.onlookers(@places, @time, delight) { member.add_to(edit sketch) }
 }
 
-fn Scene.add_foreground(self, edit sketch: Sketch, game: Game) {
+fn Scene.add_foreground(self, edit sketch: Sketch, game: Game, is_won: Bool) {
   fanfare.add_rosettes(edit sketch, game, @places, @lamps.age)
   @president.add_to(edit sketch)
-  if game.answer() is not none { fanfare.add_confetti(edit sketch, @places, @lamps.age) }
+  if is_won { fanfare.add_confetti(edit sketch, @places, @lamps.age) }
 }
 
 fn Scene.layer(self, edit pass: RenderPass, add_shapes: fn(edit Sketch)) {
