@@ -56,6 +56,8 @@ main > footer { display: grid; grid-template-columns: minmax(0, 1fr); gap: 0.3re
   .top-bar h1 { position: absolute; clip-path: inset(50%); }
   .evidence { order: 1; flex-basis: 100%; font-size: 0.8rem; }
   main > footer { padding: 0.4rem 0.6rem; }
+  .shelf { --gap: 0.3rem; }
+  .shelf > button { padding-inline: 0.35rem; }
   .status-line { flex-wrap: wrap; align-content: space-between; gap: 0 0.5rem; height: 5.6rem; }
   .status-line p { flex-basis: 100%; font-size: 0.9rem; }
   .ledger { flex: 1; width: 0; font-size: 0.7rem; }

@@ -305,6 +305,8 @@ test "the page fits a phone, and has its help there" {
   tab = open_tab("/")
   tab.resize(390, 800)
   expect not tab.overflows_horizontally(css("html"))
+  tab.type("Puzzle", "6")
+  expect tab.is_visible("Clear the floor") and not tab.overflows_horizontally(css("html"))
   tab.click("How to play")
   expect tab.is_visible("Count the heap from its leftovers")
   tab.click("Got it")

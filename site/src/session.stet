@@ -29,6 +29,8 @@ pub live puzzle = if @puzzle_number == club_night {
   puzzles[@puzzle_number - 1]
 }
 
+live bare_floor = plan.bare_floor(@puzzle.plan)
+
 pub var game = new_game(club_puzzle(0))
 pub var hen = Builder.idle()
 pub var host: Club? = none
@@ -36,6 +38,7 @@ pub var tool = Tool.place(:unpacker)
 pub var is_fast = false
 pub var is_paused = false
 pub var history = History<Floor>.new(max_steps: 200)
+pub live is_bare = @game.floor == @bare_floor
 var drag: Stroke? = none
 
 pub live hint = if @hen.spot() is none {
@@ -55,8 +58,7 @@ pub live is_won = if @puzzle_number == club_night {
 var removable_at_press: Machine? = none
 
 // Nothing brings in another puzzle's floor, as an old step of Undo or a held drag might.
-tested claim @game.floor.bays() == plan.bare_floor(@puzzle.plan).bays()
-  and @game.field.limit == @puzzle.limit
+tested claim @game.floor.bays() == @bare_floor.bays() and @game.field.limit == @puzzle.limit
 
 fn dice() -> Rng { random.new(Random.below(1_000_000_000)) }
 
@@ -102,10 +104,20 @@ pub fn tick() {
 }
 
 pub fn ask_for_belts() {
+  start_over()
+  @hen = builder.start_afresh(edit @game, @puzzle)
+}
+
+pub fn clear_floor() {
+  start_over()
+  @game.rebuild(@bare_floor)
+}
+
+// Begins a step of Undo that replaces the whole floor.
+fn start_over() {
   end_stroke()
   take_over()
   @history.record(@game.floor)
-  @hen = builder.start_afresh(edit @game, @puzzle)
 }
 
 // The club and the hen step back, and leave the floor to the person.

@@ -1,9 +1,10 @@
 // A person and the hen, who share the floor of the old riddle.
 import shading { vec2 }
 import test_tabs { BrowserTab, css, wait }
+import ./heaps { Heaps }
 import ./pages {
-  advice_shown, color_at, draw_frame, evidence_at_rest, is_painted, open_riddle, put_sizes,
-  riddle_bays,
+  ChosenHeaps, advice_shown, color_at, draw_frame, evidence_at_rest, is_painted, open_riddle,
+  put_sizes, riddle_bays,
 }
 import ./keys
 
@@ -137,6 +138,7 @@ table Touch    | stops_her: Bool {
   erasure      | true
   unpacker     | true
   undo         | true
+  clearing     | true
   blocked_belt | false
   on_bale      | false
   size_by_key  | false
@@ -146,7 +148,7 @@ table Touch    | stops_her: Bool {
   canceled_tap | false
 }
 
-test "a belt, an erasure, an unpacker and Undo stop her, but not if they're refused" {
+test "a belt, an erasure, an unpacker, Undo and clearing stop her, but not if they're refused" {
   set_time_limit(10m)
   tab = open_riddle()
   for touch in Touch.all {
@@ -157,6 +159,7 @@ test "a belt, an erasure, an unpacker and Undo stop her, but not if they're refu
       :erasure => pages.place(tab, "Eraser", 3, 0)
       :unpacker => pages.place(tab, "Unpacker", 0, 0)
       :undo => tab.click("Undo")
+      :clearing => tab.click("Clear the floor")
       :blocked_belt => pages.drag(tab, [(0, 3), (0, 4)])
       :on_bale => pages.place(tab, "Unpacker", 0, 4)
       :size_by_key => {
@@ -346,4 +349,30 @@ test "the key for Undo doesn't stop the club when there's nothing to undo" {
   tab = pages.open_barn()
   tab.press("ctrl+z")
   expect is_working(tab) and not tab.is_visible("Watch the club")
+}
+
+test "clearing the floor is one step of Undo, even under a held drag, and keeps the heap"
+    with Heaps = ChosenHeaps { title: "The first basket", totals: [29, 30] } {
+  set_time_limit(10m)
+  tab = pages.open_barn()
+  expect not tab.is_visible("Clear the floor")
+  tab.click("Try a puzzle")
+  expect tab.is_disabled("Clear the floor")
+  pages.place(tab, "Packer of 4", 3, 2)
+  pages.drag(tab, [(0, 2), (4, 2)])
+  expect evidence_at_rest(tab) == ["18 lit", "4s leave 1"]
+
+  pages.point_at(tab, vec2(4.5, 3.5))
+  tab.pointer_down()
+  pages.point_at(tab, vec2(5.5, 3.5))
+  tab.press_in("Clear the floor", "enter")
+  pages.point_at(tab, vec2(6.5, 3.5))
+  tab.pointer_up()
+  expect pages.evidence(tab) == ["70 lit"] and tab.is_disabled("Clear the floor")
+
+  // The key is still heard, though the button that had the focus is now disabled.
+  tab.press("ctrl+z")
+  expect evidence_at_rest(tab) == ["18 lit", "4s leave 1"]
+  for _ in 0..3 { tab.click("Undo") }
+  expect tab.is_disabled("Undo") and tab.is_disabled("Clear the floor")
 }
