@@ -141,6 +141,15 @@ fn packers_in_line(game: Game) -> List<Spot> {
   game.floor.route(hopper).filter(spot => size_at(game, spot) is not none)
 }
 
+// What's said of stranded leftovers is true, wherever the other eggs are.
+pub proof fn leftovers_are_as_told(game: Game) {
+  claim if stranded_leftovers(game) is some(advice) {
+    any waiting in game.stock.stations {
+      any done in game.stock.stations { tells_of_leftovers(advice.text, game.stock, waiting, done) }
+    }
+  }
+}
+
 // One packer has yet to get the whole heap, and the other has had it and left that many over.
 spec fn tells_of_leftovers(text: Str, stock: Stock, waiting: Station, done: Station) -> Bool {
   :packer(next_size) = waiting.machine else return false
@@ -155,13 +164,6 @@ spec fn tells_of_leftovers(text: Str, stock: Stock, waiting: Station, done: Stat
 }
 
 fn stranded_leftovers(game: Game) -> Advice? {
-  // What it says is true, wherever the other eggs are.
-  claim if result is some(advice) {
-    any waiting in game.stock.stations {
-      any done in game.stock.stations { tells_of_leftovers(advice.text, game.stock, waiting, done) }
-    }
-  }
-
   packers = packers_in_line(game)
   for index in 1..packers.size {
     (earlier, later) = (packers[index - 1], packers[index])
