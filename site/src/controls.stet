@@ -69,7 +69,11 @@ pub view Shelf() {
     <ToolButton tool={:place(:unpacker)}><Icon name={icons.fan}/>"Unpacker"</ToolButton>
     <ToolButton tool={:eraser}><Icon name={icons.eraser}/>"Eraser"</ToolButton>
     if session.puzzle_number != session.club_night {
-      <button aria-label="Clear the floor" disabled={session.is_bare} on.click={session.clear_floor()}>
+      <button
+        aria-label="Clear the floor"
+        disabled={session.is_bare}
+        on.click={session.clear_floor()}
+      >
         <Icon name={icons.brush_cleaning}/>
         <span class="wide-only">"Clear the floor"</span>
       </button>

@@ -1,4 +1,5 @@
 // What has been built on the barn's floor.
+import json { Json }
 import ./grid { Heading, Spot, hopper, neighbor, spot_count }
 import ./station { Machine }
 
@@ -22,6 +23,23 @@ pub type Floor { pub readonly tiles: List<Tile> }
   claim every tile in @tiles {
     if tile.ground == :bale { tile == Tile { ground: :bale } }
   }
+  claim every tile in @tiles {
+    tile.chute is none or (tile.machine is :packer(_) and tile.chute != tile.exit)
+  }
+  claim every spot in 0..spot_count {
+    is_open_way(@tiles, spot, @tiles[spot].exit) and is_open_way(@tiles, spot, @tiles[spot].chute)
+  }
+
+// Its claims are tested when a floor is read.
+pub Floor is Json { is_saved = true }
+
+// A belt runs onto a square that can take it, and doesn't meet another head on.
+fn is_open_way(tiles: [Tile], from: Spot, way: Heading?) -> Bool {
+  heading = way else return true
+  to = neighbor(from, heading) else return false
+  back = heading.reversed()
+  to != hopper and tiles[to].ground != :bale and tiles[to].exit != back and tiles[to].chute != back
+}
 
 // No edit adds, moves or removes a bay or a bale.
 pub spec fn has_same_ground(one: Floor, other: Floor) -> Bool {

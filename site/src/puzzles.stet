@@ -1,6 +1,9 @@
 // The puzzles. plan.stet says how to read their floors.
+import json
 import random { Rng }
 import ./field { CartonSize, Total }
+import ./floor { Floor, has_same_ground }
+import ./plan
 
 // `sizes` are the cartons on the shelf. A puzzle with a `known_total` always has the same heap.
 pub data Puzzle {
@@ -16,6 +19,37 @@ pub fn Puzzle.draw_total(self, edit rng: Rng) -> Total {
   claim if @known_total is none { @limit / 3 < result <= @limit }
 
   @known_total else Total(@limit - rng.below(@limit - @limit / 3))
+}
+
+// Whether a floor has this puzzle's bays and bales, and only packers from its shelf.
+pub fn Puzzle.allows(self, floor: Floor) -> Bool {
+  claim result
+    == (has_same_ground(floor, plan.bare_floor(@plan)) and every tile in floor.tiles {
+      if tile.machine is :packer(size) { @sizes.has(size) }
+    })
+
+  floor.tiles.map(tile => tile.ground) == plan.bare_floor(@plan).tiles.map(tile => tile.ground)
+    and floor.tiles.all(tile => tile.machine is not :packer(size) or @sizes.has(size))
+}
+
+// The floor that a text holds, if it could have been built here, and otherwise a bare one.
+pub fn Puzzle.read_floor(self, text: Str) -> Floor {
+  claim @allows(result)
+  claim every floor: Floor {
+    if json.means(text, floor) and @allows(floor) { result == floor }
+  }
+
+  claim json.means(text, result) or result == plan.bare_floor(@plan)
+
+  if json.try_decode<Floor>(text) is some(floor) and @allows(floor) { return floor }
+  plan.bare_floor(@plan)
+}
+
+pub proof fn floor_reads_back(puzzle: Puzzle, floor: Floor) {
+  require puzzle.allows(floor)
+  claim if json.encode(floor) returns text {
+    if puzzle.read_floor(text) returns again { again == floor }
+  }
 }
 
 pub const puzzles: List<Puzzle> = [

@@ -65,7 +65,14 @@ pub fn Scene.total_at(self, point: Vec2, game: Game) -> Int? {
 }
 
 // `phase` goes from 0 to 1 while the latest tick's moves are played out.
-pub fn Scene.draw(edit self, canvas: HTMLCanvasElement, game: Game, is_won: Bool, phase: F32, marks: Marks) {
+pub fn Scene.draw(
+  edit self,
+  canvas: HTMLCanvasElement,
+  game: Game,
+  is_won: Bool,
+  phase: F32,
+  marks: Marks,
+) {
   frame = Frame.new(canvas)
   @places = Layout(F32(frame.width) / F32(frame.height))
   @pixel_size = @places.camera.size.y / F32(frame.height)
