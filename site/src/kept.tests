@@ -1,5 +1,4 @@
 // Each puzzle keeps its floor.
-import json
 import random { Rng }
 import test_tabs { BrowserTab, open_tab, wait }
 import ./advice { advise }
@@ -56,7 +55,7 @@ const arrows: List<Text> = ["right", "down", "left", "up"]
 data Player { tab: BrowserTab, at: Spot = hopper, earlier: List<Floor> = [] }
 
 // The puzzle list keeps its keys to itself.
-fn Player.press(self, key: Str) { @tab.press_in("Pause", key) }
+fn Player.press(self, key: Str) { @tab.press_in("Eraser", key) }
 
 fn Player.walk_to(edit self, goal: Spot) {
   while @at != goal {
@@ -119,11 +118,9 @@ fn saved_floors(tab: BrowserTab) -> List<Floor> {
 }
 
 // A change saves the whole floor, so it also shows what the puzzle came back with.
-test "whatever two tabs build, and in whichever puzzles, each puzzle has just its own floor" (
-  seed: Int,
-) {
+test "whatever two tabs build, and in whichever puzzles, each puzzle has just its own floor" {
   set_time_limit(10m)
-  var rng = random.new(seed), floors = puzzles.map(puzzle => plan.bare_floor(puzzle.plan))
+  var rng = random.new(each(0..24)), floors = puzzles.map(puzzle => plan.bare_floor(puzzle.plan))
   var players = [Player { tab: open_tab("/") }, Player { tab: open_tab("/") }]
 
   // With only three puzzles, the tabs often come back to one.

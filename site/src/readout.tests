@@ -49,8 +49,9 @@ test "two heaps with the same clues get the same words, from start to finish"
   set_time_limit(20m)
   tab = pages.open_barn()
   tab.click("Fast")
-  (first, second) = (words_in_play(tab), words_in_play(tab))
-  expect first == second
+  first = words_in_play(tab)
+  tab.click("Clear the floor")
+  expect words_in_play(tab) == first
   for phrase in [
     "There are at most 70 eggs.",
     "Packing in 4s.",

@@ -9,6 +9,7 @@ import ./floor { Floor }
 import ./game { Game }
 import ./grid { Spot }
 import ./heaps { Heaps }
+import ./kept
 import ./plan
 import ./puzzles { Puzzle, puzzles }
 import ./station { Machine }
@@ -31,7 +32,7 @@ pub live puzzle = if @puzzle_number == club_night {
 
 live bare_floor = plan.bare_floor(@puzzle.plan)
 
-pub var game = new_game(club_puzzle(0))
+pub var game = new_game(club_puzzle(0), plan.bare_floor(club_puzzle(0).plan))
 pub var hen = Builder.idle()
 pub var host: Club? = none
 pub var tool = Tool.place(:unpacker)
@@ -57,13 +58,25 @@ pub live is_won = if @puzzle_number == club_night {
 // What a tap could have taken off its square, at the moment when it was pressed.
 var removable_at_press: Machine? = none
 
-// Nothing brings in another puzzle's floor, as an old step of Undo or a held drag might.
-tested claim @game.floor.bays() == @bare_floor.bays() and @game.field.limit == @puzzle.limit
+// Nothing brings in another puzzle's floor or cartons, as an old step of Undo or a held drag might.
+// So a floor that's kept can always be read back.
+tested claim @puzzle.allows(@game.floor) and @game.field.limit == @puzzle.limit
 
 fn dice() -> Rng { random.new(Random.below(1_000_000_000)) }
 
-fn new_game(chosen: Puzzle) -> Game {
-  Game(plan.bare_floor(chosen.plan), chosen.limit, Heaps.draw(chosen))
+fn new_game(chosen: Puzzle, take floor: Floor) -> Game {
+  Game(floor, chosen.limit, Heaps.draw(chosen))
+}
+
+// A floor is kept as it changes, so just looking at one never saves over another tab's work.
+fn rebuild(take floor: Floor) {
+  is_changed = floor != @game.floor
+  @game.rebuild(floor)
+  if is_changed { keep_floor() }
+}
+
+fn keep_floor() {
+  if @puzzle_number != club_night { kept.keep(@puzzle_number, @game.floor) }
 }
 
 // The page opens with the club already at work.
@@ -75,7 +88,7 @@ task open_doors {
 pub fn open_puzzle(number: Int) {
   var rng = dice()
   @puzzle_number = number
-  @game = new_game(@puzzle)
+  @game = new_game(@puzzle, if number == club_night { @bare_floor } else { kept.floor_of(number) })
   @host = if number == club_night { Club(@round, edit rng) } else { none }
   @hen = if @host is some(members) { Builder(members.first_try) } else { Builder.idle() }
   if @tool is not :place(:packer(size)) or not @puzzle.sizes.has(size) {
@@ -95,7 +108,7 @@ pub fn tick() {
   if @hen.spot() is not none {
     var extended = @game.floor
     @hen.work(edit extended)
-    @game.rebuild(extended)
+    rebuild(extended)
   }
 
   @game.tick()
@@ -106,11 +119,12 @@ pub fn tick() {
 pub fn ask_for_belts() {
   start_over()
   @hen = builder.start_afresh(edit @game, @puzzle)
+  keep_floor()
 }
 
 pub fn clear_floor() {
   start_over()
-  @game.rebuild(@bare_floor)
+  rebuild(@bare_floor)
 }
 
 // Begins a step of Undo that replaces the whole floor.
@@ -146,7 +160,7 @@ pub fn drag_to(spot: Spot) {
     held.reach(spot)
     if held.has_drawn() {
       take_over()
-      @game.rebuild(held.result())
+      rebuild(held.result())
     }
   }
 }
@@ -176,7 +190,7 @@ fn place(spot: Spot, machine: Machine) {
   if changed.place(spot, if takes_off { :belt } else { machine }) {
     if machine is not :packer(_) { take_over() }
     if changed != @game.floor { @history.record(@game.floor) }
-    @game.rebuild(changed)
+    rebuild(changed)
   } else if machine is :packer(_) {
     toasts.show("A packer needs one of the steel bays.", duration: 3s)
   }
@@ -186,6 +200,6 @@ pub fn undo_edit() {
   var earlier = @game.floor
   if @drag is none and @history.undo(edit earlier) {
     take_over()
-    @game.rebuild(earlier)
+    rebuild(earlier)
   }
 }

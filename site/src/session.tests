@@ -114,9 +114,7 @@ test "whatever is tapped with a size, and when, every bay ends with its true rem
     }
 
     expect evidence_at_rest(tab)[1..] == sizes.map(size => "{size}s leave {301 % size}")
-
-    // Leaving the puzzle and coming back gives a bare floor.
-    for number in ["2", "3"] { tab.type("Puzzle", number) }
+    tab.click("Clear the floor")
   }
 }
 
