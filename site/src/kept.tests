@@ -1,11 +1,12 @@
 // Each puzzle keeps its floor.
 import random { Rng }
-import test_tabs { BrowserTab, open_tab, wait }
+import test_tabs { BrowserTab, css, open_tab, wait }
 import ./advice { advise }
 import ./floor { Floor }
+import ./field { CartonSize }
 import ./game { Game }
 import ./grid { Heading, Spot, hopper }
-import ./pages { advice_shown, drag, evidence, evidence_at_rest, place }
+import ./pages { advice_shown, drag, evidence, evidence_at_rest, place, ticked }
 import ./plan
 import ./puzzles { Puzzle, puzzles }
 
@@ -47,6 +48,96 @@ test "a line is still there after a look at another puzzle, and after a reload" 
   expect evidence_at_rest(tab) == two_clues
   tab.type("Puzzle", "2. Market day")
   expect has_just_a_nine(tab)
+}
+
+test "what the hen had laid is kept, and so is a floor that's been cleared" {
+  set_time_limit(20m)
+  tab = pages.open_riddle()
+  pages.put_sizes(tab, [4, 7, 3, 5])
+  tab.click("Lay the belts for me")
+  wait(2s)
+  tab.type("Puzzle", "2. Market day")
+  wait(2s)
+  expect tab.is_disabled("Clear the floor")
+
+  // She had got one square past the first packer.
+  tab.type("Puzzle", "3. The old riddle")
+  expect evidence_at_rest(tab) == ["105 lit", "4s leave 1"]
+  expect advice_shown(tab) == "Run the belt on through packer 7."
+  expect saved_floors(tab)[2].route(hopper) == [hopper, 23, 12, 1, 2, 3]
+
+  tab.click("Lay the belts for me")
+  solved: List<Text> = ["1 lit", "4s leave 1", "7s leave 0", "3s leave 1", "5s leave 1"]
+  expect evidence_at_rest(tab) == solved
+  expect advice_shown(tab) == "One total is left lit. The heap has exactly 301 eggs!"
+  expect ticked(tab) == ["3. The old riddle ✓"] and tab.is_visible("Next puzzle")
+
+  tab.click("Clear the floor")
+  expect evidence(tab) == ["420 lit"] and tab.is_disabled("Clear the floor")
+  expect ticked(tab) == ["3. The old riddle ✓"]
+  tab.click("Undo")
+  expect evidence_at_rest(tab) == solved
+
+  tab.click("Clear the floor")
+  tab.reload()
+  tab.type("Puzzle", "3")
+  expect tab.is_disabled("Clear the floor") and ticked(tab) == ["3. The old riddle ✓"]
+}
+
+fn with_packer(number: Int, spot: Spot, size: CartonSize) -> Text {
+  var floor = plan.bare_floor(puzzles[number - 1].plan)
+  floor.place(spot, :packer(size))
+  json.encode(floor)
+}
+
+test "a floor that can't be used costs no tick and no other floor" {
+  set_time_limit(10m)
+  tab = test_tabs.open_blank_tab()
+  tab.store(:local, "solved", `{"numbers":[1,3]}`)
+  tab.visit("/")
+  both: List<Text> = ["1. The first basket ✓", "3. The old riddle ✓"]
+  expect ticked(tab) == both
+  for number in 1..=7 {
+    tab.type("Puzzle", "{number}")
+    expect tab.is_disabled("Clear the floor")
+  }
+
+  nine = with_packer(2, 24, 9)
+  tab.store(:local, "floor/2", nine)
+  for text in [with_packer(3, 2, 9), nine, "\{"] {
+    tab.store(:local, "floor/3", text)
+    tab.reload()
+    tab.type("Puzzle", "3")
+    expect tab.is_disabled("Clear the floor")
+    tab.type("Puzzle", "2")
+    expect has_just_a_nine(tab) and ticked(tab) == both
+  }
+}
+
+test "a tab that only looks at a puzzle doesn't save over another's work" {
+  (idle, busy) = (open_tab("/"), open_tab("/"))
+  for tab in [idle, busy] { tab.type("Puzzle", "3") }
+  busy.press_in("Eraser", "shift+right")
+  idle.press_in("Eraser", "backspace")
+  for number in ["2", "3"] { idle.type("Puzzle", number) }
+  expect advice_shown(idle).starts_with("Pick a carton size")
+}
+
+test "a floor that the browser won't save outlasts a change of puzzle, and there's one notice" {
+  tab = open_tab("/")
+  tab.type("Puzzle", "3")
+  tab.set_storage_full(true)
+  for key in ["shift+right", "shift+up"] { tab.press_in("Eraser", key) }
+  expect tab.is_visible("This browser won't save the floor, so a reload will lose it.")
+  expect tab.count(css(".toast")) == 1
+
+  for number in ["2", "3"] { tab.type("Puzzle", number) }
+  tab.set_storage_full(false)
+  tab.press_in("Eraser", "shift+up")
+  expect saved_floors(tab)[2].route(hopper) == [hopper, 23, 12, 1]
+  for number in ["2", "3"] { tab.type("Puzzle", number) }
+  tab.press_in("Eraser", "shift+right")
+  expect saved_floors(tab)[2].route(hopper) == [hopper, 23, 12, 1, 2]
 }
 
 const arrows: List<Text> = ["right", "down", "left", "up"]
