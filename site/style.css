@@ -51,6 +51,11 @@ main > footer { display: grid; grid-template-columns: minmax(0, 1fr); gap: 0.3re
   .roomy-only { display: none; }
 }
 
+@media (max-width: 1000px) {
+  .status-line p { font-size: 0.9rem; }
+  .shelf > .muted { display: none; }
+}
+
 @media (max-width: 760px) {
   .top-bar { --gap: 0.2rem 0.4rem; padding: 0.35rem 0.6rem; }
   .top-bar h1 { position: absolute; clip-path: inset(50%); }
@@ -59,6 +64,6 @@ main > footer { display: grid; grid-template-columns: minmax(0, 1fr); gap: 0.3re
   .shelf { --gap: 0.3rem; }
   .shelf > button { padding-inline: 0.35rem; }
   .status-line { flex-wrap: wrap; align-content: space-between; gap: 0 0.5rem; height: 5.6rem; }
-  .status-line p { flex-basis: 100%; font-size: 0.9rem; }
+  .status-line p { flex-basis: 100%; }
   .ledger { flex: 1; width: 0; font-size: 0.7rem; }
 }
