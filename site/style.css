@@ -51,6 +51,13 @@ main > footer { display: grid; grid-template-columns: minmax(0, 1fr); gap: 0.3re
   .roomy-only { display: none; }
 }
 
+/* Club night's 29 sizes have to close up here, to fit beside the hint. */
+@media (min-width: 1001px) and (max-width: 1340px) {
+  .sizes { --gap: 0.2rem; }
+  .carton { min-width: 1.45rem; }
+  .carton[aria-pressed="true"] { position: relative; }
+}
+
 @media (max-width: 1000px) {
   .status-line p { font-size: 0.9rem; }
   .shelf > .muted { display: none; }
