@@ -32,6 +32,8 @@ main > footer { display: grid; grid-template-columns: minmax(0, 1fr); gap: 0.3re
 .status-line { display: flex; align-items: center; gap: 0.2rem 1rem; height: 2.5rem; }
 .status-line p { flex: 1; margin: 0; font-size: 1.05rem; line-height: 1.2; }
 
+.counting { --gap: 0.5rem; flex-wrap: nowrap; justify-content: center; white-space: nowrap; }
+
 .ledger { flex: none; width: 17rem; font-size: 0.8rem; }
 .shares { display: flex; height: 0.5rem; overflow: hidden; border-radius: 0.25rem; }
 .shares span { background: currentColor; }

@@ -2,6 +2,7 @@ import widgets/toasts
 import widgets/tooltips
 import ./advice
 import ./controls { Shelf, TopBar }
+import ./counting { CountingBar }
 import ./heaps { Heaps, RandomHeaps }
 import ./keys
 import ./puzzles { puzzles }
@@ -15,7 +16,11 @@ view Page() {
   <main class="dark" on.keydown={keys.press(event)}>
     <TopBar/>
     <Stage/>
-    <footer><Status/><Shelf/></footer>
+    <footer>
+      <Status/>
+      if session.puzzle_number != session.club_night { <CountingBar/> }
+      <Shelf/>
+    </footer>
     <toasts.ToastList/>
     <tooltips.Tooltips/>
   </main>

@@ -2,8 +2,10 @@
 import shading { Vec2 }
 import test_tabs { BrowserTab, TestColor, css, open_blank_tab, wait }
 import ./field { Total }
+import ./grid
 import ./heaps { Heaps }
-import ./puzzles { Puzzle }
+import ./plan
+import ./puzzles { Puzzle, puzzles }
 import ./scene/layout { Layout }
 
 // Gives these totals in turn to the puzzle with this title. Any other gets its largest heap.
@@ -132,6 +134,17 @@ pub fn put_sizes(tab: BrowserTab, sizes: [Int]) {
   for index, size in sizes {
     place(tab, "Packer of {size}", riddle_bays[index].0, riddle_bays[index].1)
   }
+}
+
+// Puts sizes on the open puzzle's bays in the order of the hen's line, and has her lay it.
+pub fn use_sizes(tab: BrowserTab, sizes: [Int]) {
+  puzzle = puzzles[(tab.value("Puzzle").to_int() else panic("no puzzle is open")) - 1]
+  line = plan.built_floor(puzzle.plan, List.filled(sizes.size, puzzle.sizes[0]))
+  for index, bay in line.route(grid.hopper).filter(spot => line.bays().has(spot)) {
+    place(tab, "Packer of {sizes[index]}", grid.column_of(bay), grid.row_of(bay))
+  }
+
+  tab.click("Lay the belts for me")
 }
 
 pub fn evidence(tab: BrowserTab) -> List<Text> { tab.texts(css(".lit, .clue")) }

@@ -99,6 +99,9 @@ pub fn open_puzzle(number: Int) {
   @history.clear()
 }
 
+// The floor, the hen and Undo stay as they are.
+pub fn another_heap() { @game = new_game(@puzzle, @game.floor) }
+
 pub fn next_round() {
   @round += 1
   open_puzzle(club_night)
