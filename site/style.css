@@ -33,6 +33,7 @@ main > footer { display: grid; grid-template-columns: minmax(0, 1fr); gap: 0.3re
 .status-line p { flex: 1; margin: 0; font-size: 1.05rem; line-height: 1.2; }
 
 .counting { --gap: 0.5rem; flex-wrap: nowrap; justify-content: center; white-space: nowrap; }
+.counting label { align-items: center; margin-right: 0.3rem; }
 
 .ledger { flex: none; width: 17rem; font-size: 0.8rem; }
 .shares { display: flex; height: 0.5rem; overflow: hidden; border-radius: 0.25rem; }

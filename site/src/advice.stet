@@ -13,8 +13,13 @@ part proofs/advice
 pub data Advice { text: Text, spot: Spot? = none }
 
 // The most pressing matter comes first.
-pub fn advise(game: Game, is_club_night: Bool = false) -> Advice {
+pub fn advise(game: Game, is_club_night: Bool = false, is_covered: Bool = false) -> Advice {
+  claim if is_covered and game.field.lit.size == 1 {
+    result == Advice { text: "The remainders settle it. Name the count." }
+  }
+
   if game.answer() is some(total) {
+    if is_covered { return Advice { text: "The remainders settle it. Name the count." } }
     count = "The heap has exactly {total.with_commas()} eggs"
     if not is_club_night and sharing(game.field) is some(fault) {
       return Advice { text: "{count}, but {fault}. Swap one of them to solve the puzzle." }
@@ -40,9 +45,9 @@ pub fn advise(game: Game, is_club_night: Bool = false) -> Advice {
 }
 
 // The advice keeps the total hidden. It goes by where there are eggs, and never by how many.
-pub proof fn counts_no_eggs(one: Game, other: Game, is_club_night: Bool) {
+pub proof fn counts_no_eggs(one: Game, other: Game, is_club_night: Bool, is_covered: Bool) {
   require looks_alike(one, other)
-  claim advise(one, is_club_night) == advise(other, is_club_night)
+  claim advise(one, is_club_night, is_covered) == advise(other, is_club_night, is_covered)
   claim while_building(one) == while_building(other)
 
   same_jam(one, other)

@@ -27,10 +27,8 @@ view Page() {
 }
 
 view Status() {
-  live is_counted = session.game.answer() is not none
-
   <div class="status-line">
-    <p role="status" class.counted={@is_counted}>
+    <p role="status" class.counted={session.is_counted}>
       if stage.inspected is some(total) and advice.verdict(session.game.field, total) is some(why) {
         {why}
       } else {
@@ -50,6 +48,6 @@ view Status() {
     } else {
       <button class="small" on.click={session.ask_for_belts()}>"Lay the belts for me"</button>
     }
-    <Ledger tally={session.game.stock.tally()} is_counted={@is_counted}/>
+    <Ledger tally={session.game.stock.tally()} is_counted={session.is_counted}/>
   </div>
 }

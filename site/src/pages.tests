@@ -6,7 +6,10 @@ import ./grid
 import ./heaps { Heaps }
 import ./plan
 import ./puzzles { Puzzle, puzzles }
+import ./scene/colors
+import ./scene/fanfare
 import ./scene/layout { Layout }
+import ./scene/sketch { Sketch }
 
 // Gives these totals in turn to the puzzle with this title. Any other gets its largest heap.
 pub data ChosenHeaps { title: Text, totals: List<Total> }
@@ -80,6 +83,16 @@ pub fn is_painted(color: TestColor, code: Int) -> Bool {
     and [(color.r, red), (color.g, green), (color.b, blue)].all(
       ((a, b)) => (a * wanted / seen - b).abs() < 12
     )
+}
+
+// Waits three seconds, and looks for the yellow-green scraps where they'd be at this age.
+pub fn confetti_falls(tab: BrowserTab, age: F32) -> Bool {
+  wait(3s)
+  draw_frame(tab)
+  var confetti = Sketch()
+  fanfare.add_confetti(edit confetti, layout_of(tab), age)
+  scraps = confetti.shapes.filter(scrap => scrap.color == colors.carton_color(3))
+  scraps.count(scrap => is_painted(color_at(tab, scrap.at), 0xc9cc52)) * 2 > scraps.size
 }
 
 pub fn point_at(tab: BrowserTab, point: Vec2) {

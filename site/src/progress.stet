@@ -23,7 +23,7 @@ live solved = storage.slot("solved", Solved {})
 pub fn is_solved(number: Int) -> Bool { @solved.value.numbers.has(number) }
 
 task remember {
-  run while session.game.answer() is not none and session.puzzle_number != session.club_night
+  run while session.is_counted and session.puzzle_number != session.club_night
 
   (number, totals) = (session.puzzle_number, session.game.field)
   @solved.change(it => it.mark(number, totals))

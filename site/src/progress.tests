@@ -1,5 +1,5 @@
 // What solves a puzzle.
-import test_tabs { BrowserTab, becomes_true, css, wait }
+import test_tabs { BrowserTab, becomes_true, css }
 import ./advice { advise }
 import ./field { CartonSize, Total }
 import ./game { Game }
@@ -7,11 +7,8 @@ import ./heaps { Heaps }
 import ./helpers { run_until_still }
 import ./plan
 import ./puzzles { puzzles }
-import ./scene/colors
-import ./scene/fanfare
-import ./scene/sketch { Sketch }
 import ./pages {
-  ChosenHeaps, advice_shown, color_at, evidence, fast_forward, is_painted, place, put_sizes, ticked,
+  ChosenHeaps, advice_shown, evidence, fast_forward, place, put_sizes, ticked,
 }
 
 const fours_and_sixes = "The heap has exactly 301 eggs, but 4 and 6 share the factor 2. Swap one of them to solve the puzzle."
@@ -53,17 +50,12 @@ test "sizes that share no factor solve a puzzle on a lucky heap" {
   expect not earns_tick(finished_line(7, [7, 9, 10, 11, 13], 95_000))
 }
 
-// Hurries on to the last clue, and then looks for the yellow-green scraps where they'd have fallen.
+// Hurries on to the last clue.
 fn ends_in_confetti(tab: BrowserTab) -> Bool {
   tab.click("Fast")
   expect becomes_true(20s, () => tab.texts(css(".lit")) == ["1 lit"])
   tab.click("Fast")
-  wait(3s)
-  pages.draw_frame(tab)
-  var confetti = Sketch()
-  fanfare.add_confetti(edit confetti, pages.layout_of(tab), 3.25)
-  scraps = confetti.shapes.filter(scrap => scrap.color == colors.carton_color(3))
-  scraps.count(scrap => is_painted(color_at(tab, scrap.at), 0xc9cc52)) * 2 > scraps.size
+  pages.confetti_falls(tab, 3.25)
 }
 
 test "sizes that share a factor count the riddle's heap, but don't solve it" with test_tabs {

@@ -1,5 +1,6 @@
 // The game that's being played, and all that a person can do to it.
 import random { Rng }
+import storage
 import extra/undo { History }
 import widgets/toasts
 import ./advice { advise }
@@ -42,8 +43,15 @@ pub var history = History<Floor>.new(max_steps: 200)
 pub live is_bare = @game.floor == @bare_floor
 var drag: Stroke? = none
 
+live cover_switch = storage.slot("covered", false)
+pub live is_switch_on = @cover_switch.value
+pub live is_covered = @is_switch_on and @puzzle_number != club_night
+
+// Whether the page may give the count.
+pub live is_counted = @game.answer() is not none and not @is_covered
+
 pub live hint = if @hen.spot() is none {
-  advise(@game, is_club_night: @puzzle_number == club_night)
+  advise(@game, is_club_night: @puzzle_number == club_night, is_covered: @is_covered)
 } else {
   advice.while_building(@game)
 }
@@ -52,7 +60,7 @@ pub live hint = if @hen.spot() is none {
 pub live is_won = if @puzzle_number == club_night {
   @game.answer() is not none
 } else {
-  @game.field.solves_puzzle()
+  @is_counted and @game.field.solves_puzzle()
 }
 
 // What a tap could have taken off its square, at the moment when it was pressed.
@@ -144,6 +152,7 @@ fn take_over() {
 }
 
 pub fn sweep() { @game.sweep() }
+pub fn set_switch(is_on: Bool) { @cover_switch.set(is_on) }
 pub fn choose(chosen: Tool) { @tool = chosen }
 pub fn toggle_fast() { @is_fast = not @is_fast }
 pub fn toggle_pause() { @is_paused = not @is_paused }

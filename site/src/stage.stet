@@ -22,7 +22,7 @@ var drawing_finger: Int? = none
 // The totals on the board that the pointer is over, and that the keyboard has gone to.
 var pointed: Int? = none
 var browsed: Int? = none
-pub live inspected = @browsed else @pointed
+pub live inspected = if session.is_covered { none } else { @browsed else @pointed }
 
 pub live cursor = if @pointer is some(point) { spot_under(point) } else { none }
 
@@ -50,7 +50,7 @@ pub fn leave_board() { @browsed = none }
 
 // The sentence about a total takes the advice's place, so it gives way when there's news.
 task show_new_advice {
-  restart on session.puzzle_number, session.hint
+  restart on session.puzzle_number, session.hint, session.is_covered
 
   leave_board()
 }
@@ -117,7 +117,7 @@ task play {
     }
 
     graphics.resize_to_display(canvas)
-    picture.advance(session.game, session.hen.spot(), F32(seconds))
+    picture.advance(session.game, session.hen.spot(), session.is_covered, F32(seconds))
     @pointed = if @pointer is some(point) { picture.total_at(point, session.game) } else { none }
     marks = Marks { cursor: @cursor, total: @inspected, beacon: session.hint.spot }
     picture.draw(canvas, session.game, session.is_won, F32(phase), marks)

@@ -9,6 +9,7 @@ import ./barn
 import ./belts
 import ./board
 import ./cargo
+import ./cloth
 import ./digits
 import ./fanfare
 import ./flock
@@ -25,7 +26,8 @@ import ./sketch { Sketch }
 // The square and the total that a person is pointing at, and the square that the advice is about.
 pub data Marks { cursor: Spot?, total: Int?, beacon: Spot? }
 
-// Nothing here affects the game, so a new scene can take over if the GPU is lost.
+// Nothing here affects the game, so a new scene can take over if the GPU is lost. `lifted_for` is
+// the seconds since the board was last covered.
 pub type Scene {
   numerals: Texture,
   lamps: Lamps,
@@ -33,6 +35,8 @@ pub type Scene {
   places: Layout,
   pixel_size: F32 = 0.01,
   time: F32 = 0,
+  is_covered: Bool = false,
+  lifted_for: F32 = 60,
 }
 
 pub fn Scene.new(game: Game) -> Scene {
@@ -45,8 +49,10 @@ pub fn Scene.new(game: Game) -> Scene {
 }
 
 // `work_site` is the square where the club is laying a belt.
-pub fn Scene.advance(edit self, game: Game, work_site: Spot?, seconds: F32) {
+pub fn Scene.advance(edit self, game: Game, work_site: Spot?, is_covered: Bool, seconds: F32) {
   @time += seconds
+  @is_covered = is_covered
+  @lifted_for = if is_covered { 0 } else { @lifted_for + seconds }
   @lamps.follow(game.field, seconds)
 
   // With no work to do, the president waits by the wall until the nest is free.
@@ -95,9 +101,23 @@ pub fn Scene.draw(
 }
 
 fn Scene.draw_board(self, edit pass: RenderPass, game: Game, cells: Lattice) {
-  if not cells.is_numbered { @lamps.draw(edit pass) }
-  @layer(edit pass, (edit sketch) => board.add_writing(edit sketch, game.field, cells, @lamps.age))
+  // Nothing is drawn under the cloth, so nothing can show round its edges.
+  if not @is_covered {
+    if not cells.is_numbered { @lamps.draw(edit pass) }
+    @layer(edit pass, (edit sketch) => board.add_writing(edit sketch, game.field, cells, @lamps.age))
+  }
+
+  sheet = cloth.over(@places.board, @lifted_for) else return
+  pass.draw_quads(
+    gpu.Buffer.of([sheet]),
+    :alpha,
+    hung => hung.quad(),
+    (pixel, hung) => hung.color_at(pixel.position_2d(), @time, @pixel_size),
+  )
 }
+
+// A celebration begins with the last clue, or when the cloth lifts if that's later.
+fn Scene.won_for(self) -> F32 { min(@lamps.age, @lifted_for) }
 
 fn Scene.draw_floor(self, edit pass: RenderPass, game: Game, phase: F32) {
   @layer(edit pass, (edit sketch) => machines.add_fixtures(edit sketch, game.floor))
@@ -120,7 +140,7 @@ fn Scene.draw_floor(self, edit pass: RenderPass, game: Game, phase: F32) {
 }
 
 fn Scene.add_background(self, edit sketch: Sketch, game: Game, is_won: Bool) {
-  delight = flock.delight_at(game.field, is_won, @lamps.age)
+  delight = flock.delight_at(game.field, is_won, if is_won { @won_for() } else { @lamps.age })
   fanfare.add_bunting(edit sketch, @places, @time)
   piles.add_nest(edit sketch, @places.heap, game.field.limit)
   for member in flock.onlookers(@places, @time, delight) { member.add_to(edit sketch) }
@@ -129,7 +149,7 @@ fn Scene.add_background(self, edit sketch: Sketch, game: Game, is_won: Bool) {
 fn Scene.add_foreground(self, edit sketch: Sketch, game: Game, is_won: Bool) {
   fanfare.add_rosettes(edit sketch, game, @places, @lamps.age)
   @president.add_to(edit sketch)
-  if is_won { fanfare.add_confetti(edit sketch, @places, @lamps.age) }
+  if is_won { fanfare.add_confetti(edit sketch, @places, @won_for()) }
 }
 
 fn Scene.layer(self, edit pass: RenderPass, add_shapes: fn(edit Sketch)) {
