@@ -1,4 +1,4 @@
-import ./field { CartonSize, Total }
+import ./field { CartonSize, Clue, Field, Total }
 import ./game { Game }
 import ./grid { Spot }
 import ./plan
@@ -20,6 +20,13 @@ const two_packers = """
 // A heap of up to 70 eggs, with a finished line of two packers.
 pub fn small_game(total: Total, sizes: [CartonSize]) -> Game {
   Game(plan.built_floor(two_packers, sizes), 70, total)
+}
+
+// The board after a heap has been through packers of these sizes.
+pub fn board_of(limit: Total, total: Int, sizes: [CartonSize]) -> Field {
+  var totals = Field(limit)
+  for size in sizes { totals.learn(Clue { size, left_over: total % size }) }
+  totals
 }
 
 pub fn erase(edit game: Game, spot: Spot) {
