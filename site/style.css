@@ -35,6 +35,18 @@ main > footer { display: grid; grid-template-columns: minmax(0, 1fr); gap: 0.3re
 .counting { --gap: 0.5rem; flex-wrap: nowrap; justify-content: center; white-space: nowrap; }
 .counting label { align-items: center; margin-right: 0.3rem; }
 
+/* It lies over the picture, so that a reply that comes or goes never resizes the floor. */
+.name-tag {
+  position: absolute; inset: min(9%, 4.5vw) 0 auto; display: block; box-sizing: border-box;
+  width: 27rem; max-width: calc(100% - 1.6rem); margin: auto; padding: 0.45rem 0.7rem;
+  border-radius: 0.3rem; background: #f4e9cf; color: #21160f; box-shadow: 0 2px 6px #0008;
+}
+.name-tag .row { --gap: 0.5rem; flex-wrap: nowrap; }
+.name-tag label { flex: none; font: italic 700 1.05rem Georgia, "Liberation Serif", serif; color: inherit; }
+.name-tag input { flex: 1; width: 0; min-width: 0; border-color: #8a7350; background: #fffdf6; color: inherit; font-size: 1rem; outline-color: #8f3a2c; }
+.name-tag .reply { display: block; font-size: 0.9rem; line-height: 1.2; }
+.name-tag .reply:not(:empty) { margin-top: 0.3rem; }
+
 .ledger { flex: none; width: 17rem; font-size: 0.8rem; }
 .shares { display: flex; height: 0.5rem; overflow: hidden; border-radius: 0.25rem; }
 .shares span { background: currentColor; }

@@ -15,3 +15,23 @@ pub view CountingBar() {
     <button class="small" on.click={session.another_heap()}>"Another heap"</button>
   </div>
 }
+
+// This is pinned to the cloth, where a phone's keyboard won't cover it.
+pub view NameTag() {
+  var text = ""
+
+  <form class="name-tag" on.submit={session.name_count(@text)}>
+    <div class="row">
+      <label for="count">"Name the count"</label>
+      <input
+        id="count"
+        inputmode="numeric"
+        autocomplete="off"
+        value={edit @text}
+        on.keydown={event.stop_propagation()}
+      />
+      <button class="primary">"Send"</button>
+    </div>
+    <output class="reply">{session.attempt.reply else ""}</output>
+  </form>
+}

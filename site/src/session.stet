@@ -4,6 +4,7 @@ import storage
 import extra/undo { History }
 import widgets/toasts
 import ./advice { advise }
+import ./attempt { Attempt }
 import ./builder { Builder }
 import ./club { Club, club_puzzle }
 import ./floor { Floor }
@@ -43,9 +44,14 @@ pub var history = History<Floor>.new(max_steps: 200)
 pub live is_bare = @game.floor == @bare_floor
 var drag: Stroke? = none
 
-live cover_switch = storage.slot("covered", false)
+live cover_switch = storage.slot("covered", false, on.outside_change: follow_board())
 pub live is_switch_on = @cover_switch.value
-pub live is_covered = @is_switch_on and @puzzle_number != club_night
+live wants_cloth = @is_switch_on and @puzzle_number != club_night
+
+// This tells one heap from the next, even if they have the same total.
+pub var heap_number = 0
+pub var attempt = Attempt(false)
+pub live is_covered = @attempt.is_covered()
 
 // Whether the page may give the count.
 pub live is_counted = @game.answer() is not none and not @is_covered
@@ -70,16 +76,28 @@ var removable_at_press: Machine? = none
 // So a floor that's kept can always be read back.
 tested claim @puzzle.allows(@game.floor) and @game.field.limit == @puzzle.limit
 
+// The attempt misses no change to the board or the switch.
+tested claim @attempt.clues == @game.field.clues and @attempt.wants_cloth == @wants_cloth
+
+fn follow_board() { @attempt.follow(@game.field.clues, @wants_cloth) }
+
 fn dice() -> Rng { random.new(Random.below(1_000_000_000)) }
 
 fn new_game(chosen: Puzzle, take floor: Floor) -> Game {
   Game(floor, chosen.limit, Heaps.draw(chosen))
 }
 
+fn draw_heap(take floor: Floor) {
+  @game = new_game(@puzzle, floor)
+  @heap_number += 1
+  @attempt = Attempt(@wants_cloth)
+}
+
 // A floor is kept as it changes, so just looking at one never saves over another tab's work.
 fn rebuild(take floor: Floor) {
   is_changed = floor != @game.floor
   @game.rebuild(floor)
+  follow_board()
   if is_changed { keep_floor() }
 }
 
@@ -96,7 +114,7 @@ task open_doors {
 pub fn open_puzzle(number: Int) {
   var rng = dice()
   @puzzle_number = number
-  @game = new_game(@puzzle, if number == club_night { @bare_floor } else { kept.floor_of(number) })
+  draw_heap(if number == club_night { @bare_floor } else { kept.floor_of(number) })
   @host = if number == club_night { Club(@round, edit rng) } else { none }
   @hen = if @host is some(members) { Builder(members.first_try) } else { Builder.idle() }
   if @tool is not :place(:packer(size)) or not @puzzle.sizes.has(size) {
@@ -108,7 +126,7 @@ pub fn open_puzzle(number: Int) {
 }
 
 // The floor, the hen and Undo stay as they are.
-pub fn another_heap() { @game = new_game(@puzzle, @game.floor) }
+pub fn another_heap() { draw_heap(@game.floor) }
 
 pub fn next_round() {
   @round += 1
@@ -124,12 +142,14 @@ pub fn tick() {
 
   @game.tick()
   is_round_over = if edit @host is some(members) { members.ponder(edit @game) } else { false }
+  follow_board()
   if is_round_over { next_round() }
 }
 
 pub fn ask_for_belts() {
   start_over()
   @hen = builder.start_afresh(edit @game, @puzzle)
+  follow_board()
   keep_floor()
 }
 
@@ -151,8 +171,17 @@ fn take_over() {
   @hen = Builder.idle()
 }
 
-pub fn sweep() { @game.sweep() }
-pub fn set_switch(is_on: Bool) { @cover_switch.set(is_on) }
+pub fn sweep() {
+  @game.sweep()
+  follow_board()
+}
+
+pub fn set_switch(is_on: Bool) {
+  @cover_switch.set(is_on)
+  follow_board()
+}
+
+pub fn name_count(text: Str) { @attempt.name(text, @game.field) }
 pub fn choose(chosen: Tool) { @tool = chosen }
 pub fn toggle_fast() { @is_fast = not @is_fast }
 pub fn toggle_pause() { @is_paused = not @is_paused }

@@ -4,6 +4,7 @@ import gpu
 import graphics
 import shading { Vec2, vec2 }
 import ./browse { Stride }
+import ./counting { NameTag }
 import ./grid { Spot }
 import ./scene/layout { Layout, spot_under }
 import ./scene/scene { Marks, Scene }
@@ -137,6 +138,7 @@ pub view Stage() {
       on.pointerleave={@pointer = none}
       on.contextmenu={event.prevent_default()}
     ></canvas>
+    if session.is_covered { <NameTag key={session.heap_number}/> }
     if @has_gpu == false {
       <p class="alert">"This page needs a browser with WebGPU."</p>
     }

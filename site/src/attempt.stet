@@ -1,0 +1,44 @@
+// A person's try at working out the count of one heap.
+import ./field { Clue, Field }
+import ./naming { reply_to, total_in }
+
+// `clues` are those on the board, and `wants_cloth` is whether the switch is on in a puzzle.
+pub type Attempt {
+  pub readonly clues: List<Clue> = [],
+  pub readonly wants_cloth: Bool,
+  pub readonly is_named: Bool = false,
+  pub readonly reply: Text? = none,
+}
+
+pub fn Attempt.new(wants_cloth: Bool) -> Attempt {
+  claim result.is_covered() == wants_cloth and not result.is_named and result.reply is none
+
+  Attempt { wants_cloth }
+}
+
+pub fn Attempt.is_covered(self) -> Bool { @wants_cloth and not @is_named }
+
+// Call this whenever the board or the switch may have changed.
+pub fn Attempt.follow(edit self, clues: [Clue], wants_cloth: Bool) {
+  claim @clues == clues and @is_named == old @is_named
+  claim @is_covered() == (wants_cloth and not @is_named)
+  claim @reply == if clues == old @clues { old @reply } else { none }
+
+  if clues != @clues { @reply = none }
+  @clues = clues
+  @wants_cloth = wants_cloth
+}
+
+pub fn Attempt.name(edit self, text: Str, totals: Field) {
+  require @is_covered(), totals.clues == @clues
+  spec named = total_in(text, totals)
+  claim @clues == old @clues and @wants_cloth == old @wants_cloth
+  claim @reply == reply_to(named, totals)
+
+  // Only the only lit total lifts the cloth.
+  claim @is_covered() != (named is some(total) and totals.lit == [total])
+
+  sent = total_in(text, totals)
+  @reply = reply_to(sent, totals)
+  @is_named = sent is not none and sent == totals.answer()
+}
