@@ -97,13 +97,21 @@ pub fn Field.spacing(self) -> Int {
     every other in 1..=@limit { @lit.has(other) == ((other - one).abs() % result == 0) }
   }
 
+  spacing_for(@clues)
+}
+
+// How far apart the totals that fit some clues are.
+pub fn spacing_for(clues: [Clue]) -> Int {
+  spec sizes = clues.map(clue => clue.size)
+  claim comes_round_every(result, clues)
+
   prove every one: Size {
     every other: Size {
-      leave_alike(one, other, @clues) == fills_all((other - one).abs(), @sizes())
+      leave_alike(one, other, clues) == fills_all((other - one).abs(), sizes)
     }
   }
 
-  spacing_of(@clues.map(clue => clue.size))
+  spacing_of(clues.map(clue => clue.size))
 }
 
 pub spec fn Field.sizes(self) -> [CartonSize] { @clues.map(clue => clue.size) }
