@@ -47,6 +47,18 @@ main > footer { display: grid; grid-template-columns: minmax(0, 1fr); gap: 0.3re
 .name-tag .reply { display: block; font-size: 0.9rem; line-height: 1.2; }
 .name-tag .reply:not(:empty) { margin-top: 0.3rem; }
 
+/* So does this. Where it has to scroll, the reversed column keeps its newest line in view. */
+.working {
+  position: absolute; display: flex; flex-direction: column-reverse; box-sizing: border-box;
+  overflow-y: auto; scrollbar-width: thin; padding: 0.5rem 0.6rem; border: 0.3rem solid #8d6336;
+  border-radius: 0.3rem; background: #0f2224; color: #f4efe0; box-shadow: 0 3px 10px #000a;
+  font-size: 0.95rem; line-height: 1.3;
+}
+.working.blank { padding: 0; border: 0; box-shadow: none; }
+.working p { margin: 0; }
+.working p + p { margin-top: 0.4em; }
+.step { padding-left: 0.5em; border-left: 3px solid; }
+
 .ledger { flex: none; width: 17rem; font-size: 0.8rem; }
 .shares { display: flex; height: 0.5rem; overflow: hidden; border-radius: 0.25rem; }
 .shares span { background: currentColor; }
@@ -75,6 +87,7 @@ main > footer { display: grid; grid-template-columns: minmax(0, 1fr); gap: 0.3re
 
 @media (max-width: 1000px) {
   .status-line p { font-size: 0.9rem; }
+  .working { padding: 0.3rem 0.4rem; border-width: 0.2rem; font-size: 0.8rem; line-height: 1.2; }
   .shelf > .muted { display: none; }
 }
 
@@ -83,6 +96,9 @@ main > footer { display: grid; grid-template-columns: minmax(0, 1fr); gap: 0.3re
   .top-bar h1 { position: absolute; clip-path: inset(50%); }
   .evidence { order: 1; flex-basis: 100%; font-size: 0.8rem; }
   main > footer { padding: 0.4rem 0.6rem; }
+  .counting { --gap: 0.3rem; font-size: 0.8rem; }
+  .counting label { gap: 0.3rem; margin: 0; font-size: inherit; }
+  .counting button { padding-inline: 0.45rem; }
   .shelf { --gap: 0.3rem; }
   .shelf > button { padding-inline: 0.35rem; }
   .status-line { flex-wrap: wrap; align-content: space-between; gap: 0 0.5rem; height: 5.6rem; }

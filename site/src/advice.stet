@@ -19,7 +19,10 @@ pub fn advise(game: Game, is_club_night: Bool = false, is_covered: Bool = false)
   }
 
   if game.answer() is some(total) {
-    if is_covered { return Advice { text: "The remainders settle it. Name the count." } }
+    if is_covered {
+      return Advice { text: "The remainders settle it. Name the count." }
+    }
+
     count = "The heap has exactly {total.with_commas()} eggs"
     if not is_club_night and sharing(game.field) is some(fault) {
       return Advice { text: "{count}, but {fault}. Swap one of them to solve the puzzle." }

@@ -1,5 +1,8 @@
 // The controls with which a person works out a puzzle's count for themselves.
+import ./scene/colors { carton_css }
+import ./scene/layout { Area }
 import ./session
+import ./working { line_at }
 
 pub view CountingBar() {
   <div class="row counting" role="group" aria-label="Work out the count">
@@ -12,6 +15,13 @@ pub view CountingBar() {
       />
       "Cover the board"
     </label>
+    <button
+      class="small"
+      disabled={not session.attempt.has_next_step()}
+      on.click={session.show_step()}
+    >
+      "Show a step"
+    </button>
     <button class="small" on.click={session.another_heap()}>"Another heap"</button>
   </div>
 }
@@ -34,4 +44,28 @@ pub view NameTag() {
     </div>
     <output class="reply">{session.attempt.reply else ""}</output>
   </form>
+}
+
+// A slate with the working, and with any reply that has no cloth to be pinned to. `room` is the
+// share of the picture that it may take.
+pub view Working(room: Area) {
+  live reply = if session.is_covered { none } else { session.attempt.reply }
+
+  <div
+    class="working"
+    class.blank={session.attempt.steps == 0 and @reply is none}
+    style.left="{room.top_left.x * 100}%"
+    style.top="{room.top_left.y * 100}%"
+    style.width="{room.size.x * 100}%"
+    style.max-height="{room.size.y * 100}%"
+  >
+    <div aria-live="polite">
+      if @reply is some(text) { <p class="reply">{text}</p> }
+      for index, clue in session.attempt.clues[..session.attempt.steps] key index {
+        <p class="step" style.border-color={carton_css(clue.size)}>
+          {line_at(session.attempt.clues, index)}
+        </p>
+      }
+    </div>
+  </div>
 }

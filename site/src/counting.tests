@@ -1,12 +1,13 @@
 // A person works out the count on the page.
 import shading { vec2 }
-import test_tabs { BrowserTab, TestColor, css, open_tab, wait }
+import test_tabs { BoundingBox, BrowserTab, TestColor, css, open_tab, wait }
 import ./heaps { Heaps }
 import ./pages {
   ChosenHeaps, advice_shown, color_at, draw_frame, evidence, evidence_at_rest, fast_forward,
   is_gold, layout_of, open_barn, ticked, use_sizes,
 }
 import ./scene/lattice { Lattice }
+import ./scene/layout { floor_size }
 
 with test_tabs
 
@@ -27,6 +28,12 @@ fn send(tab: BrowserTab, text: Str) {
 }
 
 fn reply(tab: BrowserTab) -> Text { tab.texts(css(".reply")).join("") }
+
+fn show_steps(tab: BrowserTab, count: Int) {
+  for _ in 0..count { tab.click("Show a step") }
+}
+
+fn steps(tab: BrowserTab) -> List<Text> { tab.texts(css(".step")) }
 
 // Sacking is a dull brown, unlike the slate, its gold and its chalk.
 fn is_sacking(color: TestColor) -> Bool { 190 > color.r > color.g > color.b > 50 }
@@ -178,4 +185,112 @@ test "a count that's named too soon gets a reply, and another heap brings the cl
   fast_forward(tab)
   send(tab, "301")
   expect ticked(tab) == ["3. The old riddle ✓"] and tab.is_visible("Next puzzle")
+}
+
+test "the steps reach the riddle's count, but don't lift the cloth" {
+  set_time_limit(10m)
+  tab = open_covered(3)
+  expect tab.is_disabled("Show a step")
+  use_sizes(tab, [4, 7, 3, 5])
+  fast_forward(tab)
+  show_steps(tab, 4)
+  expect tab.is_disabled("Show a step") and advice_shown(tab) == settled
+  expect steps(tab) == [
+    "4s leave 1: start at 1, and count in 4s.",
+    "7s leave 0: from 1, steps of 4 leave 1, 5, 2, 6, 3, 0. So 1 + 5 × 4 = 21. Now count in 28s.",
+    "3s leave 1: from 21, steps of 28 leave 0, 1. So 21 + 1 × 28 = 49. Now count in 84s.",
+    "5s leave 1: from 49, steps of 84 leave 4, 3, 2, 1. So 49 + 3 × 84 = 301. Now count in 420s.",
+  ]
+
+  send(tab, "301")
+  expect ticked(tab) == ["3. The old riddle ✓"] and steps(tab).size == 4
+}
+
+test "a count from sizes that share a factor lifts the cloth, and solves nothing" {
+  set_time_limit(10m)
+  tab = open_covered(3)
+  use_sizes(tab, [7, 4, 6, 5])
+  fast_forward(tab)
+  expect advice_shown(tab) == settled
+  send(tab, "301")
+  expect advice_shown(tab)
+    == "The heap has exactly 301 eggs, but 4 and 6 share the factor 2. Swap one of them to solve the puzzle."
+  expect ticked(tab).is_empty() and not tab.is_visible("Next puzzle")
+  show_steps(tab, 3)
+  expect steps(tab)[0] == "7s leave 0: start at 7, and count in 7s."
+  expect steps(tab)[2]
+    == "6s leave 1: from 21, steps of 28 leave 3, 1. So 21 + 1 × 28 = 49. Now count in 84s."
+
+  pages.place(tab, "Packer of 3", 8, 0)
+  expect steps(tab).is_empty() and not tab.is_visible(field)
+  fast_forward(tab)
+  expect steps(tab).is_empty() and ticked(tab) == ["3. The old riddle ✓"]
+}
+
+test "two heaps with the same clues get the same replies and the same working"
+    with Heaps = ChosenHeaps { title: "The county fair", totals: [20_000, 1_982] } {
+  set_time_limit(10m)
+  tab = open_covered(5)
+  use_sizes(tab, [11, 13, 14, 18])
+  var screens = List<Text>()
+  for heap in 0..2 {
+    if heap == 1 { tab.click("Another heap") }
+    expect evidence_at_rest(tab)[0] == "2 lit"
+    expect advice_shown(tab)
+      == "14 and 18 share the factor 2, so the same leftovers come round every 18,018 eggs. Swap one of them."
+    send(tab, "20,000")
+    expect reply(tab) == "20,000 fits every remainder, but so does 1 other total."
+    send(tab, "1982")
+    expect reply(tab) == "1,982 fits every remainder, but so does 1 other total."
+    show_steps(tab, 4)
+    expect steps(tab)[3]
+      == "18s leave 2: from 1,982, steps of 2,002 leave 2. So 1,982 + 0 × 2,002 = 1,982. Now count in 18,018s."
+    screens.push(tab.screen())
+  }
+
+  expect screens[0] == screens[1]
+}
+
+fn encloses(outer: BoundingBox, inner: BoundingBox) -> Bool {
+  outer.x <= inner.x
+    and outer.y <= inner.y
+    and inner.x + inner.width <= outer.x + outer.width
+    and inner.y + inner.height <= outer.y + outer.height
+}
+
+fn floor_box(tab: BrowserTab) -> BoundingBox {
+  canvas = tab.bounding_box(css("canvas"))
+  ((left, top), (right, bottom)) =
+    (pages.pixel_of(tab, vec2(0, 0)), pages.pixel_of(tab, floor_size))
+  BoundingBox { x: canvas.x + left, y: canvas.y + top, width: right - left, height: bottom - top }
+}
+
+test "the great heap's working can all be read beside the floor, on a phone and on a desk"
+    with Heaps = ChosenHeaps { title: "The great heap", totals: [86_421] } {
+  set_time_limit(20m)
+  tab = open_covered(6)
+  use_sizes(tab, [11, 14, 25, 27])
+  fast_forward(tab)
+  before = floor_box(tab)
+  send(tab, "82571")
+  show_steps(tab, 4)
+  expect floor_box(tab) == before
+  expect steps(tab)[3]
+    == "27s leave 21: from 1,721, steps of 3,850 leave 20, 9, 25, 14, 3, 19, 8, 24, 13, 2, 18, 7, 23, 12, 1, 17, 6, 22, 11, 0, 16, 5, 21. So 1,721 + 22 × 3,850 = 86,421. Now count in 103,950s."
+
+  for (width, height) in [(390, 780), (1280, 800)] {
+    tab.resize(width, height)
+    wait(500ms)
+    window = BoundingBox { x: 0, y: 0, width: F64(width), height: F64(height) }
+    (slate, tag) = (tab.bounding_box(css(".working")), tab.bounding_box(css(".name-tag")))
+    expect tab.bounding_boxes(css(".step")).all(line => encloses(slate, line))
+    expect tab.bounding_boxes(css(".working, .name-tag, .counting > *"))
+      .all(box => encloses(window, box) and not box.overlaps(floor_box(tab)))
+    expect encloses(window, floor_box(tab)) and not slate.overlaps(tag)
+  }
+
+  for _ in 0..2 {
+    expect reply(tab) == "82,571 is out. In 27s it would leave 5, but the heap left 21."
+    tab.click(switch)
+  }
 }

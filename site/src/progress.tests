@@ -7,9 +7,7 @@ import ./heaps { Heaps }
 import ./helpers { run_until_still }
 import ./plan
 import ./puzzles { puzzles }
-import ./pages {
-  ChosenHeaps, advice_shown, evidence, fast_forward, place, put_sizes, ticked,
-}
+import ./pages { ChosenHeaps, advice_shown, evidence, fast_forward, place, put_sizes, ticked }
 
 const fours_and_sixes = "The heap has exactly 301 eggs, but 4 and 6 share the factor 2. Swap one of them to solve the puzzle."
 

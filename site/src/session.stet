@@ -182,6 +182,7 @@ pub fn set_switch(is_on: Bool) {
 }
 
 pub fn name_count(text: Str) { @attempt.name(text, @game.field) }
+pub fn show_step() { @attempt.show_step() }
 pub fn choose(chosen: Tool) { @tool = chosen }
 pub fn toggle_fast() { @is_fast = not @is_fast }
 pub fn toggle_pause() { @is_paused = not @is_paused }

@@ -4,7 +4,7 @@ import gpu
 import graphics
 import shading { Vec2, vec2 }
 import ./browse { Stride }
-import ./counting { NameTag }
+import ./counting { NameTag, Working }
 import ./grid { Spot }
 import ./scene/layout { Layout, spot_under }
 import ./scene/scene { Marks, Scene }
@@ -16,6 +16,7 @@ const fast_ticks_per_second = 10.0
 var screen: HTMLCanvasElement? = none
 var has_gpu: Bool? = none
 var pointer: Vec2? = none
+var places = Layout(2)
 
 // While one finger is drawing, any others are ignored.
 var drawing_finger: Int? = none
@@ -121,7 +122,8 @@ task play {
     picture.advance(session.game, session.hen.spot(), session.is_covered, F32(seconds))
     @pointed = if @pointer is some(point) { picture.total_at(point, session.game) } else { none }
     marks = Marks { cursor: @cursor, total: @inspected, beacon: session.hint.spot }
-    picture.draw(canvas, session.game, session.is_won, F32(phase), marks)
+    picture.draw(canvas, session.game, session.is_won, session.attempt.steps > 0, F32(phase), marks)
+    if @places != picture.places { @places = picture.places }
   }
 }
 
@@ -139,6 +141,7 @@ pub view Stage() {
       on.contextmenu={event.prevent_default()}
     ></canvas>
     if session.is_covered { <NameTag key={session.heap_number}/> }
+    <Working room={@places.share_of(@places.working)}/>
     if @has_gpu == false {
       <p class="alert">"This page needs a browser with WebGPU."</p>
     }

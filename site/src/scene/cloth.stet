@@ -1,6 +1,6 @@
 // The sacking that's nailed over the board while a person works out the count.
-import shading { Quad, Rgba, Vec2, abs, exp, fract, noise, sin, smoothstep, srgb, vec2 }
 import math { pi }
+import shading { Quad, Rgba, Vec2, abs, exp, fract, noise, sin, smoothstep, srgb, vec2 }
 import ./colors { steel }
 import ./layout { Area }
 import ./shapes { inside }

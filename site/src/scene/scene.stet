@@ -32,7 +32,7 @@ pub type Scene {
   numerals: Texture,
   lamps: Lamps,
   president: Hen,
-  places: Layout,
+  pub readonly places: Layout,
   pixel_size: F32 = 0.01,
   time: F32 = 0,
   is_covered: Bool = false,
@@ -76,11 +76,12 @@ pub fn Scene.draw(
   canvas: HTMLCanvasElement,
   game: Game,
   is_won: Bool,
+  has_working: Bool,
   phase: F32,
   marks: Marks,
 ) {
   frame = Frame.new(canvas)
-  @places = Layout(F32(frame.width) / F32(frame.height))
+  @places = Layout(F32(frame.width) / F32(frame.height), has_working: has_working)
   @pixel_size = @places.camera.size.y / F32(frame.height)
   cells = Lattice(@places.board, game.field.limit)
   @lamps.shine(cells, @time, @pixel_size)
@@ -104,7 +105,10 @@ fn Scene.draw_board(self, edit pass: RenderPass, game: Game, cells: Lattice) {
   // Nothing is drawn under the cloth, so nothing can show round its edges.
   if not @is_covered {
     if not cells.is_numbered { @lamps.draw(edit pass) }
-    @layer(edit pass, (edit sketch) => board.add_writing(edit sketch, game.field, cells, @lamps.age))
+    @layer(
+      edit pass,
+      (edit sketch) => board.add_writing(edit sketch, game.field, cells, @lamps.age),
+    )
   }
 
   sheet = cloth.over(@places.board, @lifted_for) else return
