@@ -1,6 +1,10 @@
 // A person's try at working out the count of one heap.
+import ./factors { share_no_factor }
 import ./field { Clue, Field }
 import ./naming { reply_to, total_in }
+
+// Whether a heap may still earn a star. Once that's settled, it stays so.
+pub type Chance = open | lost | won
 
 // `clues` are those on the board, and `wants_cloth` is whether the switch is on in a puzzle. The
 // first `steps` of the clues have a line of working.
@@ -10,12 +14,18 @@ pub type Attempt {
   pub readonly is_named: Bool = false,
   pub readonly reply: Text? = none,
   pub readonly steps: Size = 0,
+  pub readonly chance: Chance = :open,
 }
   claim @steps <= @clues.size
+  // Nobody who can see a hint is still in the running for a star.
+  claim if @chance == :open {
+    (@is_covered() or @clues.is_empty()) and @steps == 0 and not @is_named
+  }
+  claim if @chance == :won { @is_named }
 
 pub fn Attempt.new(wants_cloth: Bool) -> Attempt {
   claim result.is_covered() == wants_cloth and not result.is_named and result.reply is none
-  claim result.steps == 0
+  claim result.steps == 0 and result.chance == :open
 
   Attempt { wants_cloth }
 }
@@ -31,6 +41,10 @@ pub fn Attempt.follow(edit self, clues: [Clue], wants_cloth: Bool) {
   // The lines go just when their clues do.
   claim @steps == if (old @clues[..@steps]).is_prefix_of(clues) { old @steps } else { 0 }
 
+  spec is_seen = not wants_cloth and not clues.is_empty()
+  claim @chance == if old @chance == :open and is_seen { :lost } else { old @chance }
+
+  if @chance == :open and not wants_cloth and not clues.is_empty() { @chance = :lost }
   if clues != @clues { @reply = none }
   if @steps > clues.size or clues[..@steps] != @clues[..@steps] { @steps = 0 }
   @clues = clues
@@ -46,16 +60,31 @@ pub fn Attempt.name(edit self, text: Str, totals: Field) {
   // Only the only lit total lifts the cloth.
   claim @is_covered() != (named is some(total) and totals.lit == [total])
 
+  // The first naming settles the star. What isn't a total on the board is no naming.
+  claim @chance == if old @chance != :open or named is none {
+    old @chance
+  } else if not @is_covered() and share_no_factor(totals.sizes()) {
+    :won
+  } else {
+    :lost
+  }
+
   sent = total_in(text, totals)
   @reply = reply_to(sent, totals)
   @is_named = sent is not none and sent == totals.answer()
+  if @chance == :open and sent is not none {
+    @chance = if @is_named and totals.solves_puzzle() { :won } else { :lost }
+  }
 }
 
 pub fn Attempt.has_next_step(self) -> Bool { @steps < @clues.size }
 
 pub fn Attempt.show_step(edit self) {
   require @has_next_step()
-  claim identical(self, Attempt { ..old self, steps: @steps }) and @steps == old @steps + 1
+  claim identical(self, Attempt { ..old self, steps: @steps, chance: @chance })
+  claim @steps == old @steps + 1
+  claim @chance == if old @chance == :open { :lost } else { old @chance }
 
+  if @chance == :open { @chance = :lost }
   @steps += 1
 }

@@ -20,8 +20,15 @@ pub view TopBar() {
     >
       <option value="{session.club_night}">"Club night"</option>
       for number, puzzle in puzzles key number {
-        tick = if progress.is_solved(number + 1) { " ✓" } else { "" }
-        <option value="{number + 1}">"{number + 1}. {puzzle.title}{tick}"</option>
+        award = if progress.has_star(number + 1) {
+          " ★"
+        } else if progress.is_solved(number + 1) {
+          " ✓"
+        } else {
+          ""
+        }
+
+        <option value="{number + 1}">"{number + 1}. {puzzle.title}{award}"</option>
       }
     </select>
     <Evidence totals={session.game.field}/>

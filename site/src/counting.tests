@@ -1,11 +1,14 @@
 // A person works out the count on the page.
+import json
 import shading { vec2 }
-import test_tabs { BoundingBox, BrowserTab, TestColor, css, open_tab, wait }
+import test_tabs { BoundingBox, BrowserTab, TestColor, becomes_true, css, open_tab, wait }
 import ./heaps { Heaps }
 import ./pages {
   ChosenHeaps, advice_shown, color_at, draw_frame, evidence, evidence_at_rest, fast_forward,
   is_gold, layout_of, open_barn, ticked, use_sizes,
 }
+import ./plan
+import ./puzzles { puzzles }
 import ./scene/lattice { Lattice }
 import ./scene/layout { floor_size }
 
@@ -140,13 +143,13 @@ test "the riddle's cloth lifts when its count is named, and not before" {
   expect advice_shown(tab) == "One total is left lit. The heap has exactly 301 eggs!"
   expect reply(tab) == "" and not tab.is_visible(field) and tab.is_checked(switch)
   expect pages.confetti_falls(tab, 3.25) and is_gold(color_at(tab, lamp))
-  expect ticked(tab) == ["3. The old riddle ✓"] and tab.is_visible("Next puzzle")
+  expect ticked(tab) == ["3. The old riddle ★"] and tab.is_visible("Next puzzle")
 
   tab.reload()
   expect not tab.is_visible(field) and not shows_cloth(tab)
   tab.type("Puzzle", "3")
   expect tab.is_visible(field) and shows_cloth(tab)
-  expect ticked(tab) == ["3. The old riddle ✓"]
+  expect ticked(tab) == ["3. The old riddle ★"]
 }
 
 test "a count that's named too soon gets a reply, and another heap brings the cloth back" {
@@ -184,7 +187,7 @@ test "a count that's named too soon gets a reply, and another heap brings the cl
   expect tab.value(field) == "" and shows_cloth(tab)
   fast_forward(tab)
   send(tab, "301")
-  expect ticked(tab) == ["3. The old riddle ✓"] and tab.is_visible("Next puzzle")
+  expect ticked(tab) == ["3. The old riddle ★"] and tab.is_visible("Next puzzle")
 }
 
 test "the steps reach the riddle's count, but don't lift the cloth" {
@@ -293,4 +296,60 @@ test "the great heap's working can all be read beside the floor, on a phone and 
     expect reply(tab) == "82,571 is out. In 27s it would leave 5, but the heap left 21."
     tab.click(switch)
   }
+}
+
+test "a glimpse of the board or a step costs that heap its star, and a star stays"
+    with Heaps = ChosenHeaps { title: "The first basket", totals: [53, 29, 63, 40] } {
+  set_time_limit(20m)
+  tab = open_barn()
+  tab.type("Puzzle", "1")
+  use_sizes(tab, [8, 9])
+  expect becomes_true(30s, () => tab.texts(css(".clue")) == ["8s leave 5"])
+  tab.click(switch)
+  tab.click("Pour again")
+  fast_forward(tab)
+  send(tab, "53")
+  expect ticked(tab) == ["1. The first basket ✓"]
+
+  tab.click("Another heap")
+  fast_forward(tab)
+  show_steps(tab, 1)
+  expect steps(tab) == ["8s leave 5: start at 5, and count in 8s."]
+  tab.click("Pour again")
+  expect steps(tab).is_empty()
+  fast_forward(tab)
+  send(tab, "29")
+  expect tab.is_visible("Next puzzle") and ticked(tab) == ["1. The first basket ✓"]
+
+  tab.click("Another heap")
+  fast_forward(tab)
+  send(tab, "63")
+  expect ticked(tab) == ["1. The first basket ★"]
+
+  tab.click(switch)
+  tab.click("Another heap")
+  fast_forward(tab)
+  expect tab.is_visible("Next puzzle") and ticked(tab) == ["1. The first basket ★"]
+}
+
+test "what was saved before there were stars is still there, and the switch is off" {
+  tab = test_tabs.open_blank_tab()
+  tab.store(:local, "solved", `{"numbers":[1,3]}`)
+  floor = plan.built_floor(puzzles[2].plan, [4, 7, 3, 5])
+  tab.store(:local, "floor/3", json.encode(floor))
+  tab.visit("/")
+  controls = [switch, field, "Show a step", "Another heap"]
+  expect not controls.any(control => tab.is_visible(control))
+
+  tab.type("Puzzle", "3")
+  expect ticked(tab) == ["1. The first basket ✓", "3. The old riddle ✓"]
+  expect advice_shown(tab) == "The heap is ready to pour."
+  expect not tab.is_checked(switch) and not tab.is_visible(field)
+  tab.click(switch)
+  expect controls.all(control => tab.is_visible(control))
+
+  // A tab of the old page saves just its ticks.
+  tab.store(:local, "starred", `{"numbers":[3]}`)
+  tab.store(:local, "solved", `{"numbers":[1,3,2]}`)
+  expect ticked(tab) == ["1. The first basket ✓", "2. Market day ✓", "3. The old riddle ★"]
 }

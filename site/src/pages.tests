@@ -170,5 +170,5 @@ pub fn evidence_at_rest(tab: BrowserTab) -> List<Text> {
 pub fn advice_shown(tab: BrowserTab) -> Text { tab.texts(css("p[role=status]")).join("") }
 
 pub fn ticked(tab: BrowserTab) -> List<Text> {
-  tab.texts(css("option")).filter(title => title.ends_with("✓"))
+  tab.texts(css("option")).filter(title => title.ends_with("✓") or title.ends_with("★"))
 }

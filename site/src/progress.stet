@@ -1,6 +1,7 @@
-// The numbers of the puzzles that have been solved in this browser.
+// The numbers of the puzzles that have been solved in this browser, and of those with a star.
 import json { Json }
 import storage
+import ./attempt { Attempt }
 import ./factors { share_no_factor }
 import ./field { Field }
 import ./session
@@ -18,13 +19,30 @@ fn Solved.mark(edit self, number: Int, totals: Field) {
   if totals.solves_puzzle() and not @numbers.has(number) { @numbers.push(number) }
 }
 
+// Stars have a slot of their own, since a tab of the page from before there were any would drop them
+// as it saved a tick.
+data Starred { numbers: List<Int> = [] }
+Starred is Json
+
+// Gives a puzzle its star, if this attempt won one. No star is ever taken away.
+fn Starred.mark(edit self, number: Int, attempt: Attempt) {
+  claim every other: Int {
+    @numbers.has(other) == ((old @numbers).has(other) or (other == number and attempt.chance == :won))
+  }
+
+  if attempt.chance == :won and not @numbers.has(number) { @numbers.push(number) }
+}
+
 live solved = storage.slot("solved", Solved {})
+live starred = storage.slot("starred", Starred {})
 
 pub fn is_solved(number: Int) -> Bool { @solved.value.numbers.has(number) }
+pub fn has_star(number: Int) -> Bool { @starred.value.numbers.has(number) }
 
 task remember {
   run while session.is_counted and session.puzzle_number != session.club_night
 
-  (number, totals) = (session.puzzle_number, session.game.field)
+  (number, totals, latest) = (session.puzzle_number, session.game.field, session.attempt)
   @solved.change(it => it.mark(number, totals))
+  @starred.change(it => it.mark(number, latest))
 }
