@@ -71,7 +71,9 @@ main > footer { display: grid; grid-template-columns: minmax(0, 1fr); gap: 0.3re
 .toasts { --toasts-inset: 4.5rem 1rem auto auto; }
 
 .help { width: 44rem; max-width: calc(100vw - 1.5rem); }
-.help ol { display: grid; gap: 0.35rem; padding-left: 1.3rem; list-style: decimal; }
+.help ol, .help ul { display: grid; gap: 0.35rem; padding-left: 1.3rem; list-style: decimal; }
+.help ul { list-style: disc; }
+.help h2 { outline: none; }
 .help > * + * { margin-top: 0.8rem; }
 
 @media (max-width: 1340px) {
