@@ -61,13 +61,14 @@ pub fn Attempt.name(edit self, text: Str, totals: Field) {
   claim @is_covered() != (named is some(total) and totals.lit == [total])
 
   // The first naming settles the star. What isn't a total on the board is no naming.
-  claim @chance == if old @chance != :open or named is none {
-    old @chance
-  } else if not @is_covered() and share_no_factor(totals.sizes()) {
-    :won
-  } else {
-    :lost
-  }
+  claim @chance
+    == if old @chance != :open or named is none {
+      old @chance
+    } else if not @is_covered() and share_no_factor(totals.sizes()) {
+      :won
+    } else {
+      :lost
+    }
 
   sent = total_in(text, totals)
   @reply = reply_to(sent, totals)

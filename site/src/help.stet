@@ -19,7 +19,9 @@ pub view Help(on.close) {
     </ol>
     <h3>"Work out a puzzle's count yourself"</h3>
     <ul>
-      <li><b>"Cover the board"</b>" hangs a cloth over the lamps, and leaves you the remainders."</li>
+      <li>
+        <b>"Cover the board"</b>" hangs a cloth over the lamps, and leaves you the remainders."
+      </li>
       <li>
         <b>"Name the count"</b>
         " on the cloth once just one total is lit. If you're right, the cloth lifts."

@@ -19,15 +19,16 @@ fn Solved.mark(edit self, number: Int, totals: Field) {
   if totals.solves_puzzle() and not @numbers.has(number) { @numbers.push(number) }
 }
 
-// Stars have a slot of their own, since a tab of the page from before there were any would drop them
-// as it saved a tick.
+// Stars have a slot of their own, since a tab of the page from before there were any would drop
+// them as it saved a tick.
 data Starred { numbers: List<Int> = [] }
 Starred is Json
 
 // Gives a puzzle its star, if this attempt won one. No star is ever taken away.
 fn Starred.mark(edit self, number: Int, attempt: Attempt) {
   claim every other: Int {
-    @numbers.has(other) == ((old @numbers).has(other) or (other == number and attempt.chance == :won))
+    @numbers.has(other)
+      == ((old @numbers).has(other) or (other == number and attempt.chance == :won))
   }
 
   if attempt.chance == :won and not @numbers.has(number) { @numbers.push(number) }

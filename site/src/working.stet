@@ -1,5 +1,5 @@
 // The working, which finds a heap from its remainders a clue at a time.
-import ./field { Clue, comes_round_every, spacing_for }
+import ./field { Clue, Total, comes_round_every, spacing_for }
 
 // Totals are tried from `from`, in steps of `stride`, and `leaves` is what each leaves in the
 // clue's size. The last of them is `reached`, and those that fit from there on are `gap` apart.
@@ -27,6 +27,17 @@ pub spec fn is_true_step(step: Step, earlier: [Clue], so_far: [Clue]) -> Bool {
     }
 }
 
+// A stride from a total that fits passes over no other that does, and lands on one.
+proof fn next_to_fit(total: Total, next: Total, stride: Int, clues: [Clue]) {
+  require fits(total, clues), comes_round_every(stride, clues), next == total + stride
+  claim fits(next, clues)
+  claim every between in total + 1..next { not fits(between, clues) }
+
+  prove every between in total + 1..next { not fits(between, clues) } by {
+    prove (between - total).abs() % stride != 0
+  }
+}
+
 // The step for the clue at `index`. With no earlier clue, every total from 1 up is tried.
 pub fn step_at(clues: [Clue], index: Size) -> Step {
   require index < clues.size
@@ -36,8 +47,14 @@ pub fn step_at(clues: [Clue], index: Size) -> Step {
   from = if index == 0 { 1 } else { step_at(clues, index - 1).reached }
   var reached = from, leaves: List<Int> = [from % clue.size]
   while not clue.allows(reached) {
-    if leaves.size == clue.size { panic("no heap leaves these remainders") }
-    reached += stride
+    invariant leaves.size >= 1 and reached == from + (leaves.size - 1) * stride
+    invariant every at, left in leaves { left == (from + at * stride) % clue.size }
+    invariant reached >= 1 and fits(reached, clues[..index])
+    invariant every lower in 1..reached { not fits(lower, clues[..index + 1]) }
+
+    next = Total.of(reached + stride) else panic("no heap leaves these remainders")
+    proof next_to_fit(reached, next, stride, clues[..index])
+    reached = next
     leaves.push(reached % clue.size)
   }
 
