@@ -33,7 +33,7 @@ main > footer { display: grid; grid-template-columns: minmax(0, 1fr); gap: 0.3re
 .status-line p { flex: 1; margin: 0; font-size: 1.05rem; line-height: 1.2; }
 
 .counting { --gap: 0.5rem; flex-wrap: nowrap; justify-content: center; white-space: nowrap; }
-.counting label { align-items: center; margin-right: 0.3rem; }
+.counting label { align-self: stretch; align-content: center; align-items: center; margin-right: 0.3rem; }
 
 /* It lies over the picture, so that a reply that comes or goes never resizes the floor. */
 .name-tag {
@@ -96,10 +96,14 @@ main > footer { display: grid; grid-template-columns: minmax(0, 1fr); gap: 0.3re
 @media (max-width: 760px) {
   .top-bar { --gap: 0.2rem 0.4rem; padding: 0.35rem 0.6rem; }
   .top-bar h1 { position: absolute; clip-path: inset(50%); }
-  .evidence { order: 1; flex-basis: 100%; font-size: 0.8rem; }
+  .top-bar select { flex: 1 1 0; min-width: 0; max-width: max-content; padding-left: 0.4rem; text-overflow: ellipsis; }
+  .actions { --gap: 0; }
+  .actions button { min-width: 0; padding-inline: 0.55rem; }
+  .evidence { order: 1; flex-basis: 100%; font-size: 0.8rem; line-height: 1.2rem; }
+  .evidence:has(.clue:nth-child(6)) { --gap: 0.35rem; font-size: 0.7rem; }
   main > footer { padding: 0.4rem 0.6rem; }
   .counting { --gap: 0.3rem; font-size: 0.8rem; }
-  .counting label { gap: 0.3rem; margin: 0; font-size: inherit; }
+  .counting label { gap: 0.3rem; font-size: inherit; }
   .counting button { padding-inline: 0.45rem; }
   .shelf { --gap: 0.3rem; }
   .shelf > button { padding-inline: 0.35rem; }

@@ -18,8 +18,8 @@ const switch = "Cover the board"
 const field = "Name the count"
 const settled = "The remainders settle it. Name the count."
 
-fn open_covered(number: Int) -> BrowserTab {
-  tab = open_barn()
+fn open_covered(number: Int, has_touch_screen: Bool = false) -> BrowserTab {
+  tab = open_barn(has_touch_screen: has_touch_screen)
   tab.type("Puzzle", "{number}")
   tab.click(switch)
   tab
@@ -271,7 +271,9 @@ fn floor_box(tab: BrowserTab) -> BoundingBox {
 test "the great heap's working can all be read beside the floor, on a phone and on a desk"
     with Heaps = ChosenHeaps { title: "The great heap", totals: [86_421] } {
   set_time_limit(20m)
-  tab = open_covered(6)
+
+  // A touch screen gets larger controls.
+  tab = open_covered(6, has_touch_screen: each(false, true))
   use_sizes(tab, [11, 14, 25, 27])
   fast_forward(tab)
   before = floor_box(tab)
@@ -352,4 +354,17 @@ test "what was saved before there were stars is still there, and the switch is o
   tab.store(:local, "starred", `{"numbers":[3]}`)
   tab.store(:local, "solved", `{"numbers":[1,3,2]}`)
   expect ticked(tab) == ["1. The first basket ✓", "2. Market day ✓", "3. The old riddle ★"]
+}
+
+test "a phone has room for all five clues"
+    with Heaps = ChosenHeaps { title: "Only small cartons", totals: [98_669] } {
+  set_time_limit(20m)
+  tab = open_covered(7, has_touch_screen: true)
+  use_sizes(tab, [7, 8, 11, 13, 15])
+  tab.resize(390, 780)
+  canvas = tab.bounding_box(css("canvas"))
+  fast_forward(tab)
+  expect evidence(tab)[3..] == ["11s leave 10", "13s leave 12", "15s leave 14"]
+  expect not tab.overflows_horizontally(css("html, .evidence"))
+  expect tab.bounding_box(css("canvas")) == canvas
 }

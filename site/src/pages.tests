@@ -21,8 +21,9 @@ pub ChosenHeaps is Heaps {
 }
 
 // The GPU is drawn in software, so frames are few, and are only drawn when a test looks.
-pub fn open_barn() -> BrowserTab {
+pub fn open_barn(has_touch_screen: Bool = false) -> BrowserTab {
   tab = open_blank_tab()
+  if has_touch_screen { tab.add_touch_screen() }
   tab.add_gpu()
   tab.resize(1100, 760)
   tab.set_frame_rate(4)
