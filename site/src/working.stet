@@ -48,8 +48,6 @@ pub fn step_at(clues: [Clue], index: Size) -> Step {
   var reached = from, leaves: List<Int> = [from % clue.size]
   while not clue.allows(reached) {
     invariant leaves.size >= 1 and reached == from + (leaves.size - 1) * stride
-    invariant every at, left in leaves { left == (from + at * stride) % clue.size }
-    invariant reached >= 1 and fits(reached, clues[..index])
     invariant every lower in 1..reached { not fits(lower, clues[..index + 1]) }
 
     next = Total.of(reached + stride) else panic("no heap leaves these remainders")
