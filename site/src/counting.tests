@@ -4,39 +4,19 @@ import shading { vec2 }
 import test_tabs { BoundingBox, BrowserTab, TestColor, becomes_true, css, open_tab, wait }
 import ./heaps { Heaps }
 import ./pages {
-  ChosenHeaps, advice_shown, color_at, draw_frame, evidence, evidence_at_rest, fast_forward,
-  is_gold, layout_of, open_barn, ticked, use_sizes,
+  ChosenHeaps, advice_shown, color_at, draw_frame, encloses, evidence, evidence_at_rest,
+  fast_forward, floor_box, is_gold, layout_of, open_barn, open_covered, reply, send, show_steps,
+  steps, ticked, use_sizes,
 }
 import ./plan
 import ./puzzles { puzzles }
 import ./scene/lattice { Lattice }
-import ./scene/layout { floor_size }
 
 with test_tabs
 
 const switch = "Cover the board"
 const field = "Name the count"
 const settled = "The remainders settle it. Name the count."
-
-fn open_covered(number: Int, has_touch_screen: Bool = false) -> BrowserTab {
-  tab = open_barn(has_touch_screen: has_touch_screen)
-  tab.type("Puzzle", "{number}")
-  tab.click(switch)
-  tab
-}
-
-fn send(tab: BrowserTab, text: Str) {
-  tab.type(field, text)
-  tab.press_in(field, "enter")
-}
-
-fn reply(tab: BrowserTab) -> Text { tab.texts(css(".reply")).join("") }
-
-fn show_steps(tab: BrowserTab, count: Int) {
-  for _ in 0..count { tab.click("Show a step") }
-}
-
-fn steps(tab: BrowserTab) -> List<Text> { tab.texts(css(".step")) }
 
 // Sacking is a dull brown, unlike the slate, its gold and its chalk.
 fn is_sacking(color: TestColor) -> Bool { 190 > color.r > color.g > color.b > 50 }
@@ -252,20 +232,6 @@ test "two heaps with the same clues get the same replies and the same working"
   }
 
   expect screens[0] == screens[1]
-}
-
-fn encloses(outer: BoundingBox, inner: BoundingBox) -> Bool {
-  outer.x <= inner.x
-    and outer.y <= inner.y
-    and inner.x + inner.width <= outer.x + outer.width
-    and inner.y + inner.height <= outer.y + outer.height
-}
-
-fn floor_box(tab: BrowserTab) -> BoundingBox {
-  canvas = tab.bounding_box(css("canvas"))
-  ((left, top), (right, bottom)) =
-    (pages.pixel_of(tab, vec2(0, 0)), pages.pixel_of(tab, floor_size))
-  BoundingBox { x: canvas.x + left, y: canvas.y + top, width: right - left, height: bottom - top }
 }
 
 test "the great heap's working can all be read beside the floor, on a phone and on a desk"

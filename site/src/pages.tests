@@ -1,6 +1,6 @@
 // Helpers for the tests that open the page.
-import shading { Vec2 }
-import test_tabs { BrowserTab, TestColor, css, open_blank_tab, wait }
+import shading { Vec2, vec2 }
+import test_tabs { BoundingBox, BrowserTab, TestColor, css, open_blank_tab, wait }
 import ./field { Total }
 import ./grid
 import ./heaps { Heaps }
@@ -8,7 +8,7 @@ import ./plan
 import ./puzzles { Puzzle, puzzles }
 import ./scene/colors
 import ./scene/fanfare
-import ./scene/layout { Layout }
+import ./scene/layout { Layout, floor_size }
 import ./scene/sketch { Sketch }
 
 // Gives these totals in turn to the puzzle with this title. Any other gets its largest heap.
@@ -104,7 +104,7 @@ pub fn point_at(tab: BrowserTab, point: Vec2) {
 // Drags through squares, each of which is a column and a row. One square alone is a tap.
 pub fn drag(tab: BrowserTab, squares: [(Int, Int)]) {
   for index, (column, row) in squares {
-    point_at(tab, shading.vec2(F32(column) + 0.5, F32(row) + 0.5))
+    point_at(tab, vec2(F32(column) + 0.5, F32(row) + 0.5))
     if index == 0 { tab.pointer_down() }
   }
 
@@ -172,4 +172,37 @@ pub fn advice_shown(tab: BrowserTab) -> Text { tab.texts(css("p[role=status]")).
 
 pub fn ticked(tab: BrowserTab) -> List<Text> {
   tab.texts(css("option")).filter(title => title.ends_with("✓") or title.ends_with("★"))
+}
+
+pub fn open_covered(number: Int, has_touch_screen: Bool = false) -> BrowserTab {
+  tab = open_barn(has_touch_screen: has_touch_screen)
+  tab.type("Puzzle", "{number}")
+  tab.click("Cover the board")
+  tab
+}
+
+pub fn send(tab: BrowserTab, text: Str) {
+  tab.type("Name the count", text)
+  tab.press_in("Name the count", "enter")
+}
+
+pub fn reply(tab: BrowserTab) -> Text { tab.texts(css(".reply")).join("") }
+
+pub fn show_steps(tab: BrowserTab, count: Int) {
+  for _ in 0..count { tab.click("Show a step") }
+}
+
+pub fn steps(tab: BrowserTab) -> List<Text> { tab.texts(css(".step")) }
+
+pub fn encloses(outer: BoundingBox, inner: BoundingBox) -> Bool {
+  outer.x <= inner.x
+    and outer.y <= inner.y
+    and inner.x + inner.width <= outer.x + outer.width
+    and inner.y + inner.height <= outer.y + outer.height
+}
+
+pub fn floor_box(tab: BrowserTab) -> BoundingBox {
+  canvas = tab.bounding_box(css("canvas"))
+  ((left, top), (right, bottom)) = (pixel_of(tab, vec2(0, 0)), pixel_of(tab, floor_size))
+  BoundingBox { x: canvas.x + left, y: canvas.y + top, width: right - left, height: bottom - top }
 }

@@ -6,6 +6,7 @@ import widgets/toasts
 import ./advice { advise }
 import ./attempt { Attempt }
 import ./builder { Builder }
+import ./change { Change }
 import ./club { Club, club_puzzle }
 import ./floor { Floor }
 import ./game { Game }
@@ -40,9 +41,12 @@ pub var host: Club? = none
 pub var tool = Tool.place(:unpacker)
 pub var is_fast = false
 pub var is_paused = false
-pub var history = History<Floor>.new(max_steps: 200)
+pub var history = History<Change>.new(max_steps: 200)
 pub live is_bare = @game.floor == @bare_floor
 var drag: Stroke? = none
+
+// What the person is doing to the floor, from when that first changes it until it's a step of Undo.
+var unfinished: Change? = none
 
 live cover_switch = storage.slot("covered", false, on.outside_change: follow_board())
 pub live is_switch_on = @cover_switch.value
@@ -94,11 +98,24 @@ fn draw_heap(take floor: Floor) {
 }
 
 // A floor is kept as it changes, so just looking at one never saves over another tab's work.
-fn rebuild(take floor: Floor) {
-  is_changed = floor != @game.floor
-  @game.rebuild(floor)
+fn follow_floor(was: Floor) {
   follow_board()
-  if is_changed { keep_floor() }
+  if @game.floor != was { keep_floor() }
+}
+
+// The person's changes go through here, so that Undo can take them back.
+fn rebuild(take floor: Floor) {
+  was = @game.floor
+  if floor == was { return }
+  var latest = @unfinished.take() else Change(@game, @heap_number)
+  latest.rebuild(edit @game, floor)
+  @unfinished = latest
+  follow_floor(was)
+}
+
+fn finish_change() {
+  latest = @unfinished.take() else return
+  if latest.is_step(@game.floor) { @history.record(latest) }
 }
 
 fn keep_floor() {
@@ -122,6 +139,7 @@ pub fn open_puzzle(number: Int) {
   }
 
   @drag = none
+  @unfinished = none
   @history.clear()
 }
 
@@ -135,9 +153,11 @@ pub fn next_round() {
 
 pub fn tick() {
   if @hen.spot() is not none {
-    var extended = @game.floor
+    was = @game.floor
+    var extended = was
     @hen.work(edit extended)
-    rebuild(extended)
+    @game.rebuild(extended)
+    follow_floor(was)
   }
 
   @game.tick()
@@ -148,6 +168,7 @@ pub fn tick() {
 
 pub fn ask_for_belts() {
   start_over()
+  @history.record(Change(@game, @heap_number, will_sweep: true))
   @hen = builder.start_afresh(edit @game, @puzzle)
   follow_board()
   keep_floor()
@@ -156,13 +177,13 @@ pub fn ask_for_belts() {
 pub fn clear_floor() {
   start_over()
   rebuild(@bare_floor)
+  finish_change()
 }
 
-// Begins a step of Undo that replaces the whole floor.
+// Makes way for a change that replaces the whole floor.
 fn start_over() {
   end_stroke()
   take_over()
-  @history.record(@game.floor)
 }
 
 // The club and the hen step back, and leave the floor to the person.
@@ -212,10 +233,10 @@ pub fn release() {
   end_stroke()
 }
 
-// What a stroke has drawn is one step of Undo, however it ends.
+// What a stroke has drawn or placed is one step of Undo, however it ends.
 pub fn end_stroke() {
-  finished = @drag.take() else return
-  if finished.has_drawn() and @game.floor != finished.before { @history.record(finished.before) }
+  @drag = none
+  finish_change()
 }
 
 // No tap takes a packer off while the hen works.
@@ -231,7 +252,6 @@ fn place(spot: Spot, machine: Machine) {
   var changed = @game.floor
   if changed.place(spot, if takes_off { :belt } else { machine }) {
     if machine is not :packer(_) { take_over() }
-    if changed != @game.floor { @history.record(@game.floor) }
     rebuild(changed)
   } else if machine is :packer(_) {
     toasts.show("A packer needs one of the steel bays.", duration: 3s)
@@ -239,9 +259,11 @@ fn place(spot: Spot, machine: Machine) {
 }
 
 pub fn undo_edit() {
-  var earlier = @game.floor
-  if @drag is none and @history.undo(edit earlier) {
+  was = @game.floor
+  var latest = Change(@game, @heap_number)
+  if @drag is none and @history.undo(edit latest) {
     take_over()
-    rebuild(earlier)
+    latest.take_back(edit @game, @heap_number)
+    follow_floor(was)
   }
 }

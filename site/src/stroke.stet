@@ -4,7 +4,7 @@ import ./grid { Spot, heading_toward, neighbor }
 
 // The stroke is laid afresh over `before` each time, so that backing up takes the belt up again.
 pub type Stroke {
-  pub readonly before: Floor,
+  before: Floor,
   start: Spot,
   path: List<Spot> = [],
   is_erasing: Bool,

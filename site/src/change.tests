@@ -1,0 +1,243 @@
+// Undo brings back the eggs and the clues.
+import shading { vec2 }
+import test_tabs { BrowserTab, becomes_true, css, wait }
+import ./heaps { Heaps }
+import ./pages {
+  ChosenHeaps, advice_shown, color_at, count_along, drag, draw_frame, evidence, evidence_at_rest,
+  fast_forward, is_eggshell, is_gold, layout_of, open_barn, open_covered, open_riddle, place, reply,
+  send, show_steps, steps, ticked, use_sizes,
+}
+import ./scene/lattice { Lattice }
+
+with test_tabs
+
+const solved: List<Text> = ["1 lit", "4s leave 1", "7s leave 0", "3s leave 1", "5s leave 1"]
+const counted = "One total is left lit. The heap has exactly 301 eggs!"
+
+fn solved_riddle() -> BrowserTab {
+  tab = open_riddle()
+  use_sizes(tab, [4, 7, 3, 5])
+  expect evidence_at_rest(tab) == solved
+  tab
+}
+
+fn check_solved(tab: BrowserTab) {
+  expect evidence(tab) == solved and advice_shown(tab) == counted and tab.is_visible("Next puzzle")
+  expect tab.texts(css(".legend span")) == ["0 loose", "300 boxed", "1 leftover"]
+  draw_frame(tab)
+  cells = Lattice(layout_of(tab).board, 420)
+  for total in [301, 302, 305] {
+    above_number = cells.position(F32(total)) - vec2(0, cells.cell.y * 0.36)
+    expect (total, is_gold(color_at(tab, above_number))) == (total, total == 301)
+  }
+
+  expect count_along(tab, vec2(9.1, 4.1), vec2(9.9, 4.7), is_eggshell) >= 3
+  expect [vec2(2.97, -0.22), vec2(4.97, 2.78)].all(rosette => is_gold(color_at(tab, rosette)))
+}
+
+test "a solved board comes back while it's paused, after a stray packer or an erasing drag" {
+  set_time_limit(10m)
+  tab = solved_riddle()
+  tab.click("Pause")
+  floor = tab.stored(:local, "floor/3")
+  place(tab, "Packer of 6", 8, 0)
+  expect evidence(tab) == ["420 lit"] and tab.stored(:local, "floor/3") != floor
+  tab.click("Undo")
+  check_solved(tab)
+
+  tab.click("Eraser")
+  drag(tab, [(9, 4), (10, 4), (10, 3)])
+  expect evidence(tab) == ["420 lit"]
+  tab.click("Undo")
+  check_solved(tab)
+  expect tab.stored(:local, "floor/3") == floor
+}
+
+test "each Undo brings back its own change's clues, and one that swept nothing leaves them" {
+  set_time_limit(10m)
+  tab = open_riddle()
+  pages.put_sizes(tab, [4, 7])
+  place(tab, "Unpacker", 4, 0)
+  drag(tab, [(0, 2), (1, 2), (1, 0), (4, 0), (4, 4)])
+  one_belt = tab.stored(:local, "floor/3")
+  pages.draw_riddle_chute(tab)
+  expect evidence_at_rest(tab)[0] == "15 lit"
+  place(tab, "Packer of 5", 4, 3)
+  expect evidence_at_rest(tab)[0] == "21 lit"
+  place(tab, "Packer of 3", 2, 0)
+  expect evidence_at_rest(tab)[0] == "28 lit"
+
+  tab.click("Pause")
+  tab.click("Undo")
+  expect evidence(tab) == ["21 lit", "4s leave 1", "5s leave 1"]
+  for _ in 0..2 {
+    tab.click("Undo")
+    expect evidence(tab) == ["15 lit", "4s leave 1", "7s leave 0"]
+  }
+
+  expect tab.stored(:local, "floor/3") == one_belt
+}
+
+test "eggs that were on their way carry on from where they were" {
+  set_time_limit(10m)
+  tab = open_riddle()
+  use_sizes(tab, [4, 7, 3, 5])
+  expect becomes_true(60s, () => evidence(tab).has("7s leave 0"))
+  tab.click("Pause")
+  place(tab, "Packer of 2", 2, 0)
+  tab.click("Undo")
+  expect evidence(tab) == ["15 lit", "4s leave 1", "7s leave 0"]
+  expect advice_shown(tab) == "Packing in 3s. The remainder counts once the whole heap has arrived."
+
+  // The whole heap takes twenty seconds to pour.
+  tab.click("Pause")
+  wait(15s)
+  check_solved(tab)
+}
+
+test "clearing the floor and asking for the belts are undone under the cloth, and cost no star"
+    with Heaps = ChosenHeaps { title: "Only small cartons", totals: [98_669] } {
+  set_time_limit(20m)
+  tab = open_covered(7)
+  use_sizes(tab, [7, 8, 11, 13, 15])
+  five_clues: List<Text> = [
+    "1 lit", "7s leave 4", "8s leave 5", "11s leave 10", "13s leave 12", "15s leave 14",
+  ]
+  expect evidence_at_rest(tab) == five_clues
+  tab.click("Pause")
+  before = tab.screen()
+  tab.click("Clear the floor")
+  expect evidence(tab) == ["100,000 lit"]
+  tab.click("Undo")
+  expect evidence(tab) == five_clues and tab.is_visible("Name the count")
+  expect advice_shown(tab) == "The remainders settle it. Name the count."
+  expect tab.screen() == before
+
+  tab.click("Pause")
+  before_hen = (tab.screen(), tab.stored(:local, "floor/7"))
+  tab.click("Lay the belts for me")
+  wait(2s)
+  expect advice_shown(tab).starts_with("How many eggs?")
+  tab.click("Undo")
+  for _ in 0..2 {
+    expect (tab.screen(), tab.stored(:local, "floor/7")) == before_hen
+    wait(2s)
+  }
+
+  send(tab, "98,669")
+  expect ticked(tab) == ["7. Only small cartons ★"]
+}
+
+test "the lines and the reply that went don't come back, and nor does the chance of a star" {
+  set_time_limit(10m)
+  tab = open_covered(3)
+  use_sizes(tab, [4, 7, 3, 5])
+  fast_forward(tab)
+  show_steps(tab, 2)
+  send(tab, "29")
+  expect steps(tab).size == 2 and reply(tab) != ""
+  place(tab, "Packer of 6", 8, 0)
+  tab.click("Undo")
+  expect evidence(tab) == solved and steps(tab).is_empty() and reply(tab) == ""
+  show_steps(tab, 1)
+  expect steps(tab) == ["4s leave 1: start at 1, and count in 4s."]
+  send(tab, "301")
+  expect ticked(tab) == ["3. The old riddle ✓"]
+}
+
+test "clues that come back to an uncovered board cost the star" {
+  set_time_limit(10m)
+  tab = open_covered(3)
+  use_sizes(tab, [4, 7, 3, 5])
+  fast_forward(tab)
+  tab.click("Pause")
+  place(tab, "Packer of 6", 8, 0)
+  for control in ["Cover the board", "Undo", "Cover the board"] { tab.click(control) }
+  send(tab, "301")
+  expect ticked(tab) == ["3. The old riddle ✓"]
+}
+
+test "on club night, the count comes back, and the club doesn't take over again" {
+  set_time_limit(20m)
+  tab = open_barn()
+  tab.click("Fast")
+  expect becomes_true(20s, () => evidence(tab)[0] == "1 lit")
+  tab.click("Pause")
+  before = (evidence(tab), advice_shown(tab))
+  place(tab, "Packer of 2", 2, 4)
+  expect evidence(tab) == ["100,000 lit"]
+  tab.click("Undo")
+  expect (evidence(tab), advice_shown(tab)) == before
+
+  tab.click("Pause")
+  wait(20s)
+  expect (evidence(tab), advice_shown(tab)) == before and tab.is_visible("Watch the club")
+}
+
+test "Undo reaches past pouring again, but never brings back an earlier heap"
+    with Heaps = ChosenHeaps { title: "The first basket", totals: [53, 29] } {
+  set_time_limit(10m)
+  tab = open_barn()
+  tab.type("Puzzle", "1")
+  use_sizes(tab, [8, 9])
+  fast_forward(tab)
+  place(tab, "Packer of 12", 8, 2)
+  tab.click("Pour again")
+  tab.click("Undo")
+  expect evidence(tab) == ["1 lit", "8s leave 5", "9s leave 8"]
+
+  place(tab, "Packer of 12", 8, 2)
+  tab.click("Another heap")
+  tab.click("Undo")
+  expect evidence(tab) == ["70 lit"]
+  expect evidence_at_rest(tab) == ["1 lit", "8s leave 5", "9s leave 2"]
+}
+
+test "the riddle's next heap is another heap, though it has the same total" {
+  set_time_limit(10m)
+  tab = solved_riddle()
+  place(tab, "Packer of 6", 8, 0)
+  tab.click("Another heap")
+  tab.click("Undo")
+  expect evidence(tab) == ["420 lit"]
+}
+
+test "a drag goes back to just before it first changed the floor, not to its press or its sweep" {
+  set_time_limit(10m)
+  tab = pages.start_riddle(7)
+  pages.draw_riddle_chute(tab)
+  tab.click("Eraser")
+  pages.point_at(tab, vec2(1.5, 3.5))
+  tab.pointer_down()
+  expect becomes_true(60s, () => evidence(tab).has("4s leave 1"))
+
+  // By now the heap has passed (1, 2), so erasing that sweeps nothing.
+  pages.point_at(tab, vec2(1.5, 2.5))
+  expect evidence(tab) == ["105 lit", "4s leave 1"]
+  expect becomes_true(20s, () => evidence(tab).has("7s leave 0"))
+  for point in [vec2(1.5, 0.5), vec2(2.5, 0.5)] { pages.point_at(tab, point) }
+  tab.pointer_up()
+  expect evidence(tab) == ["420 lit"]
+  tab.click("Undo")
+  expect evidence(tab) == ["105 lit", "4s leave 1"]
+}
+
+test "a drag that sweeps up the eggs and then backs up is a step of its own" {
+  set_time_limit(10m)
+  tab = solved_riddle()
+  floor = tab.stored(:local, "floor/3")
+  tab.click("Pause")
+  drag(tab, [(10, 4), (10, 3), (10, 4)])
+  expect evidence(tab) == ["420 lit"] and tab.stored(:local, "floor/3") == floor
+  tab.click("Undo")
+  expect evidence(tab) == solved and tab.stored(:local, "floor/3") == floor
+}
+
+test "asking for the belts sweeps nothing while every egg is on the heap" {
+  set_time_limit(10m)
+  tab = solved_riddle()
+  for control in ["Pause", "Pour again", "Lay the belts for me", "Pause"] { tab.click(control) }
+  fast_forward(tab)
+  tab.click("Undo")
+  expect evidence(tab) == solved
+}
