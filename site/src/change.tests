@@ -241,3 +241,16 @@ test "asking for the belts sweeps nothing while every egg is on the heap" {
   tab.click("Undo")
   expect evidence(tab) == solved
 }
+
+test "a board that comes back solved gets its tick, though a count was showing already" {
+  set_time_limit(10m)
+  tab = open_covered(3)
+  use_sizes(tab, [4, 7, 3, 5])
+  fast_forward(tab)
+  place(tab, "Packer of 6", 8, 0)
+  fast_forward(tab)
+  send(tab, "301")
+  expect advice_shown(tab).contains("4 and 6 share") and ticked(tab).is_empty()
+  tab.click("Undo")
+  expect advice_shown(tab) == counted and ticked(tab) == ["3. The old riddle ✓"]
+}

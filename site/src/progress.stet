@@ -40,8 +40,10 @@ live starred = storage.slot("starred", Starred {})
 pub fn is_solved(number: Int) -> Bool { @solved.value.numbers.has(number) }
 pub fn has_star(number: Int) -> Bool { @starred.value.numbers.has(number) }
 
+// Undo can go straight from one counted board to another.
 task remember {
   run while session.is_counted and session.puzzle_number != session.club_night
+  restart on session.game.field.clues
 
   (number, totals, latest) = (session.puzzle_number, session.game.field, session.attempt)
   @solved.change(it => it.mark(number, totals))
