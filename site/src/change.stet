@@ -2,6 +2,9 @@
 import ./floor { Floor }
 import ./game { Game }
 
+// An Undo that comes within this long of a change's end comes straight away.
+const straight_away = 5s
+
 // `before` is the game just before the floor first changed, and `heap_number` is whose heap that
 // had. Sweeping doesn't count if every egg was on the heap already.
 pub type Change { before: Game, heap_number: Int, has_swept: Bool }
@@ -13,9 +16,14 @@ pub fn Change.new(take before: Game, heap_number: Int, will_sweep: Bool = false)
 
 // A drag does this at each square.
 pub fn Change.rebuild(edit self, edit game: Game, take floor: Floor) {
+  if rebuild_sweeps(edit game, floor) { @has_swept = true }
+}
+
+// Rebuilds the floor, and returns whether that swept up any eggs.
+fn rebuild_sweeps(edit game: Game, take floor: Floor) -> Bool {
   was_swept = game.is_swept()
   game.rebuild(floor)
-  if game.is_swept() and not was_swept { @has_swept = true }
+  game.is_swept() and not was_swept
 }
 
 // Whether Undo has anything to bring back. A drag may sweep up the eggs, and then back up.
@@ -23,10 +31,14 @@ pub fn Change.is_step(self, floor: Floor) -> Bool {
   floor != @before.floor or (@has_swept and not @before.is_swept())
 }
 
-pub fn Change.take_back(self, edit game: Game, heap_number: Int) {
-  if @has_swept and heap_number == @heap_number {
-    game = @before
-  } else {
+// `age` is the time since the change ended.
+pub fn Change.take_back(self, edit game: Game, heap_number: Int, age: Duration) {
+  if heap_number != @heap_number {
     game.rebuild(@before.floor)
+  } else if @has_swept {
+    game = @before
+  } else if rebuild_sweeps(edit game, @before.floor) and age < straight_away {
+    // Eggs run onto a belt even while it's being drawn, so taking it up would cost every clue.
+    game = @before
   }
 }

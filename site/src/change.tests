@@ -254,3 +254,24 @@ test "a board that comes back solved gets its tick, though a count was showing a
   tab.click("Undo")
   expect advice_shown(tab) == counted and ticked(tab) == ["3. The old riddle ✓"]
 }
+
+test "a belt that eggs have run onto costs no clue if it's undone straight away, but does later" {
+  set_time_limit(10m)
+  tab = solved_riddle()
+
+  // The cartons follow the pointer, and the time counts from when it's lifted.
+  pages.point_at(tab, vec2(9.5, 4.5))
+  tab.pointer_down()
+  pages.point_at(tab, vec2(9.5, 3.5))
+  wait(6s)
+  tab.pointer_up()
+  wait(4s)
+  expect evidence(tab) == solved
+  tab.click("Undo")
+  check_solved(tab)
+
+  drag(tab, [(9, 4), (9, 3)])
+  wait(6s)
+  tab.click("Undo")
+  expect evidence(tab) == ["420 lit"]
+}

@@ -41,7 +41,9 @@ pub var host: Club? = none
 pub var tool = Tool.place(:unpacker)
 pub var is_fast = false
 pub var is_paused = false
-pub var history = History<Change>.new(max_steps: 200)
+
+// Each step of Undo is a change, and when it ended.
+pub var history = History<(Change, MonotonicTime)>.new(max_steps: 200)
 pub live is_bare = @game.floor == @bare_floor
 var drag: Stroke? = none
 
@@ -115,7 +117,7 @@ fn rebuild(take floor: Floor) {
 
 fn finish_change() {
   latest = @unfinished.take() else return
-  if latest.is_step(@game.floor) { @history.record(latest) }
+  if latest.is_step(@game.floor) { @history.record((latest, Clock.monotonic())) }
 }
 
 fn keep_floor() {
@@ -168,7 +170,7 @@ pub fn tick() {
 
 pub fn ask_for_belts() {
   start_over()
-  @history.record(Change(@game, @heap_number, will_sweep: true))
+  @history.record((Change(@game, @heap_number, will_sweep: true), Clock.monotonic()))
   @hen = builder.start_afresh(edit @game, @puzzle)
   follow_board()
   keep_floor()
@@ -259,11 +261,12 @@ fn place(spot: Spot, machine: Machine) {
 }
 
 pub fn undo_edit() {
-  was = @game.floor
-  var latest = Change(@game, @heap_number)
-  if @drag is none and @history.undo(edit latest) {
+  (was, now) = (@game.floor, Clock.monotonic())
+  var step = (Change(@game, @heap_number), now)
+  if @drag is none and @history.undo(edit step) {
+    (latest, ended_at) = step
     take_over()
-    latest.take_back(edit @game, @heap_number)
+    latest.take_back(edit @game, @heap_number, now - ended_at)
     follow_floor(was)
   }
 }
