@@ -31,14 +31,15 @@ pub fn Change.is_step(self, floor: Floor) -> Bool {
   floor != @before.floor or (@has_swept and not @before.is_swept())
 }
 
-// `age` is the time since the change ended.
-pub fn Change.take_back(self, edit game: Game, heap_number: Int, age: Duration) {
-  if heap_number != @heap_number {
-    game.rebuild(@before.floor)
-  } else if @has_swept {
-    game = @before
-  } else if rebuild_sweeps(edit game, @before.floor) and age < straight_away {
-    // Eggs run onto a belt even while it's being drawn, so taking it up would cost every clue.
-    game = @before
+// Returns whether the eggs and the clues came back. `age` is the time since the change ended.
+pub fn Change.take_back(self, edit game: Game, heap_number: Int, age: Duration) -> Bool {
+  is_same_heap = heap_number == @heap_number
+  if not (is_same_heap and @has_swept) {
+    // Eggs run onto a belt even while it's being drawn, so taking it up may cost every clue.
+    is_costly = rebuild_sweeps(edit game, @before.floor)
+    if not (is_same_heap and is_costly and age < straight_away) { return false }
   }
+
+  game = @before
+  true
 }

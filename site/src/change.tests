@@ -26,7 +26,9 @@ fn check_solved(tab: BrowserTab) {
   expect tab.texts(css(".legend span")) == ["0 loose", "300 boxed", "1 leftover"]
   draw_frame(tab)
   cells = Lattice(layout_of(tab).board, 420)
-  for total in [301, 302, 305] {
+
+  // Only the last clue dims 49 and 385, so a wave would leave them gold for a while.
+  for total in [49, 301, 302, 305, 385] {
     above_number = cells.position(F32(total)) - vec2(0, cells.cell.y * 0.36)
     expect (total, is_gold(color_at(tab, above_number))) == (total, total == 301)
   }
@@ -41,9 +43,11 @@ test "a solved board comes back while it's paused, after a stray packer or an er
   tab.click("Pause")
   floor = tab.stored(:local, "floor/3")
   place(tab, "Packer of 6", 8, 0)
+  wait(1s)
   expect evidence(tab) == ["420 lit"] and tab.stored(:local, "floor/3") != floor
   tab.click("Undo")
   check_solved(tab)
+  expect pages.confetti_falls(tab, 3.5)
 
   tab.click("Eraser")
   drag(tab, [(9, 4), (10, 4), (10, 3)])

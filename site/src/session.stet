@@ -41,14 +41,17 @@ pub var host: Club? = none
 pub var tool = Tool.place(:unpacker)
 pub var is_fast = false
 pub var is_paused = false
-
-// Each step of Undo is a change, and when it ended.
-pub var history = History<(Change, MonotonicTime)>.new(max_steps: 200)
 pub live is_bare = @game.floor == @bare_floor
 var drag: Stroke? = none
 
+// Each step of Undo is a change, and when it ended.
+pub var history = History<(Change, MonotonicTime)>.new(max_steps: 200)
+
 // What the person is doing to the floor, from when that first changes it until it's a step of Undo.
 var unfinished: Change? = none
+
+// How many times Undo has brought back the eggs and the clues.
+pub var comebacks = 0
 
 live cover_switch = storage.slot("covered", false, on.outside_change: follow_board())
 pub live is_switch_on = @cover_switch.value
@@ -266,7 +269,7 @@ pub fn undo_edit() {
   if @drag is none and @history.undo(edit step) {
     (latest, ended_at) = step
     take_over()
-    latest.take_back(edit @game, @heap_number, now - ended_at)
+    if latest.take_back(edit @game, @heap_number, now - ended_at) { @comebacks += 1 }
     follow_floor(was)
   }
 }

@@ -104,7 +104,7 @@ task find_gpu {
 task play {
   run while @has_gpu == true and @screen is some(canvas)
 
-  var picture = Scene(session.game)
+  var picture = Scene(session.game), comebacks_shown = session.comebacks
   var last_frame = await Window.next_frame(), phase = 0.0
   loop {
     now = await Window.next_frame()
@@ -119,6 +119,8 @@ task play {
     }
 
     graphics.resize_to_display(canvas)
+    if comebacks_shown != session.comebacks { picture.bring_back(session.game) }
+    comebacks_shown = session.comebacks
     picture.advance(session.game, session.hen.spot(), session.is_covered, F32(seconds))
     @pointed = if @pointer is some(point) { picture.total_at(point, session.game) } else { none }
     marks = Marks { cursor: @cursor, total: @inspected, beacon: session.hint.spot }

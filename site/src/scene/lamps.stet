@@ -38,6 +38,9 @@ pub fn Lamps.new(totals: Field) -> Lamps {
   Lamps { items: gpu.Buffer.of(lamps_for(totals)), clues: totals.clues, lit_before: lit, lit }
 }
 
+// The lamps as they are long after the latest clue's wave has passed.
+pub fn Lamps.settled(totals: Field) -> Lamps { Lamps { ..Lamps(totals), age: 60 } }
+
 fn lamps_for(totals: Field) -> List<Lamp> {
   // There's a lamp for each total, and it's lit just if that total is.
   claim result.size == totals.limit

@@ -27,7 +27,7 @@ import ./sketch { Sketch }
 pub data Marks { cursor: Spot?, total: Int?, beacon: Spot? }
 
 // Nothing here affects the game, so a new scene can take over if the GPU is lost. `lifted_for` is
-// the seconds since the board was last covered.
+// the seconds since the board was last covered, and `back_for` those since Undo brought one back.
 pub type Scene {
   numerals: Texture,
   lamps: Lamps,
@@ -37,6 +37,7 @@ pub type Scene {
   time: F32 = 0,
   is_covered: Bool = false,
   lifted_for: F32 = 60,
+  back_for: F32 = 60,
 }
 
 pub fn Scene.new(game: Game) -> Scene {
@@ -48,11 +49,18 @@ pub fn Scene.new(game: Game) -> Scene {
   }
 }
 
+// The clues that Undo brings back are no news, so they show at once.
+pub fn Scene.bring_back(edit self, game: Game) {
+  @lamps = Lamps.settled(game.field)
+  @back_for = 0
+}
+
 // `work_site` is the square where the club is laying a belt.
 pub fn Scene.advance(edit self, game: Game, work_site: Spot?, is_covered: Bool, seconds: F32) {
   @time += seconds
   @is_covered = is_covered
   @lifted_for = if is_covered { 0 } else { @lifted_for + seconds }
+  @back_for += seconds
   @lamps.follow(game.field, seconds)
 
   // With no work to do, the president waits by the wall until the nest is free.
@@ -120,8 +128,8 @@ fn Scene.draw_board(self, edit pass: RenderPass, game: Game, cells: Lattice) {
   )
 }
 
-// A celebration begins with the last clue, or when the cloth lifts if that's later.
-fn Scene.won_for(self) -> F32 { min(@lamps.age, @lifted_for) }
+// A celebration begins with the last clue, or when the cloth lifts or the board comes back.
+fn Scene.won_for(self) -> F32 { min(@lamps.age, min(@lifted_for, @back_for)) }
 
 fn Scene.draw_floor(self, edit pass: RenderPass, game: Game, phase: F32) {
   @layer(edit pass, (edit sketch) => machines.add_fixtures(edit sketch, game.floor))
