@@ -1,38 +1,85 @@
 // One change that a person makes to the floor, and how Undo takes it back.
 import ./floor { Floor }
-import ./game { Game }
+import ./game { Game, moves_no_egg }
+import ./grid { hopper, spot_count }
 
 // An Undo that comes within this long of a change's end comes straight away.
 const straight_away = 5s
 
-// `before` is the game just before the floor first changed, and `heap_number` is whose heap that
+// `before` is the game just before the floor first changed, and `heap_number` says which heap that
 // had. Sweeping doesn't count if every egg was on the heap already.
 pub type Change { before: Game, heap_number: Int, has_swept: Bool }
 
 pub fn Change.new(take before: Game, heap_number: Int, will_sweep: Bool = false) -> Change {
-  has_swept = will_sweep and not before.is_swept()
+  claim identical(result.before, before) and result.heap_number == heap_number
+  claim result.has_swept == (will_sweep and not is_unpoured(before))
+
+  has_swept = will_sweep and not is_unpoured(before)
   Change { before, heap_number, has_swept }
+}
+
+// Every egg is on the heap, and the board has no clues.
+fn is_unpoured(game: Game) -> Bool {
+  game.stock.stations[hopper].load.eggs() == game.stock.total and game.field.clues.is_empty()
 }
 
 // A drag does this at each square.
 pub fn Change.rebuild(edit self, edit game: Game, take floor: Floor) {
+  claim game.floor == floor and game.stock.total == old game.stock.total
+  claim identical(@before, old @before) and @heap_number == old @heap_number
+  claim @has_swept == (old @has_swept or not has_same_progress(old game, game))
+
   if rebuild_sweeps(edit game, floor) { @has_swept = true }
+}
+
+// The clues are the same, and so is the number of eggs on each square.
+spec fn has_same_progress(one: Game, other: Game) -> Bool {
+  one.field.clues == other.field.clues and moves_no_egg(one.stock, other.stock)
 }
 
 // Rebuilds the floor, and returns whether that swept up any eggs.
 fn rebuild_sweeps(edit game: Game, take floor: Floor) -> Bool {
-  was_swept = game.is_swept()
+  claim game.floor == floor and game.stock.total == old game.stock.total
+  claim result != has_same_progress(old game, game)
+  claim if result { is_unpoured(game) }
+
+  was_unpoured = is_unpoured(game)
+  proof leaves_floor_empty(game)
   game.rebuild(floor)
-  game.is_swept() and not was_swept
+  proof leaves_floor_empty(game)
+  is_unpoured(game) and not was_unpoured
+}
+
+proof fn leaves_floor_empty(game: Game) {
+  claim if is_unpoured(game) {
+    every spot in 0..spot_count {
+      game.stock.stations[spot].load.eggs() == if spot == hopper { game.stock.total } else { 0 }
+    }
+  }
 }
 
 // Whether Undo has anything to bring back. A drag may sweep up the eggs, and then back up.
 pub fn Change.is_step(self, floor: Floor) -> Bool {
-  floor != @before.floor or (@has_swept and not @before.is_swept())
+  floor != @before.floor or (@has_swept and not is_unpoured(@before))
 }
 
 // Returns whether the eggs and the clues came back. `age` is the time since the change ended.
 pub fn Change.take_back(self, edit game: Game, heap_number: Int, age: Duration) -> Bool {
+  require heap_number != @heap_number or game.stock.total == @before.stock.total
+  claim game.floor == @before.floor and game.stock.total == old game.stock.total
+  claim if result {
+    identical(game, @before)
+  } else {
+    is_unpoured(game) or has_same_progress(old game, game)
+  }
+
+  // What was swept up comes back, unless it was of another heap.
+  claim if heap_number != @heap_number { not result } else if @has_swept { result }
+
+  // Otherwise the eggs only go back where an Undo that comes straight away would sweep them up.
+  claim if not @has_swept and age >= 5s { not result }
+  claim if heap_number == @heap_number and age < 5s { result or has_same_progress(old game, game) }
+
   is_same_heap = heap_number == @heap_number
   if not (is_same_heap and @has_swept) {
     // Eggs run onto a belt even while it's being drawn, so taking it up may cost every clue.
@@ -42,4 +89,18 @@ pub fn Change.take_back(self, edit game: Game, heap_number: Int, age: Duration) 
 
   game = @before
   true
+}
+
+// A change that's undone before the belts move costs no clue and no waiting, whatever it was.
+pub proof fn costs_nothing(start: Game, floor: Floor) {
+  claim if undone_at_once(start, floor) returns game {
+    game.floor == start.floor and has_same_progress(start, game)
+  }
+}
+
+fn undone_at_once(start: Game, floor: Floor) -> Game {
+  var game = start, made = Change(start, 0)
+  made.rebuild(edit game, floor)
+  if made.is_step(game.floor) { _ = made.take_back(edit game, 0, 0s) }
+  game
 }

@@ -56,14 +56,14 @@ pub proof fn one_clue_for_each_bay(game: Game) {
 }
 
 // Every egg is on the heap, and the board has no clues.
-pub fn Game.is_swept(self) -> Bool {
-  @stock.stations[hopper].load.loose == @stock.total and @field.clues.is_empty()
+spec fn is_swept(game: Game) -> Bool {
+  game.stock.stations[hopper].load.loose == game.stock.total and game.field.clues.is_empty()
 }
 
 pub fn Game.new(take floor: Floor, limit: Total, total: Total) -> Game {
   require total <= limit
   claim result.stock.total == total and result.field.limit == limit
-  claim result.floor == floor and result.is_swept()
+  claim result.floor == floor and is_swept(result)
 
   stock = Stock(total, floor.tiles.map(tile => tile.machine))
   Game { floor, stock, field: Field(limit), came_by: List.filled(spot_count, none) }
@@ -100,7 +100,7 @@ pub fn Game.is_blocked(self, spot: Spot) -> Bool {
 // Sweeps every egg back onto the heap, and wipes the evidence.
 pub fn Game.sweep(edit self) {
   claim @stock.total == old @stock.total and @field.limit == old @field.limit
-  claim @floor == old @floor and @is_swept()
+  claim @floor == old @floor and is_swept(self)
 
   self = Game(@floor, @field.limit, @stock.total)
 }
@@ -110,7 +110,7 @@ pub fn Game.sweep(edit self) {
 pub fn Game.rebuild(edit self, take floor: Floor) {
   claim @stock.total == old @stock.total and @field.limit == old @field.limit
   claim @floor == floor
-  claim @is_swept() or (@field == old @field and moves_no_egg(old @stock, @stock))
+  claim is_swept(self) or (@field == old @field and moves_no_egg(old @stock, @stock))
 
   // No clue is lost to a change that leaves the packers alone, and a belt under every egg.
   spec is_harmless = every spot: Spot { spares(old @stock.stations[spot], old floor, spot) }
@@ -140,7 +140,7 @@ spec fn spares(station: Station, floor: Floor, spot: Spot) -> Bool {
     and (station.load.eggs() == 0 or floor.is_built(spot))
 }
 
-spec fn moves_no_egg(before: Stock, after: Stock) -> Bool {
+pub spec fn moves_no_egg(before: Stock, after: Stock) -> Bool {
   every spot in 0..spot_count {
     after.stations[spot].load.eggs() == before.stations[spot].load.eggs()
   }
