@@ -1,4 +1,5 @@
 // Undo brings back the eggs and the clues.
+import random { Rng }
 import shading { vec2 }
 import test_tabs { BrowserTab, becomes_true, css, wait }
 import ./heaps { Heaps }
@@ -278,4 +279,64 @@ test "a belt that eggs have run onto costs no clue if it's undone straight away,
   wait(6s)
   tab.click("Undo")
   expect evidence(tab) == ["420 lit"]
+}
+
+// The floor and the clues before a change, and whether that change wiped the board.
+data Earlier { floor: Text?, evidence: List<Text>, is_wiped: Bool }
+
+// The first basket's line runs along the middle row. Returns whether it asked for the belts.
+fn meddle(tab: BrowserTab, edit rng: Rng) -> Bool {
+  (column, kind) = (1 + rng.below(9), rng.below(7))
+  match kind {
+    0 | 1 | 2 => place(tab, "Packer of {[4, 6, 8, 12][rng.below(4)]}", [3, 8][rng.below(2)], 2)
+    3 => place(tab, "Eraser", column, 2)
+    4 => drag(tab, [(column, 2), (column, 3), (column + 1, 3)])
+    5 if not tab.is_disabled("Clear the floor") => tab.click("Clear the floor")
+    6 if tab.is_visible("Lay the belts for me") => {
+      tab.click("Lay the belts for me")
+      return true
+    }
+    else => {}
+  }
+
+  false
+}
+
+test "whatever is changed and however the belts run, each Undo brings back its floor and its clues"
+    with Heaps = ChosenHeaps { title: "The first basket", totals: [53] } {
+  set_time_limit(30m)
+  tab = open_barn()
+  tab.type("Puzzle", "1")
+  use_sizes(tab, [8, 9])
+  fast_forward(tab)
+  for control in ["Fast", "Pause"] { tab.click(control) }
+  var rng = random.new(20), earlier = List<Earlier>(), comebacks = 0
+  for _ in 0..10 {
+    for _ in 0..1 + rng.below(3) {
+      (floor, before) = (tab.stored(:local, "floor/1"), evidence(tab))
+      if not meddle(tab, edit rng) and tab.stored(:local, "floor/1") == floor { continue }
+      is_wiped = evidence(tab).size < before.size
+      earlier.push(Earlier { floor, evidence: before, is_wiped })
+      if rng.chance(0.3) {
+        tab.click("Undo")
+        _ = earlier.pop()
+        expect (tab.stored(:local, "floor/1"), evidence(tab)) == (floor, before)
+      }
+
+      tab.click("Pause")
+      wait(2s * rng.below(4))
+      tab.click("Pause")
+    }
+
+    while earlier.pop() is some(step) {
+      tab.click("Undo")
+      expect tab.stored(:local, "floor/1") == step.floor
+      if step.is_wiped {
+        expect evidence(tab) == step.evidence
+        comebacks += 1
+      }
+    }
+  }
+
+  expect comebacks >= 5
 }
