@@ -24,7 +24,11 @@ main > footer { display: grid; grid-template-columns: minmax(0, 1fr); gap: 0.3re
 .sizes { --gap: 0.3rem; flex-wrap: nowrap; overflow-x: auto; padding: 5px; scrollbar-width: thin; }
 .carton { flex: 0 1 auto; width: 2.3rem; min-width: 1.6rem; padding-inline: 0; border: 0; color: #21160f; font-weight: 700; }
 
-.evidence { --gap: 0.7rem; flex: 1 1 0; flex-wrap: nowrap; min-width: 0; overflow-x: auto; white-space: nowrap; scrollbar-width: none; }
+/* Two lines of clues are no taller than the buttons, so the floor doesn't move as they arrive. */
+.evidence {
+  --gap: 0 0.7rem; flex: 1 1 0; min-width: 0; max-height: 2rem; line-height: 1rem;
+  overflow-x: auto; white-space: nowrap; scrollbar-width: none;
+}
 .lit, .counted { color: #ffc845; }
 .clue { font-weight: 600; }
 
@@ -88,6 +92,8 @@ main > footer { display: grid; grid-template-columns: minmax(0, 1fr); gap: 0.3re
 }
 
 @media (max-width: 1000px) {
+  .top-bar { --gap: 0.1rem 0.9rem; padding-block: 0.25rem; }
+  .evidence { order: 1; flex-basis: 100%; flex-wrap: nowrap; line-height: 1.2rem; }
   .status-line p { font-size: 0.9rem; }
   .working { padding: 0.3rem 0.4rem; border-width: 0.2rem; font-size: 0.8rem; line-height: 1.2; }
   .shelf > .muted { display: none; }
@@ -99,7 +105,7 @@ main > footer { display: grid; grid-template-columns: minmax(0, 1fr); gap: 0.3re
   .top-bar select { flex: 1 1 0; min-width: 0; max-width: max-content; padding-left: 0.4rem; text-overflow: ellipsis; }
   .actions { --gap: 0; }
   .actions button { min-width: 0; padding-inline: 0.55rem; }
-  .evidence { order: 1; flex-basis: 100%; font-size: 0.8rem; line-height: 1.2rem; }
+  .evidence { font-size: 0.8rem; }
   .evidence:has(.clue:nth-child(6)) { --gap: 0.35rem; font-size: 0.7rem; }
   main > footer { padding: 0.4rem 0.6rem; }
   .counting { --gap: 0.3rem; font-size: 0.8rem; }
@@ -110,4 +116,12 @@ main > footer { display: grid; grid-template-columns: minmax(0, 1fr); gap: 0.3re
   .status-line { flex-wrap: wrap; align-content: space-between; gap: 0 0.5rem; height: 5.6rem; }
   .status-line p { flex-basis: 100%; }
   .ledger { flex: 1; width: 0; font-size: 0.7rem; }
+}
+
+/* A phone on its side has to scroll down to the shelf, so the clues' row stays at the top. */
+@media (max-width: 1000px) and (max-height: 30rem) {
+  .top-bar {
+    position: sticky; top: -3.05rem; z-index: 1; flex: none; box-sizing: border-box;
+    min-height: 4.55rem; align-content: end; background: inherit;
+  }
 }

@@ -334,3 +334,45 @@ test "a phone has room for all five clues"
   expect not tab.overflows_horizontally(css("html, .evidence"))
   expect tab.bounding_box(css("canvas")) == canvas
 }
+
+test "a tablet and a phone on its side show all five clues, and the floor stays where it was"
+    with Heaps = ChosenHeaps { title: "Only small cartons", totals: [98_669] } {
+  set_time_limit(20m)
+  tab = open_covered(7, has_touch_screen: each(true, false))
+
+  // After the three devices come the narrowest window of each layout, and a large tablet.
+  windows = [
+    (768, 1024), (1024, 768), (844, 390), (761, 900), (1001, 700), (1341, 800), (1366, 1024),
+  ]
+  var floors = List<BoundingBox>()
+  for (width, height) in windows {
+    tab.resize(width, height)
+    floors.push(floor_box(tab))
+  }
+
+  use_sizes(tab, [7, 8, 11, 13, 15])
+  expect evidence_at_rest(tab)
+    == ["1 lit", "7s leave 4", "8s leave 5", "11s leave 10", "13s leave 12", "15s leave 14"]
+  for index, (width, height) in windows {
+    tab.resize(width, height)
+    window = BoundingBox { x: 0, y: 0, width: F64(width), height: F64(height) }
+    bar = tab.bounding_box(css(".evidence"))
+    shown = tab.bounding_boxes(css(".lit, .clue")).count(box => encloses(bar, box))
+    expect (width, shown, floor_box(tab)) == (width, 6, floors[index])
+    expect encloses(window, bar) and encloses(window, floor_box(tab))
+  }
+}
+
+test "on a phone on its side, the clues stay in view when the page is scrolled to the shelf"
+    with Heaps = ChosenHeaps { title: "Only small cartons", totals: [98_669] } {
+  set_time_limit(20m)
+  tab = open_covered(7, has_touch_screen: true)
+  tab.resize(844, 390)
+  use_sizes(tab, [7, 8, 11, 13, 15])
+  expect evidence_at_rest(tab).size == 6
+  tab.click("Eraser")
+  window = BoundingBox { x: 0, y: 0, width: 844, height: 390 }
+  expect tab.bounding_box(css("h1")).y < 0
+  expect tab.bounding_boxes(css(".lit, .clue")).all(box => encloses(window, box))
+  expect not tab.bounding_box(css(".top-bar")).overlaps(floor_box(tab))
+}
