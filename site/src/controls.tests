@@ -16,12 +16,13 @@ test "at 1280 by 800, each of club night's sizes is wholly in view" {
   expect not tab.overflows_horizontally(css(".sizes, .carton"))
 }
 
-test "the help opens at its top on a phone, and tells of working out the count" {
+test "the help opens at its top on a phone, and tells of Undo and of working out the count" {
   set_time_limit(10m)
   tab = open_tab("/")
   tab.resize(390, 780)
   tab.click("How to play")
   expect tab.bounding_box(css(".help h2")).y > 0
+  expect tab.has_text(css(".help"), "Undo brings them back as they were, with your clues.")
   expect tab.texts(css(".help b"))
     == ["Cover the board", "Name the count", "Show a step", "Another heap", "A star, ★,"]
 }

@@ -17,6 +17,7 @@ pub view Help(on.close) {
         "Bays are few, and changing a packer pours the heap again. Pick sizes that share no factor."
       </li>
     </ol>
+    <p>"If a change sweeps up the eggs, Undo brings them back as they were, with your clues."</p>
     <h3>"Work out a puzzle's count yourself"</h3>
     <ul>
       <li>
