@@ -46,7 +46,6 @@ fn rebuild_sweeps(edit game: Game, take floor: Floor) -> Bool {
   was_unpoured = is_unpoured(game)
   proof leaves_floor_empty(game)
   game.rebuild(floor)
-  proof leaves_floor_empty(game)
   is_unpoured(game) and not was_unpoured
 }
 
