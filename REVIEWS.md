@@ -1,0 +1,42 @@
+# Reviews
+
+## 2027-01-08, at 9b99dd6
+
+I read the rules, the session and most of the scene, and played the page in Chromium. Squares and "use" are as in TICKET.md.
+
+- **Undo:** at once and late, paused and running, by the button and the key, after "Clear the floor" and "Another heap", and after a drag that ended outside the picture.
+- **The proved rules, on the page:** 140 drawn moves in the riddle, and five rounds of club night. Each clue, each count of lit totals and each counted ledger matched plain arithmetic. Each change that was undone while paused gave back its floor and clues.
+- **The rest:** 14 odd namings, the great heap's working, a second tab that covers the board and clears the floor, damaged saves, a reload, and 18 window sizes from 320 to 1,366 pixels wide.
+
+I found no wrong count, no wrong tick or star, no lost floor and no panic.
+
+### Bugs
+
+**1. On a phone 360 pixels wide, the top bar cuts off the last clue, and can show a wrong remainder.**
+
+- **Input:** a touch screen at 360 by 740. Cover "7. Only small cartons", with a heap of 98,669, and use 7, 8, 11, 13 and 15. That's the ticket's case 4.
+- **Right answer:** the last clue reads "15s leave 14". README.md says "The top bar shows every clue", and under the cloth a player works the count out from these figures.
+- **What it did:** it reads **"15s leave 1"**, which looks whole, and nothing shows that the row scrolls. Only the small rosette on the packer has the 14.
+- **Four clues do it too.** In "6. The great heap", with a heap of 93,499, use 11, 14, 25 and 27. The last clue reads "27s leave", with no 25. That row is 18 pixels too long at 360 wide, and 3 at 375. Both rows fit at 390.
+
+**2. A change that's undone after one second can still cost the clues, and half a minute of waiting.**
+
+- **Input:** in the riddle, use 4, 7, 3 and 5. As soon as "7s leave 0" shows, tap (10,1) with the Unpacker, which takes it off. Press Undo a second later.
+- **Right answer:** the line goes on to "1 lit" and 301. The ticket's first "Must hold" is "A change that I undo straight away costs me no clue and no waiting."
+- **What it did:** the floor comes back, but the line jams at "5 lit", with "These cartons went by before the unpacker was there. Pour again." Doing so wipes the three clues, and a pour takes 28 seconds.
+- **A stray belt does it too.** On that finished line, press "Pour again", wait five seconds, drag from (1,1) to (2,1), and Undo a second later. No clue ever comes. It stays at "420 lit", and ends with "Some eggs never reached packer 4, so its tray proves nothing. Pour again."
+- The ticket also says "Undo of a change that swept nothing is as today", and README.md follows that here. I count it as a bug because the other sentence is a "Must hold", and it already wins where Undo would sweep.
+
+**3. On a small phone on its side, a reply covers the bays in the floor's top row.** This one is minor.
+
+- **Input:** a touch screen at 667 by 375. Cover the riddle, use 4, 7, 6 and 5, and send 300. Choose the packer of 3, and tap the middle of (8,0).
+- **Right answer:** the bay gets a 3, as it does at any other time.
+- **What it did:** the tap lands on "Name the count", whose reply hides the top 13 of the row's 22 pixels until the clues change. It overlaps as much at 740 by 360, and is clear of the floor at 844 by 390.
+
+### For the owner to decide
+
+README.md allows each of these, but a player could lose something by them.
+
+- **Is five seconds long enough for "straight away", and should a pause count?** On the solved riddle, drag from (9,4) to (9,3), pause a second later, and Undo five seconds after that. All four clues go, and nothing brings them back.
+- **Should Undo take back "Another heap"?** A stray tap on it wipes the board. Undo then takes back the last change to the floor instead, and if that was a packer which the new heap has reached, it wipes the new clues too.
+- **Should Undo box up what an unpacker spilled?** Pause the solved riddle, put an unpacker on (9,4), and Undo. The clues stay, but the ledger has gone from "0 loose" and "300 boxed" to "300 loose" and "0 boxed".
