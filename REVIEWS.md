@@ -40,3 +40,40 @@ README.md allows each of these, but a player could lose something by them.
 - **Is five seconds long enough for "straight away", and should a pause count?** On the solved riddle, drag from (9,4) to (9,3), pause a second later, and Undo five seconds after that. All four clues go, and nothing brings them back.
 - **Should Undo take back "Another heap"?** A stray tap on it wipes the board. Undo then takes back the last change to the floor instead, and if that was a packer which the new heap has reached, it wipes the new clues too.
 - **Should Undo box up what an unpacker spilled?** Pause the solved riddle, put an unpacker on (9,4), and Undo. The clues stay, but the ledger has gone from "0 loose" and "300 boxed" to "300 loose" and "0 boxed".
+
+## 2027-01-08, a second review, at 9537dbe
+
+The code is as it was, so the three bugs above still stand. I looked where that review didn't, mostly in the built page in Chromium, by mouse, touch and keys.
+
+- **The floor's edges:** drags that leave it or come back, the right and middle buttons, and double clicks.
+- **The keys:** held down, with Alt or capitals, in "How to play", in "Name the count", and after using the list of puzzles or the switch.
+- **The advice:** doing what it says on lines laid by hand, and whether it fits its row at nine window sizes. Off the page, I poured a heap along 6,000 randomly altered floors.
+- **The other puzzles:** I solved 1, 2, 4, 5 and 6 twice each, and made 1,200 random moves in them, with keys and buttons pressed in the middle of drags. Each count of lit totals, each counted ledger, and the total and gap of each line of working matched plain arithmetic.
+- **The browser:** storage that's full or blocked, and no WebGPU. Each gets a notice.
+
+I found no wrong count and no panic.
+
+### Bugs
+
+**1. The advice says "Pour again" for ever, on a line where pouring again can't help.**
+
+- **Input:** in "7. Only small cartons", put 15 on (1,0), 13 on (3,2), 11 on (5,2) and an unpacker on (3,0). Drag a belt through (0,2), (0,0), (3,0), (3,1), (4,1), (4,2), (5,2) and (5,1). The advice asks for a second belt out of packer 15, so drag one through (1,0), (1,1), (2,1), (2,2) and (4,2). It runs through packer 13. Any heap that leaves 1 to 12 in 15s will do, which is four in five.
+- **Right answer:** advice to mend the line, since the leftovers stop in packer 13's tray on every pour. README.md names this very layout, "leftovers that go through a packer of their own and then rejoin the line". A heap that leaves 14 does get "Mend the line, and pour again."
+- **What it did:** "Some eggs never reached packer 11, so its tray proves nothing. Pour again.", with the ring on packer 11. Each pour wipes the clue, and ends with the same words. Nothing points to packer 13, and the belt out of it is drawn in gold, as if it carried the leftovers on.
+
+**2. A drag off the edge of the floor counts as a tap, so it changes a packer and wipes the board.**
+
+- **Input:** in the riddle, use 4, 7, 3 and 5, and choose the packer of 6. Press on (2,0), drag three squares' length straight up onto the blackboard, and let go there. A mouse and a finger both do it.
+- **Right answer:** nothing changes. README.md has a tap place a packer and a drag lay a belt, and speaks of "a drag that can lay no belt" as refused. The same drag downward, along the leftovers' belt, changes nothing.
+- **What it did:** the 4 becomes a 6, and all four clues go. With the packer of 4 chosen, the packer is taken off instead, and so is the 5 on (10,3) by a drag to the right with its own size chosen. Undo brings it all back. Every puzzle but the first has a bay on an edge.
+
+**3. On a tablet, club night's advice is cut off at both ends.** This one is minor.
+
+- **Input:** a touch screen at 768 by 1024. Open the page, and let the hen finish her line. Erase (2,3), press "Pour again", and wait for the belts to stop. The first packer has to leave some eggs over.
+- **Right answer:** all of "Packer 29 needs the whole heap, and packer 30 left 5 eggs over. Drag a second belt out of packer 30, to bring its leftovers.", with that round's figures.
+- **What it did:** the first of its five lines is hidden behind the picture, and most of the last behind the shelf. What's left reads "heap, and packer 30 left 5 eggs over. Drag a second belt out of packer 30, to bring". The advice about a shared factor takes four lines, and loses the top of its first, which has the two sizes.
+
+### For the owner to decide
+
+- **Should the eraser take squares that the pointer went round?** On the solved riddle, erase from (0,0), go up off the floor and along the wall, and come down on (10,0). The whole top row goes, with two packers and every clue. A belt is filled in the same way. Undo brings it back.
+- **Should a double click on "Next puzzle" replace that puzzle's floor?** "Lay the belts for me" appears in the same place, and takes the second click. A line that I'd left in "2. Market day" was replaced by the hen's, and saved so. Undo brings it back, but only until a reload or a change of puzzle.
