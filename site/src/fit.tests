@@ -1,12 +1,20 @@
 // No clue is cut off, in any window from 320 pixels wide up, and the floor doesn't move for one.
-import test_tabs { BoundingBox, BrowserTab, css }
+import test_tabs { BoundingBox, BrowserTab, becomes_true, css }
 import ./heaps { Heaps }
-import ./pages { ChosenHeaps, encloses, evidence_at_rest, open_covered, use_sizes }
+import ./pages {
+  ChosenHeaps, advice_shown, encloses, evidence_at_rest, open_barn, open_covered, place, use_sizes,
+}
 
 with test_tabs
 
 // The floor's place follows from the canvas's.
 data Device { width: Int, height: Int, canvas: BoundingBox }
+
+// Each layout of the style sheet starts a pixel above a multiple of 20, so its narrowest window is
+// among these. The last three are phones on their sides.
+const every_window: List<(Int, Int)> = [(320, 568)]
+  + List.filled_by(56, step => (321 + 20 * step, 700))
+  + [(480, 320), (568, 320), (844, 390)]
 
 // Notes where the picture is in each window, and then goes back to one that has room to play in.
 fn measure(tab: BrowserTab, windows: [(Int, Int)]) -> List<Device> {
@@ -25,8 +33,13 @@ fn check_clues(tab: BrowserTab, devices: [Device]) {
     tab.resize(device.width, device.height)
     window = BoundingBox { x: 0, y: 0, width: F64(device.width), height: F64(device.height) }
     (row, canvas) = (tab.bounding_box(css(".evidence")), tab.bounding_box(css("canvas")))
-    cut = tab.bounding_boxes(css(".lit, .clue"))
-      .filter(box => not encloses(row, box) or not encloses(window, box) or box.overlaps(canvas))
+    covers = tab.bounding_boxes(css("canvas, .toast, .actions"))
+    cut = tab.bounding_boxes(css(".lit, .clue")).filter(box => {
+      not encloses(row, box)
+        or not encloses(window, box)
+        or covers.any(cover => cover.overlaps(box))
+    })
+
     expect (device, cut) == (Device { ..device, canvas }, [])
   }
 }
@@ -51,4 +64,27 @@ test "a narrow phone shows all of the great heap's four clues"
   expect evidence_at_rest(tab)
     == ["1 lit", "11s leave 10", "14s leave 7", "25s leave 24", "27s leave 25"]
   check_clues(tab, phones)
+}
+
+// The club's second round has five bays. Its hen lays the line, and the packers are then changed.
+fn take_over_five_bays(tab: BrowserTab, sizes: [Int]) {
+  place(tab, "Unpacker", 0, 0)
+  for control in ["Watch the club", "Fast"] { tab.click(control) }
+  expect becomes_true(20s, () => not advice_shown(tab).starts_with("How many eggs?"))
+  tab.click("Fast")
+  for index, (column, row) in [(1, 0), (3, 2), (5, 2), (7, 3), (10, 1)] {
+    place(tab, "Packer of {sizes[index]}", column, row)
+  }
+}
+
+test "the widest clues that there can be are wholly in view in every window, even with a notice up"
+    with Heaps = ChosenHeaps { title: "Club night", totals: [99_989, 99_989, 99_989] } {
+  set_time_limit(30m)
+  tab = open_barn(has_touch_screen: each(true, false))
+  devices = measure(tab, every_window)
+  take_over_five_bays(tab, [30, 30, 30, 30, 30])
+  expect evidence_at_rest(tab) == ["3,333 lit"] + List<Text>.filled(5, "30s leave 29")
+  place(tab, "Packer of 30", 0, 0)
+  expect tab.count(css(".toast")) == 1
+  check_clues(tab, devices)
 }
