@@ -4,6 +4,9 @@
 
 html, body { margin: 0; height: 100%; }
 
+/* Where the clues have a row of their own, it's this high from the start. */
+:root { --clues-height: 1.2rem; }
+
 main { display: flex; flex-direction: column; height: 100dvh; min-height: 30rem; background: #1b130e; }
 
 .stage { position: relative; flex: 1; min-height: 0; }
@@ -71,8 +74,8 @@ main > footer { display: grid; grid-template-columns: minmax(0, 1fr); gap: 0.3re
 .boxed { color: #6fb9c4; }
 .leftover { color: #ffc845; }
 
-/* Notices go over the board, so that they neither hide the floor nor take its taps. */
-.toasts { --toasts-inset: 4.5rem 1rem auto auto; }
+/* Notices go over the board, so that they hide neither the clues nor the floor, and take no taps. */
+.toasts { --toasts-inset: calc(3.3rem + var(--clues-height)) 1rem auto auto; }
 
 .help { width: 44rem; max-width: calc(100vw - 1.5rem); }
 .help ol, .help ul { display: grid; gap: 0.35rem; padding-left: 1.3rem; list-style: decimal; }
@@ -93,7 +96,7 @@ main > footer { display: grid; grid-template-columns: minmax(0, 1fr); gap: 0.3re
 
 @media (max-width: 1000px) {
   .top-bar { --gap: 0.1rem 0.9rem; padding-block: 0.25rem; }
-  .evidence { order: 1; flex-basis: 100%; flex-wrap: nowrap; line-height: 1.2rem; }
+  .evidence { order: 1; flex-basis: 100%; align-content: start; height: var(--clues-height); }
   .status-line p { font-size: 0.9rem; }
   .working { padding: 0.3rem 0.4rem; border-width: 0.2rem; font-size: 0.8rem; line-height: 1.2; }
   .shelf > .muted { display: none; }
@@ -106,7 +109,6 @@ main > footer { display: grid; grid-template-columns: minmax(0, 1fr); gap: 0.3re
   .actions { --gap: 0; }
   .actions button { min-width: 0; padding-inline: 0.55rem; }
   .evidence { font-size: 0.8rem; }
-  .evidence:has(.clue:nth-child(6)) { --gap: 0.35rem; font-size: 0.7rem; }
   main > footer { padding: 0.4rem 0.6rem; }
   .counting { --gap: 0.3rem; font-size: 0.8rem; }
   .counting label { gap: 0.3rem; font-size: inherit; }
@@ -118,10 +120,14 @@ main > footer { display: grid; grid-template-columns: minmax(0, 1fr); gap: 0.3re
   .ledger { flex: 1; width: 0; font-size: 0.7rem; }
 }
 
+@media (max-width: 560px) {
+  :root { --clues-height: 2rem; }
+}
+
 /* A phone on its side has to scroll down to the shelf, so the clues' row stays at the top. */
 @media (max-width: 1000px) and (max-height: 30rem) {
   .top-bar {
     position: sticky; top: -3.05rem; z-index: 1; flex: none; box-sizing: border-box;
-    min-height: 4.55rem; align-content: end; background: inherit;
+    min-height: calc(3.35rem + var(--clues-height)); align-content: end; background: inherit;
   }
 }
