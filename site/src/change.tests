@@ -260,11 +260,11 @@ test "a board that comes back solved gets its tick, though a count was showing a
   expect advice_shown(tab) == counted and ticked(tab) == ["3. The old riddle ✓"]
 }
 
-test "a belt that eggs have run onto costs no clue if it's undone straight away, but does later" {
+test "a belt that eggs have run onto costs no clue whenever it's undone, unless the heap is another" {
   set_time_limit(10m)
   tab = solved_riddle()
 
-  // The cartons follow the pointer, and the time counts from when it's lifted.
+  // The cartons follow the pointer.
   pages.point_at(tab, vec2(9.5, 4.5))
   tab.pointer_down()
   pages.point_at(tab, vec2(9.5, 3.5))
@@ -275,10 +275,67 @@ test "a belt that eggs have run onto costs no clue if it's undone straight away,
   tab.click("Undo")
   check_solved(tab)
 
+  floor = tab.stored(:local, "floor/3")
   drag(tab, [(9, 4), (9, 3)])
-  wait(6s)
+  wait(1m)
   tab.click("Undo")
-  expect evidence(tab) == ["420 lit"]
+  check_solved(tab)
+
+  drag(tab, [(9, 4), (9, 3)])
+  tab.click("Another heap")
+  expect evidence_at_rest(tab) == solved
+  for control in ["Pause", "Undo"] { tab.click(control) }
+  expect evidence(tab) == ["420 lit"] and tab.stored(:local, "floor/3") == floor
+}
+
+test "an unpacker that's tapped off costs nothing if it's undone in a second, not counting a pause" {
+  set_time_limit(10m)
+  tab = open_riddle()
+  use_sizes(tab, [4, 7, 3, 5])
+  for pause in [0s, 1m] {
+    expect becomes_true(60s, () => evidence(tab).has("7s leave 0"))
+    place(tab, "Unpacker", 10, 1)
+    wait(1s)
+    tab.click("Pause")
+    wait(pause)
+    tab.click("Undo")
+    expect evidence(tab) == ["15 lit", "4s leave 1", "7s leave 0"]
+    expect advice_shown(tab)
+      == "Packing in 3s. The remainder counts once the whole heap has arrived."
+
+    tab.click("Pause")
+    wait(15s)
+    expect evidence(tab) == solved and advice_shown(tab) == counted
+    tab.click("Pour again")
+  }
+}
+
+test "a prompt Undo brings back eggs that went astray, and boxes up those that were spilled" {
+  set_time_limit(10m)
+  tab = solved_riddle()
+  tab.click("Pour again")
+  wait(5s)
+  drag(tab, [(1, 1), (2, 1)])
+  wait(1s)
+  tab.click("Undo")
+  expect evidence_at_rest(tab) == solved
+
+  tab.click("Pause")
+  place(tab, "Unpacker", 9, 4)
+  expect tab.texts(css(".legend span")) == ["300 loose", "0 boxed", "1 leftover"]
+  tab.click("Undo")
+  expect tab.texts(css(".legend span")) == ["0 loose", "300 boxed", "1 leftover"]
+}
+
+test "a late Undo of a belt that no egg went near changes just the floor" {
+  set_time_limit(10m)
+  tab = solved_riddle()
+  floor = tab.stored(:local, "floor/3")
+  tab.click("Pour again")
+  drag(tab, [(0, 3), (1, 3)])
+  fast_forward(tab)
+  for control in ["Pause", "Undo"] { tab.click(control) }
+  expect evidence(tab) == solved and tab.stored(:local, "floor/3") == floor
 }
 
 // The floor and the clues before a change, and whether that change wiped the board.
