@@ -1,7 +1,7 @@
 // One change that a person makes to the floor, and how Undo takes it back.
 import ./floor { Floor }
-import ./game { Game, moves_no_egg }
-import ./grid { hopper, spot_count }
+import ./game { Game, moves_no_egg, spares }
+import ./grid { Spot, hopper, spot_count }
 
 // An Undo that comes within this long of a change's end comes straight away.
 const straight_away = 5s
@@ -75,9 +75,15 @@ pub fn Change.take_back(self, edit game: Game, heap_number: Int, age: Duration) 
   // What was swept up comes back, unless it was of another heap.
   claim if heap_number != @heap_number { not result } else if @has_swept { result }
 
-  // Otherwise the eggs only go back where an Undo that comes straight away would sweep them up.
-  claim if not @has_swept and age >= 5s { not result }
-  claim if heap_number == @heap_number and age < 5s { result or has_same_progress(old game, game) }
+  // A prompt Undo puts everything back, wherever the eggs have got to.
+  claim if heap_number == @heap_number and age <= 5s { identical(game, @before) }
+
+  // No Undo sweeps up this heap's eggs, however late it comes.
+  claim if heap_number == @heap_number { result or has_same_progress(old game, game) }
+
+  // A late one leaves the eggs running, if the earlier floor has room for them where they are.
+  spec is_harmless = every spot: Spot { spares(old game.stock.stations[spot], @before.floor, spot) }
+  claim if not @has_swept and age > 5s and is_harmless { not result }
 
   is_same_heap = heap_number == @heap_number
   if not (is_same_heap and @has_swept) {

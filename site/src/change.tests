@@ -359,6 +359,17 @@ fn meddle(tab: BrowserTab, edit rng: Rng) -> Bool {
   false
 }
 
+fn run_belts(tab: BrowserTab, time: Duration) {
+  tab.click("Pause")
+  wait(time)
+  tab.click("Pause")
+}
+
+// The ledger's bar shows roughly where the eggs are, even before they're counted.
+fn shares(tab: BrowserTab) -> List<Text?> {
+  ["loose", "boxed", "leftover"].map(name => tab.attribute(css(".shares .{name}"), "style"))
+}
+
 test "whatever is changed and however the belts run, each Undo brings back its floor and its clues"
     with Heaps = ChosenHeaps { title: "The first basket", totals: [53] } {
   set_time_limit(30m)
@@ -368,26 +379,35 @@ test "whatever is changed and however the belts run, each Undo brings back its f
   fast_forward(tab)
   for control in ["Fast", "Pause"] { tab.click(control) }
   var rng = random.new(20), earlier = List<Earlier>(), comebacks = 0
-  for _ in 0..10 {
+  for round in 0..16 {
+    // The later rounds start while the eggs are on their way.
+    if round >= 10 {
+      tab.click("Pour again")
+      run_belts(tab, 500ms * rng.below(5))
+    }
+
     for _ in 0..1 + rng.below(3) {
-      (floor, before) = (tab.stored(:local, "floor/1"), evidence(tab))
+      (floor, before, ledger) = (tab.stored(:local, "floor/1"), evidence(tab), shares(tab))
       if not meddle(tab, edit rng) and tab.stored(:local, "floor/1") == floor { continue }
       is_wiped = evidence(tab).size < before.size
       earlier.push(Earlier { floor, evidence: before, is_wiped })
-      if rng.chance(0.3) {
+      if rng.chance(0.4) {
+        run_belts(tab, 1s * rng.below(5))
+        wait(6s * rng.below(2))
         tab.click("Undo")
         _ = earlier.pop()
-        expect (tab.stored(:local, "floor/1"), evidence(tab)) == (floor, before)
+        expect (tab.stored(:local, "floor/1"), evidence(tab), shares(tab))
+          == (floor, before, ledger)
       }
 
-      tab.click("Pause")
-      wait(2s * rng.below(4))
-      tab.click("Pause")
+      run_belts(tab, 2s * rng.below(4))
     }
 
     while earlier.pop() is some(step) {
+      standing = evidence(tab)
       tab.click("Undo")
       expect tab.stored(:local, "floor/1") == step.floor
+      expect evidence(tab) == standing or evidence(tab) == step.evidence
       if step.is_wiped {
         expect evidence(tab) == step.evidence
         comebacks += 1

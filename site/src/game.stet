@@ -134,7 +134,7 @@ pub fn Game.rebuild(edit self, take floor: Floor) {
   @floor = floor
 }
 
-spec fn spares(station: Station, floor: Floor, spot: Spot) -> Bool {
+pub spec fn spares(station: Station, floor: Floor, spot: Spot) -> Bool {
   (was, now) = (station.machine, floor.tiles[spot].machine)
   (was == now or (was is not :packer(_) and now is not :packer(_)))
     and (station.load.eggs() == 0 or floor.is_built(spot))
