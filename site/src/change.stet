@@ -62,7 +62,8 @@ pub fn Change.is_step(self, floor: Floor) -> Bool {
   floor != @before.floor or (@has_swept and not is_unpoured(@before))
 }
 
-// Returns whether the eggs and the clues came back. `age` is the time since the change ended.
+// Returns whether the eggs and the clues came back. `age` is the time since the change ended, less
+// any that was spent paused.
 pub fn Change.take_back(self, edit game: Game, heap_number: Int, age: Duration) -> Bool {
   require heap_number != @heap_number or game.stock.total == @before.stock.total
   claim game.floor == @before.floor and game.stock.total == old game.stock.total
@@ -86,10 +87,10 @@ pub fn Change.take_back(self, edit game: Game, heap_number: Int, age: Duration) 
   claim if not @has_swept and age > 5s and is_harmless { not result }
 
   is_same_heap = heap_number == @heap_number
-  if not (is_same_heap and @has_swept) {
-    // Eggs run onto a belt even while it's being drawn, so taking it up may cost every clue.
+  if not (is_same_heap and (@has_swept or age <= straight_away)) {
+    // Eggs run onto a new belt, so taking it up may cost every clue.
     is_costly = rebuild_sweeps(edit game, @before.floor)
-    if not (is_same_heap and is_costly and age < straight_away) { return false }
+    if not (is_same_heap and is_costly) { return false }
   }
 
   game = @before

@@ -17,7 +17,10 @@ pub view Help(on.close) {
         "Bays are few, and changing a packer pours the heap again. Pick sizes that share no factor."
       </li>
     </ol>
-    <p>"If a change sweeps up the eggs, Undo brings them back as they were, with your clues."</p>
+    <p>
+      "If a change sweeps up the eggs, Undo brings them back as they were, with your clues. "
+      "Within five seconds, it does so for any change."
+    </p>
     <h3>"Work out a puzzle's count yourself"</h3>
     <ul>
       <li>

@@ -40,17 +40,19 @@ pub var hen = Builder.idle()
 pub var host: Club? = none
 pub var tool = Tool.place(:unpacker)
 pub var is_fast = false
-pub var is_paused = false
+var paused_at: MonotonicTime? = none
+var time_paused = 0s
+pub live is_paused = @paused_at is not none
 pub live is_bare = @game.floor == @bare_floor
 var drag: Stroke? = none
 
-// Each step of Undo is a change, and when it ended.
+// Each step of Undo is a change, and the `play_time` when it ended.
 pub var history = History<(Change, MonotonicTime)>.new(max_steps: 200)
 
 // What the person is doing to the floor, from when that first changes it until it's a step of Undo.
 var unfinished: Change? = none
 
-// How many times Undo has brought back the eggs and the clues.
+// How many times Undo has brought back a board in place of another.
 pub var comebacks = 0
 
 live cover_switch = storage.slot("covered", false, on.outside_change: follow_board())
@@ -90,6 +92,9 @@ tested claim @attempt.clues == @game.field.clues and @attempt.wants_cloth == @wa
 
 fn follow_board() { @attempt.follow(@game.field.clues, @wants_cloth) }
 
+// This clock stands still while the game is paused.
+fn play_time() -> MonotonicTime { (@paused_at else Clock.monotonic()) - @time_paused }
+
 fn dice() -> Rng { random.new(Random.below(1_000_000_000)) }
 
 fn new_game(chosen: Puzzle, take floor: Floor) -> Game {
@@ -120,7 +125,7 @@ fn rebuild(take floor: Floor) {
 
 fn finish_change() {
   latest = @unfinished.take() else return
-  if latest.is_step(@game.floor) { @history.record((latest, Clock.monotonic())) }
+  if latest.is_step(@game.floor) { @history.record((latest, play_time())) }
 }
 
 fn keep_floor() {
@@ -173,7 +178,7 @@ pub fn tick() {
 
 pub fn ask_for_belts() {
   start_over()
-  @history.record((Change(@game, @heap_number, will_sweep: true), Clock.monotonic()))
+  @history.record((Change(@game, @heap_number, will_sweep: true), play_time()))
   @hen = builder.start_afresh(edit @game, @puzzle)
   follow_board()
   keep_floor()
@@ -211,7 +216,14 @@ pub fn name_count(text: Str) { @attempt.name(text, @game.field) }
 pub fn show_step() { @attempt.show_step() }
 pub fn choose(chosen: Tool) { @tool = chosen }
 pub fn toggle_fast() { @is_fast = not @is_fast }
-pub fn toggle_pause() { @is_paused = not @is_paused }
+
+pub fn toggle_pause() {
+  if @paused_at.take() is some(start) {
+    @time_paused += Clock.monotonic() - start
+  } else {
+    @paused_at = Clock.monotonic()
+  }
+}
 
 // Any touch takes over from the club. In a puzzle, the hen waits to see what the press turns into.
 pub fn press(spot: Spot, is_erasing: Bool) {
@@ -264,12 +276,13 @@ fn place(spot: Spot, machine: Machine) {
 }
 
 pub fn undo_edit() {
-  (was, now) = (@game.floor, Clock.monotonic())
+  (was, clues, now) = (@game.floor, @game.field.clues, play_time())
   var step = (Change(@game, @heap_number), now)
   if @drag is none and @history.undo(edit step) {
     (latest, ended_at) = step
     take_over()
-    if latest.take_back(edit @game, @heap_number, now - ended_at) { @comebacks += 1 }
+    is_back = latest.take_back(edit @game, @heap_number, now - ended_at)
+    if is_back and @game.field.clues != clues { @comebacks += 1 }
     follow_floor(was)
   }
 }
