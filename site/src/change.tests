@@ -327,6 +327,39 @@ test "a prompt Undo brings back eggs that went astray, and boxes up those that w
   expect tab.texts(css(".legend span")) == ["0 loose", "300 boxed", "1 leftover"]
 }
 
+test "a drag that leads eggs astray and then backs up is a step of its own, unlike one that doesn't" {
+  set_time_limit(10m)
+  tab = solved_riddle()
+  floor = tab.stored(:local, "floor/3")
+  tab.click("Pour again")
+  wait(5s)
+  for start in [vec2(1.5, 1.5), vec2(0.5, 3.5)] {
+    pages.point_at(tab, start)
+    tab.pointer_down()
+    pages.point_at(tab, start + vec2(1, 0))
+    wait(1s)
+    pages.point_at(tab, start)
+    tab.pointer_up()
+  }
+
+  tab.click("Undo")
+  expect evidence_at_rest(tab) == solved and tab.stored(:local, "floor/3") == floor
+}
+
+test "a clue that a prompt Undo takes back takes just its own line of working" {
+  set_time_limit(10m)
+  tab = open_riddle()
+  use_sizes(tab, [4, 7, 3, 5])
+  expect becomes_true(60s, () => evidence(tab).has("7s leave 0"))
+  show_steps(tab, 2)
+  lines = steps(tab)
+  drag(tab, [(0, 3), (1, 3)])
+  expect becomes_true(4s, () => evidence(tab).has("3s leave 1"))
+  show_steps(tab, 1)
+  tab.click("Undo")
+  expect evidence(tab) == ["15 lit", "4s leave 1", "7s leave 0"] and steps(tab) == lines
+}
+
 test "a late Undo of a belt that no egg went near changes just the floor" {
   set_time_limit(10m)
   tab = solved_riddle()
