@@ -38,8 +38,15 @@ pub fn Attempt.follow(edit self, clues: [Clue], wants_cloth: Bool) {
   claim @is_covered() == (wants_cloth and not @is_named)
   claim @reply == if clues == old @clues { old @reply } else { none }
 
-  // The lines go just when their clues do.
-  claim @steps == if (old @clues[..@steps]).is_prefix_of(clues) { old @steps } else { 0 }
+  // The lines go just when their clues do. Undo may take back only the newest.
+  claim @steps
+    == if (old @clues[..@steps]).is_prefix_of(clues) {
+      old @steps
+    } else if clues.is_prefix_of(old @clues) {
+      clues.size
+    } else {
+      0
+    }
 
   spec is_seen = not wants_cloth and not clues.is_empty()
   claim @chance == if old @chance == :open and is_seen { :lost } else { old @chance }
