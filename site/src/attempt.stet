@@ -53,7 +53,8 @@ pub fn Attempt.follow(edit self, clues: [Clue], wants_cloth: Bool) {
 
   if @chance == :open and not wants_cloth and not clues.is_empty() { @chance = :lost }
   if clues != @clues { @reply = none }
-  if @steps > clues.size or clues[..@steps] != @clues[..@steps] { @steps = 0 }
+  @steps = min(@steps, clues.size)
+  if clues[..@steps] != @clues[..@steps] { @steps = 0 }
   @clues = clues
   @wants_cloth = wants_cloth
 }
