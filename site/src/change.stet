@@ -2,13 +2,15 @@
 import ./floor { Floor }
 import ./game { Game, moves_no_egg, spares }
 import ./grid { Spot, hopper, spot_count }
+import ./moves { Move }
 
 // An Undo that comes within this long of a change's end comes straight away.
 const straight_away = 5s
 
 // `before` is the game just before the floor first changed, and `heap_number` says which heap that
-// had. Sweeping doesn't count if every egg was on the heap already.
-pub type Change { before: Game, heap_number: Int, has_swept: Bool }
+// had. Sweeping doesn't count if every egg was on the heap already. Eggs have strayed if any took a
+// belt that wasn't there before, while the change was still being made.
+pub type Change { before: Game, heap_number: Int, has_swept: Bool, has_strayed: Bool = false }
 
 pub fn Change.new(take before: Game, heap_number: Int, will_sweep: Bool = false) -> Change {
   claim identical(result.before, before) and result.heap_number == heap_number
@@ -30,6 +32,16 @@ pub fn Change.rebuild(edit self, edit game: Game, take floor: Floor) {
   claim @has_swept == (old @has_swept or not has_same_progress(old game, game))
 
   if rebuild_sweeps(edit game, floor) { @has_swept = true }
+}
+
+// The belts run on under a drag, so it does this after each tick.
+pub fn Change.watch(edit self, moves: [Move]) {
+  claim identical(self, Change { ..old self, has_strayed: @has_strayed })
+
+  for move in moves {
+    ways = [@before.floor.next(move.from), @before.floor.down_chute(move.from)]
+    if not ways.has(move.to) { @has_strayed = true }
+  }
 }
 
 // The clues are the same, and so is the number of eggs on each square.
@@ -57,9 +69,10 @@ proof fn leaves_floor_empty(game: Game) {
   }
 }
 
-// Whether Undo has anything to bring back. A drag may sweep up the eggs, and then back up.
+// Whether Undo has anything to bring back. A drag may sweep up the eggs or lead them astray, and
+// then back up.
 pub fn Change.is_step(self, floor: Floor) -> Bool {
-  floor != @before.floor or (@has_swept and not is_unpoured(@before))
+  floor != @before.floor or @has_strayed or (@has_swept and not is_unpoured(@before))
 }
 
 // Returns whether the eggs and the clues came back. `age` is the time since the change ended, less

@@ -171,6 +171,7 @@ pub fn tick() {
   }
 
   @game.tick()
+  if edit @unfinished is some(latest) { latest.watch(@game.moves) }
   is_round_over = if edit @host is some(members) { members.ponder(edit @game) } else { false }
   follow_board()
   if is_round_over { next_round() }
