@@ -212,6 +212,32 @@ test "cartons that went by before their unpacker was there have to be poured aga
   expect count_along(tab, vec2(3.68, 2.5), vec2(3.88, 2.5), color => color.b > 200) == 0
 }
 
+test "leftovers that stop in a spare packer call for a mended line, and not just another pour"
+    with Heaps = ChosenHeaps { title: "Only small cartons", totals: [50_019] } {
+  set_time_limit(20m)
+  tab = open_barn()
+  tab.type("Puzzle", "7. Only small cartons")
+  for (size, column, row) in [(15, 1, 0), (13, 3, 2), (11, 5, 2)] {
+    place(tab, "Packer of {size}", column, row)
+  }
+
+  place(tab, "Unpacker", 3, 0)
+  drag(tab, [(0, 2), (0, 0), (3, 0), (3, 1), (4, 1), (4, 2), (5, 2), (5, 1)])
+  drag(tab, [(1, 0), (1, 1), (2, 1), (2, 2), (4, 2)])
+  expect pages.evidence_at_rest(tab) == ["6,667 lit", "15s leave 9"]
+  expect pages.advice_shown(tab)
+    == "Some eggs stop in packer 13, so they never reach packer 11. Mend the line, and pour again."
+
+  // The ring crosses the bare paving below its packer.
+  draw_frame(tab)
+  for (x, is_ringed) in [(F32(3.5), true), (F32(5.5), false)] {
+    expect (count_along(tab, vec2(x, 3.12), vec2(x, 3.35), color => color.b > 200) > 0) == is_ringed
+  }
+
+  place(tab, "Packer of 13", 3, 2)
+  expect pages.evidence_at_rest(tab) == ["606 lit", "15s leave 9", "11s leave 2"]
+}
+
 test "the hen lays the belts round a person's packers, and the riddle comes out" {
   set_time_limit(10m)
   tab = start_riddle(7)
