@@ -1,9 +1,8 @@
 import random
 import ./field { CartonSize, Total }
 import ./floor { Floor }
-import ./grid { Heading }
 import ./helpers {
-  chute, erase, first_packer, run_until_still, second_packer, small_game, unpacker,
+  chute, erase, first_packer, meddled, run_until_still, second_packer, small_game, unpacker,
 }
 import ./plan
 import ./puzzles { puzzles }
@@ -179,24 +178,6 @@ test "cartons that loop back to a packer aren't said to have missed its unpacker
     . . .   .  . . . . . . .
     """
   expect advise(jammed(picture, [4, 6])).text.starts_with("That packer may have had these eggs")
-}
-
-// Breaks or turns a square of the line, or changes its machine.
-fn meddled(take floor: Floor, sizes: [CartonSize], edit rng: random.Rng) -> Floor {
-  fed = all_spots.filter(spot => floor.is_built(spot))
-  spot = fed[rng.below(fed.size)]
-  match rng.below(6) {
-    0 => floor.erase(spot)
-    1 => floor.place(spot, :belt)
-    2 => floor.place(spot, :unpacker)
-    3 => floor.place(
-      floor.bays()[rng.below(floor.bays().size)],
-      :packer(sizes[rng.below(sizes.size)]),
-    )
-    else => floor.link(spot, Heading.all[rng.below(4)])
-  }
-
-  floor
 }
 
 // Builds each floor in turn, once the belts have stopped. It ends early if they loop for ever.

@@ -1,6 +1,8 @@
+import random { Rng }
 import ./field { CartonSize, Clue, Field, Total }
+import ./floor { Floor }
 import ./game { Game }
-import ./grid { Spot }
+import ./grid { Heading, Spot, all_spots }
 import ./plan
 
 pub const first_packer: Spot = 24
@@ -42,4 +44,22 @@ pub fn run_until_still(edit game: Game) {
   }
 
   panic("the belts never stopped")
+}
+
+// Breaks or turns a square of the line, or changes its machine.
+pub fn meddled(take floor: Floor, sizes: [CartonSize], edit rng: Rng) -> Floor {
+  fed = all_spots.filter(spot => floor.is_built(spot))
+  spot = fed[rng.below(fed.size)]
+  match rng.below(6) {
+    0 => floor.erase(spot)
+    1 => floor.place(spot, :belt)
+    2 => floor.place(spot, :unpacker)
+    3 => floor.place(
+      floor.bays()[rng.below(floor.bays().size)],
+      :packer(sizes[rng.below(sizes.size)]),
+    )
+    else => floor.link(spot, Heading.all[rng.below(4)])
+  }
+
+  floor
 }
