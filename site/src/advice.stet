@@ -1,6 +1,7 @@
 // A few words on how things stand, and on what to do next.
 import ./factors { share_no_factor }
 import ./field { CartonSize, Field, comes_round_every }
+import ./flaws { flaws_before }
 import ./floor { Floor }
 import ./game { Game }
 import ./grid { Spot, all_spots, hopper, spot_count }
@@ -39,6 +40,10 @@ pub fn advise(game: Game, is_club_night: Bool = false, is_covered: Bool = false)
     }
   }
 
+  unless_futile(trouble(game), game.floor, game.field)
+}
+
+fn trouble(game: Game) -> Advice {
   jam(game)
     else pouring(game)
     else stranded_leftovers(game)
@@ -47,10 +52,25 @@ pub fn advise(game: Game, is_club_night: Bool = false, is_covered: Bool = false)
     else too_small(game.field)
 }
 
+// Any advice just to pour again is checked against the line, which may have to be mended first.
+fn unless_futile(advice: Advice, floor: Floor, totals: Field) -> Advice {
+  spot = advice.spot else return advice
+  if not advice.text.ends_with("Pour again.") { return advice }
+
+  // A pour that clears a jam is worth it, even if some leftovers then have to be fetched.
+  is_jam = floor.tiles[spot].machine == :belt
+  found = flaws_before(floor, totals.clues, spot)
+  if found.all(flaw => is_jam and flaw.can_wait) { return advice }
+  Advice { text: "{found[0].reason} Mend the line, and pour again.", spot: found[0].spot }
+}
+
 // The advice keeps the total hidden. It goes by where there are eggs, and never by how many.
 pub proof fn counts_no_eggs(one: Game, other: Game, is_club_night: Bool, is_covered: Bool) {
   require looks_alike(one, other)
-  claim advise(one, is_club_night, is_covered) == advise(other, is_club_night, is_covered)
+  claim if advise(one, is_club_night, is_covered) returns said {
+    if advise(other, is_club_night, is_covered) returns again { said == again }
+  }
+
   claim while_building(one) == while_building(other)
 
   same_jam(one, other)

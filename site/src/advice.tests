@@ -81,17 +81,17 @@ test "waiting cartons are to be poured again just if they'd then arrive loose" (
     game.rebuild(floor)
     for _ in 0..rng.below(60) { game.tick() }
     advice = advise(game)
-    ring = advice.spot else continue
-    if game.stock.stations[ring].load.cartons == 0 { continue }
-    if game.refusal_at(ring) is none | some(:other_cartons) { continue }
+    jam = all_spots.first_where(spot => game.refusal_at(spot) is not none) else continue
+    if game.answer() is not none or game.stock.stations[jam].load.cartons == 0 { continue }
+    if game.refusal_at(jam) == :other_cartons { continue }
 
     // Nothing arrives if there'd be a jam further back.
-    loads = arrivals_at(game, ring)
+    loads = arrivals_at(game, jam)
     if loads.is_empty() { continue }
     if loads.any(load => load.cartons > 0) {
-      expect advice.text == needs_unpacker
+      expect advice == Advice { text: needs_unpacker, spot: jam }
     } else {
-      expect advice.text == went_by
+      expect advice == Advice { text: went_by, spot: jam }
     }
   }
 }
@@ -145,17 +145,20 @@ test "an unpacker counts once the main line is turned through it" {
   expect advice == Advice { text: went_by, spot: 28 }
 }
 
-test "a dead end matters after the cartons' packer, and not before it" {
-  (turned, text) = each((hopper, went_by), (Spot(27), needs_unpacker))
+test "a dead end has to be mended before the cartons' packer, and hides an unpacker after it" {
+  (turned, text, spot) = each(
+    (hopper, "The line doesn't run through packer 9. Mend the line, and pour again.", Spot(11)),
+    (Spot(27), needs_unpacker, Spot(28)),
+  )
   advice = advice_after(jammed(no_unpacker, [8, 9]), (edit floor) => {
     floor.place(25, :unpacker)
     floor.link(turned, :north)
   })
 
-  expect advice == Advice { text, spot: 28 }
+  expect advice == Advice { text, spot }
 }
 
-test "cartons that were packed from leftovers need an unpacker on their own belt" {
+test "no unpacker helps cartons that were packed from leftovers" {
   picture = """
     . . .   .  . . . . . . .
     . . .   .  . . . . . . .
@@ -165,8 +168,10 @@ test "cartons that were packed from leftovers need an unpacker on their own belt
     """
   game = jammed(picture, [8, 2, 9])
   expect advise(game).spot == 28 and advise(game).text != went_by
-  expect advice_after(game, (edit floor) => floor.place(37, :unpacker))
-    == Advice { text: went_by, spot: 28 }
+  expect advice_after(game, (edit floor) => floor.place(37, :unpacker)) == Advice {
+    text: "Some eggs stop in packer 2, so they never reach packer 9. Mend the line, and pour again.",
+    spot: 36,
+  }
 }
 
 test "cartons that loop back to a packer aren't said to have missed its unpacker" {
@@ -178,6 +183,45 @@ test "cartons that loop back to a packer aren't said to have missed its unpacker
     . . .   .  . . . . . . .
     """
   expect advise(jammed(picture, [4, 6])).text.starts_with("That packer may have had these eggs")
+  expect advice_after(jammed(picture, [4, 6]), (edit floor) => floor.place(17, :unpacker))
+    == Advice { text: "The line loops back to packer 6. Mend the line, and pour again.", spot: 27 }
+}
+
+test "eggs that went astray are to be poured again, unless the line has since been spoiled" {
+  var game = small_game(53, [8, 9]), floor = game.floor
+  floor.link(26, :north)
+  floor.link(15, :north)
+  game.rebuild(floor)
+  run_until_still(edit game)
+  floor.link(26, :east)
+  game.rebuild(floor)
+  expect advise(game).text
+    == "Some eggs never reached packer 9, so its tray proves nothing. Pour again."
+
+  expect advice_after(game, (edit line) => line.place(unpacker, :belt)) == Advice {
+    text: "Packer 8's cartons need an unpacker before packer 9. Mend the line, and pour again.",
+    spot: 26,
+  }
+}
+
+test "late unpacking is to be poured again if leftovers only wait, but not if they skip a packer" {
+  picture = """
+    . . .   .  . .  . . .  . .
+    . . .   .  . .  . . .  . .
+    > > P>v U> > P> > > P> . .
+    . . >   >  > >  > ^ .  . .
+    . . .   .  . .  . . .  . .
+    """
+  game = jammed(picture, [8, 4, 9])
+  expect advice_after(game, (edit floor) => floor.place(28, :unpacker)) == Advice {
+    text: "Packer 8's leftovers need a belt straight to packer 4. Mend the line, and pour again.",
+    spot: 30,
+  }
+
+  expect advice_after(game, (edit floor) => {
+    floor.place(28, :unpacker)
+    floor.erase(chute)
+  }) == Advice { text: went_by, spot: 29 }
 }
 
 // Builds each floor in turn, once the belts have stopped. It ends early if they loop for ever.

@@ -9,6 +9,26 @@ import ./helpers { meddled }
 import ./plan
 import ./puzzles { puzzles }
 
+test "a line's flaws are told in the order that a pour would meet them" {
+  picture = """
+    . v <  <  < <   <  < <  <  .
+    . v .  .  . .   .  . .  ^  .
+    > > P> U> > P>v U> > P> U^ .
+    . . .  .  . P>  >  ^ .  .  .
+    . . .  .  . .   .  . .  .  .
+    """
+  floor = plan.built_floor(picture, [13, 3, 9])
+  clues = [Clue { size: 13, left_over: 4 }, Clue { size: 3, left_over: 1 }]
+  expect flaws_before(floor, clues, 30).map(flaw => (flaw.reason, Int(flaw.spot))) == [
+    ("The line loops back to packer 9.", 23),
+    ("Packer 13's leftovers need a belt straight to packer 3.", 24),
+    ("Some eggs stop in packer 13, so they never reach packer 9.", 38),
+  ]
+
+  // With nothing left over, the second belts don't matter.
+  expect flaws_before(floor, [Clue { size: 3, left_over: 0 }], 30).size == 1
+}
+
 const sizes: List<CartonSize> = [2, 3, 4, 5, 7, 9, 13, 15]
 
 fn lay(edit floor: Floor, corners: [(Int, Int)]) {
@@ -77,19 +97,17 @@ fn after_slip(line: Floor, edit rng: Rng) -> Game {
   var game = Game(line, 2_000, Total(700 + rng.below(1_300))), slipped = line
   route = line.route(hopper)
   unpackers = route.filter(spot => line.tiles[spot].machine == :unpacker)
-  if rng.chance(0.5) and rng.choice(unpackers) is some(spot) {
+  if rng.chance(0.3) and rng.choice(unpackers) is some(spot) {
     slipped.place(spot, :belt)
   } else {
     (from, heading) = (route[rng.below(route.size)], Heading.all[rng.below(4)])
     slipped.link(from, heading)
-    if grid.neighbor(from, heading) is some(stray) {
-      slipped.link(stray, Heading.all[rng.below(4)])
-    }
+    if grid.neighbor(from, heading) is some(stray) { slipped.link(stray, heading) }
   }
 
   for _ in 0..rng.below(40) { game.tick() }
   game.rebuild(slipped)
-  for _ in 0..rng.below(30) { game.tick() }
+  for _ in 0..rng.below(60) { game.tick() }
 
   // The stray belt's far end stays, so that there's something under the eggs on it.
   var mended = slipped
@@ -98,7 +116,7 @@ fn after_slip(line: Floor, edit rng: Rng) -> Game {
     if line.tiles[spot].exit is some(heading) { mended.link(spot, heading) }
   }
 
-  game.rebuild(if rng.chance(0.5) { mended } else { line })
+  game.rebuild(if rng.chance(0.3) { meddled(mended, sizes, edit rng) } else { mended })
   settle(edit game)
   game
 }
@@ -136,27 +154,30 @@ test "the advice says just to pour again if that helps, and otherwise to mend th
 ) {
   set_time_limit(10m)
   var rng = random.new(seed)
-  for _ in 0..4 {
+  for _ in 0..8 {
     game = after_slip(drawn_line(edit rng), edit rng)
     advice = advise(game)
-    packer = awaited(game) else continue
     var again = copy game
     again.sweep()
     settle(edit again)
-    gets_clue = again.stock.clue_at(packer) is not none
+
+    // Whatever was said before a fresh pour, it never ends in being told just to pour again.
+    expect not advise(again).text.ends_with(". Pour again.")
+
+    packer = awaited(game) else continue
+    earlier = packers_in(game)[..packers_in(game).find(packer) else 0]
+    gets_clues = (earlier + [packer]).all(spot => again.stock.clue_at(spot) is not none)
 
     if advice.text.ends_with(". Pour again.") {
-      expect advise(again).text != advice.text
-      if advice.text.starts_with("Some eggs never reached") { expect gets_clue }
+      if advice.text.starts_with("Some eggs never reached") { expect gets_clues }
 
       // The advice can't tell what becomes of leftovers that no clue has counted yet.
-      earlier = packers_in(game)[..packers_in(game).find(packer) else 0]
       if earlier.all(spot => game.stock.clue_at(spot) is not none) {
         expect is_on_course(again, packer)
       }
     } else if advice.text.ends_with("Mend the line, and pour again.")
         and advice.text != already_counted {
-      expect not gets_clue
+      expect not gets_clues
         or all_spots.any(
           spot => game.refusal_at(spot) is not none and again.refusal_at(spot) is not none
         )
