@@ -1,5 +1,5 @@
 // A person and the hen, who share the floor of the old riddle.
-import shading { vec2 }
+import shading { Vec2, vec2 }
 import test_tabs { BrowserTab, css, wait }
 import ./heaps { Heaps }
 import ./pages {
@@ -144,6 +144,8 @@ table Touch    | stops_her: Bool {
   blocked_key  | false
   held_undo    | false
   canceled_tap | false
+  off_the_edge | false
+  old_belt     | false
 }
 
 test "a belt, an erasure, an unpacker, Undo and clearing stop her, but not if they're refused" {
@@ -181,6 +183,11 @@ test "a belt, an erasure, an unpacker, Undo and clearing stop her, but not if th
         tab.click("Unpacker")
         canceled_touch(tab, [(0, 0)])
       }
+      :off_the_edge => {
+        tab.click("Unpacker")
+        trace_path(tab, [vec2(0.5, 0.5), vec2(0.5, -1.5), vec2(0.5, 0.5)], false)
+      }
+      :old_belt => pages.drag(tab, [(0, 2), (1, 2)])
     }
 
     expect (touch, is_working(tab)) == (touch, not touch.stops_her)
@@ -373,4 +380,49 @@ test "clearing the floor is one step of Undo, even under a held drag, and keeps 
   expect evidence_at_rest(tab) == ["18 lit", "4s leave 1"]
   for _ in 0..3 { tab.click("Undo") }
   expect tab.is_disabled("Undo") and tab.is_disabled("Clear the floor")
+}
+
+// Presses on the first point, goes through the rest, and lets go.
+fn trace_path(tab: BrowserTab, points: [Vec2], by_finger: Bool) {
+  for index, point in points {
+    (x, y) = pages.pixel_of(tab, point)
+    if not by_finger {
+      tab.point_at(css("canvas"), x, y)
+      if index == 0 { tab.pointer_down() }
+    } else if index == 0 {
+      tab.finger_down(css("canvas"), x, y)
+    } else {
+      tab.finger_move(css("canvas"), x, y)
+    }
+  }
+
+  if by_finger { tab.finger_up() } else { tab.pointer_up() }
+}
+
+test "a drag off the floor's edge changes nothing, even if it comes back, and isn't a step" {
+  set_time_limit(10m)
+  tab = open_riddle()
+  pages.use_sizes(tab, [4, 7, 3, 5])
+  expect evidence_at_rest(tab) == solved
+  floor = tab.stored(:local, "floor/3")
+  drags: List<(Text, List<Vec2>)> = [
+    ("Packer of 6", [vec2(2.5, 0.5), vec2(2.5, -2.5)]),
+    ("Packer of 6", [vec2(2.5, 0.5), vec2(2.5, -2.5), vec2(2.5, 0.5)]),
+    ("Packer of 5", [vec2(10.5, 3.5), vec2(11.2, 3.5)]),
+    ("Unpacker", [vec2(4.5, 0.5), vec2(4.5, -1.5)]),
+  ]
+  for by_finger in [false, true] {
+    for (tool, points) in drags {
+      tab.click(tool)
+      trace_path(tab, points, by_finger)
+      expect pages.evidence(tab) == solved and tab.stored(:local, "floor/3") == floor
+    }
+  }
+
+  pages.place(tab, "Packer of 6", 2, 0)
+  expect evidence_at_rest(tab)[1] == "6s leave 1"
+
+  // That tap, the hen's line and the four packers are the only steps.
+  for _ in 0..6 { tab.click("Undo") }
+  expect tab.is_disabled("Undo")
 }
