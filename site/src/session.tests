@@ -1,12 +1,14 @@
 // A person and the hen, who share the floor of the old riddle.
 import shading { Vec2, vec2 }
 import test_tabs { BrowserTab, css, wait }
+import ./grid { Heading }
 import ./heaps { Heaps }
 import ./pages {
   ChosenHeaps, advice_shown, color_at, draw_frame, evidence_at_rest, is_painted, open_riddle,
   put_sizes, riddle_bays,
 }
 import ./keys
+import ./scene/layout
 
 with test_tabs
 
@@ -425,4 +427,25 @@ test "a drag off the floor's edge changes nothing, even if it comes back, and is
   // That tap, the hen's line and the four packers are the only steps.
   for _ in 0..6 { tab.click("Undo") }
   expect tab.is_disabled("Undo")
+}
+
+// A tap with the unpacker changes any square but a bale or the hopper.
+test "no press that leaves its square by any edge is a tap, whether or not it comes back" {
+  set_time_limit(20m)
+  tab = open_riddle()
+  for control in ["Pause", "Unpacker"] { tab.click(control) }
+  var rng = random.new(4)
+  for spot in grid.all_spots {
+    for heading in Heading.all.filter(way => grid.neighbor(spot, way) is none) {
+      start = layout.center_of(spot)
+      away = start + layout.vector_of(heading) * F32(0.6 + rng.float() * 2)
+      points: List<Vec2> = if rng.chance(0.5) { [start, away] } else { [start, away, start] }
+      trace_path(tab, points, rng.chance(0.5))
+      expect (spot, heading, tab.is_disabled("Undo")) == (spot, heading, true)
+    }
+  }
+
+  // A press that stirs within its square is still a tap.
+  trace_path(tab, [vec2(0.5, 0.5), vec2(0.1, 0.1)], true)
+  expect not tab.is_disabled("Undo")
 }
