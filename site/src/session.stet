@@ -235,7 +235,8 @@ pub fn press(spot: Spot, is_erasing: Bool) {
   drag_to(spot)
 }
 
-pub fn drag_to(spot: Spot) {
+// `spot` is none while the pointer is off the floor.
+pub fn drag_to(spot: Spot?) {
   if edit @drag is some(held) {
     held.catch_up(@game.floor)
     held.reach(spot)

@@ -70,7 +70,7 @@ fn follow(event: PointerEvent) {
   if is_stray(event) { return }
   leave_board()
   @pointer = point_of(event)
-  if @cursor is some(spot) { session.drag_to(spot) }
+  session.drag_to(@cursor)
 }
 
 fn lift(event: PointerEvent) {

@@ -21,7 +21,8 @@ pub fn Stroke.tapped(self) -> Spot? {
   if @has_moved or @is_erasing { none } else { @start }
 }
 
-// Whether it erases, or has laid any belt, even one that it has taken up since.
+// Whether it erases, or has laid any belt, even one that it has taken up since. Going along a belt
+// that's there already lays none.
 pub fn Stroke.has_drawn(self) -> Bool { @is_erasing or @has_laid }
 
 // The hen works on until a stroke draws something, so it has to start from the floor as she left
@@ -32,10 +33,15 @@ pub fn Stroke.catch_up(edit self, floor: Floor) {
 
 fn Stroke.back(self, steps: Int) -> Spot { @path.get(@path.size - 1 - steps) else @start }
 
-// A quick pointer skips squares, so those between are filled in. A belt stops at an obstacle.
-pub fn Stroke.reach(edit self, target: Spot) {
+// `pointed` is none while the pointer is off the floor. A quick one skips squares, so those between
+// are filled in. A belt stops at an obstacle.
+pub fn Stroke.reach(edit self, pointed: Spot?) {
+  // Once a press has been anywhere but on its own square, it's never a tap.
+  claim @tapped() == if pointed == @start { old @tapped() } else { none }
+
+  if pointed != @start { @has_moved = true }
+  target = pointed else return
   while @back(0) != target {
-    @has_moved = true
     heading = heading_toward(@back(0), target)
     next = neighbor(@back(0), heading) else return
     if @is_erasing {
@@ -44,7 +50,7 @@ pub fn Stroke.reach(edit self, target: Spot) {
       _ = @path.pop()
     } else if @before.can_link(@back(0), next) {
       @path.push(next)
-      @has_laid = true
+      if @result() != @before { @has_laid = true }
     } else {
       return
     }
