@@ -1,8 +1,9 @@
-// No clue is cut off, in any window from 320 pixels wide up, and the floor doesn't move for one.
+// No clue or advice is cut off, in any window from 320 pixels wide up, and the floor doesn't move.
 import test_tabs { BoundingBox, BrowserTab, becomes_true, css }
 import ./heaps { Heaps }
 import ./pages {
-  ChosenHeaps, advice_shown, encloses, evidence_at_rest, open_barn, open_covered, place, use_sizes,
+  ChosenHeaps, advice_shown, encloses, evidence_at_rest, fast_forward, open_barn, open_covered,
+  place, use_sizes,
 }
 
 with test_tabs
@@ -44,6 +45,21 @@ fn check_clues(tab: BrowserTab, devices: [Device]) {
   }
 }
 
+// A phone on its side has to be scrolled down to the advice, so this goes by the whole page.
+fn check_advice(tab: BrowserTab, devices: [Device]) {
+  for device in devices {
+    tab.resize(device.width, device.height)
+    (words, canvas) = (tab.bounding_box(css("p[role=status]")), tab.bounding_box(css("canvas")))
+    covers = tab.bounding_boxes(css("canvas, .status-line > :not(p), .counting, .shelf"))
+    expect (device, covers.filter(cover => cover.overlaps(words)))
+      == (Device { ..device, canvas }, [])
+    expect (device, encloses(tab.bounding_box(css("main")), words)) == (device, true)
+    expect (device, tab.overflows_horizontally(css("html"))) == (device, false)
+  }
+
+  tab.resize(1100, 760)
+}
+
 test "a narrow phone shows all of five clues"
     with Heaps = ChosenHeaps { title: "Only small cartons", totals: [98_669] } {
   set_time_limit(20m)
@@ -66,12 +82,40 @@ test "a narrow phone shows all of the great heap's four clues"
   check_clues(tab, phones)
 }
 
+fn let_hen_finish(tab: BrowserTab) {
+  tab.click("Fast")
+  expect becomes_true(20s, () => not advice_shown(tab).starts_with("How many eggs?"))
+  tab.click("Fast")
+}
+
+test "tablets and phones show all of club night's advice about leftovers and a shared factor"
+    with Heaps = ChosenHeaps { title: "Club night", totals: [49_999, 49_999] } {
+  set_time_limit(20m)
+  tab = open_barn(has_touch_screen: true)
+  devices = measure(tab, [(768, 1024), (820, 1180), (360, 740), (320, 568)])
+  let_hen_finish(tab)
+  for (size, column, row) in [(25, 2, 4), (24, 5, 0), (20, 7, 3), (29, 10, 1)] {
+    place(tab, "Packer of {size}", column, row)
+  }
+
+  fast_forward(tab)
+  expect advice_shown(tab)
+    == "25 and 20 share the factor 5, so the same leftovers come round every 17,400 eggs. Swap one of them."
+  check_advice(tab, devices)
+
+  place(tab, "Eraser", 2, 3)
+  tab.click("Pour again")
+  fast_forward(tab)
+  expect advice_shown(tab)
+    == "Packer 24 needs the whole heap, and packer 25 left 24 eggs over. Drag a second belt out of packer 25, to bring its leftovers."
+  check_advice(tab, devices)
+}
+
 // The club's second round has five bays. Its hen lays the line, and the packers are then changed.
 fn take_over_five_bays(tab: BrowserTab, sizes: [Int]) {
   place(tab, "Unpacker", 0, 0)
-  for control in ["Watch the club", "Fast"] { tab.click(control) }
-  expect becomes_true(20s, () => not advice_shown(tab).starts_with("How many eggs?"))
-  tab.click("Fast")
+  tab.click("Watch the club")
+  let_hen_finish(tab)
   for index, (column, row) in [(1, 0), (3, 2), (5, 2), (7, 3), (10, 1)] {
     place(tab, "Packer of {sizes[index]}", column, row)
   }
