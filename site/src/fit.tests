@@ -1,10 +1,16 @@
 // No clue or advice is cut off, in any window from 320 pixels wide up, and the floor doesn't move.
+import random
 import test_tabs { BoundingBox, BrowserTab, becomes_true, css }
+import ./advice { advise }
+import ./club { club_puzzle }
+import ./game { Game }
 import ./heaps { Heaps }
+import ./helpers { meddled }
 import ./pages {
   ChosenHeaps, advice_shown, encloses, evidence_at_rest, fast_forward, open_barn, open_covered,
   place, use_sizes,
 }
+import ./plan
 
 with test_tabs
 
@@ -131,4 +137,49 @@ test "the widest clues that there can be are wholly in view in every window, eve
   place(tab, "Packer of 30", 0, 0)
   expect tab.count(css(".toast")) == 1
   check_clues(tab, devices)
+}
+
+const longest_advice = "Packer 29 needs the whole heap, and packer 30 left 29 eggs over. Drag a second belt out of packer 30, to bring its leftovers."
+
+// Club night has the most buttons beside the advice, and a counted ledger is the largest.
+test "the longest advice can all be read in every window, and so can the count beside its ledger"
+    with Heaps = ChosenHeaps { title: "Club night", totals: [99_989, 99_989, 99_989] } {
+  set_time_limit(30m)
+  tab = open_barn(has_touch_screen: each(true, false))
+  devices = measure(tab, every_window)
+  take_over_five_bays(tab, [30, 29, 23, 19, 17])
+  expect evidence_at_rest(tab)[0] == "1 lit" and tab.is_visible("Watch the club")
+  check_advice(tab, devices)
+
+  place(tab, "Eraser", 1, 1)
+  tab.click("Pour again")
+  fast_forward(tab)
+  expect advice_shown(tab) == longest_advice
+  check_advice(tab, devices)
+}
+
+test "a puzzle's longest advice about its count can be read in every window, beside its ledger"
+    with Heaps = ChosenHeaps { title: "The great heap", totals: [50_399] } {
+  set_time_limit(20m)
+  tab = open_barn(has_touch_screen: true)
+  tab.type("Puzzle", "6")
+  devices = measure(tab, every_window)
+  use_sizes(tab, [27, 25, 11, 24])
+  fast_forward(tab)
+  expect advice_shown(tab)
+    == "The heap has exactly 50,399 eggs, but 27 and 24 share the factor 3. Swap one of them to solve the puzzle."
+  check_advice(tab, devices)
+}
+
+test "no advice is longer than the one that's measured" (seed: Int) {
+  set_time_limit(5m)
+  var rng = random.new(seed)
+  puzzle = club_puzzle(rng.below(4))
+  floor = plan.built_floor(puzzle.plan, rng.sample(puzzle.sizes[8..], 5))
+  var game = Game(floor, puzzle.limit, puzzle.draw_total(edit rng))
+  for _ in 0..6 {
+    game.rebuild(if rng.chance(0.3) { floor } else { meddled(game.floor, puzzle.sizes, edit rng) })
+    for _ in 0..rng.below(100) { game.tick() }
+    expect advise(game, is_club_night: rng.chance(0.5)).text.size <= longest_advice.size
+  }
 }
