@@ -35,7 +35,8 @@ main > footer { display: grid; grid-template-columns: minmax(0, 1fr); gap: 0.3re
 .lit, .counted { color: #ffc845; }
 .clue { font-weight: 600; }
 
-/* Its height is fixed, so that new advice never resizes the floor in the middle of a drag. */
+/* Its height is fixed, so that new advice never resizes the floor in the middle of a drag. Each
+   layout gives it room for the longest advice beside club night's two buttons. */
 .status-line { display: flex; align-items: center; gap: 0.2rem 1rem; height: 2.5rem; }
 .status-line p { flex: 1; margin: 0; font-size: 1.05rem; line-height: 1.2; }
 
@@ -69,7 +70,7 @@ main > footer { display: grid; grid-template-columns: minmax(0, 1fr); gap: 0.3re
 .ledger { flex: none; width: 17rem; font-size: 0.8rem; }
 .shares { display: flex; height: 0.5rem; overflow: hidden; border-radius: 0.25rem; }
 .shares span { background: currentColor; }
-.legend { display: flex; justify-content: space-between; }
+.legend { display: flex; flex-wrap: wrap; justify-content: space-between; column-gap: 0.3rem; }
 .loose { color: #fff6e4; }
 .boxed { color: #6fb9c4; }
 .leftover { color: #ffc845; }
@@ -94,12 +95,21 @@ main > footer { display: grid; grid-template-columns: minmax(0, 1fr); gap: 0.3re
   .carton[aria-pressed="true"] { position: relative; }
 }
 
+@media (max-width: 1120px) {
+  .status-line p { font-size: 0.9rem; }
+  .ledger { width: 14rem; }
+}
+
 @media (max-width: 1000px) {
   .top-bar { --gap: 0.1rem 0.9rem; padding-block: 0.25rem; }
   .evidence { order: 1; flex-basis: 100%; align-content: start; height: var(--clues-height); }
-  .status-line p { font-size: 0.9rem; }
+  .status-line { height: 3.3rem; }
   .working { padding: 0.3rem 0.4rem; border-width: 0.2rem; font-size: 0.8rem; line-height: 1.2; }
   .shelf > .muted { display: none; }
+}
+
+@media (max-width: 840px) {
+  .status-line { height: 4.4rem; }
 }
 
 @media (max-width: 760px) {
@@ -122,6 +132,10 @@ main > footer { display: grid; grid-template-columns: minmax(0, 1fr); gap: 0.3re
 
 @media (max-width: 560px) {
   :root { --clues-height: 2rem; }
+}
+
+@media (max-width: 360px) {
+  .status-line { height: 6.7rem; }
 }
 
 /* A phone on its side has to scroll down to the shelf, so the clues' row stays at the top. */
