@@ -183,3 +183,18 @@ test "no advice is longer than the one that's measured" (seed: Int) {
     expect advise(game, is_club_night: rng.chance(0.5)).text.size <= longest_advice.size
   }
 }
+
+test "a reply leaves the floor clear on a small phone, and the switch's label isn't covered" {
+  set_time_limit(10m)
+  tab = open_covered(3, has_touch_screen: true)
+  use_sizes(tab, [4, 7, 6, 5])
+  fast_forward(tab)
+  pages.send(tab, "300")
+  expect pages.reply(tab) == "300 is out. In 4s it would leave 0, but the heap left 1."
+  for (width, height) in [(844, 390), (812, 375), (667, 375), (320, 568)] {
+    tab.resize(width, height)
+    expect (width, tab.bounding_box(css(".name-tag")).overlaps(pages.floor_box(tab)))
+      == (width, false)
+    expect (width, tab.overflows_horizontally(css(".counting label"))) == (width, false)
+  }
+}
