@@ -136,6 +136,7 @@ main > footer { display: grid; grid-template-columns: minmax(0, 1fr); gap: 0.3re
 
 @media (max-width: 360px) {
   .status-line { height: 6.7rem; }
+  .counting label { line-height: 1.1; white-space: normal; }
 }
 
 /* A phone on its side has to scroll down to the shelf, so the clues' row stays at the top. */
@@ -144,4 +145,7 @@ main > footer { display: grid; grid-template-columns: minmax(0, 1fr); gap: 0.3re
     position: sticky; top: -3.05rem; z-index: 1; flex: none; box-sizing: border-box;
     min-height: calc(3.35rem + var(--clues-height)); align-content: end; background: inherit;
   }
+
+  /* Any lower, and a reply would cover the floor's top row. */
+  .name-tag { top: 0.15rem; }
 }
