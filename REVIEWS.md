@@ -1,5 +1,7 @@
 # Reviews
 
+The six bugs below have since been fixed, and each has a test. Of the questions, only the double click on "Next puzzle" is still open. README.md has the answers to the rest.
+
 ## 2027-01-08, at 9b99dd6
 
 I read the rules, the session and most of the scene, and played the page in Chromium. Squares and "use" are as in TICKET.md.

@@ -51,7 +51,7 @@ fn check_clues(tab: BrowserTab, devices: [Device]) {
   }
 }
 
-// A phone on its side has to be scrolled down to the advice, so this goes by the whole page.
+// A phone on its side may have to scroll down to the advice, so this goes by the whole page.
 fn check_advice(tab: BrowserTab, devices: [Device]) {
   for device in devices {
     tab.resize(device.width, device.height)
