@@ -174,6 +174,12 @@ test "a packer that has had no eggs isn't said to be just one short" {
 
   drag(tab, [(2, 0), (2, 1), (3, 1)])
   wait(6s)
+
+  // The new belt goes round the unpacker, so another pour would only jam.
+  expect tab.texts(css("p[role=status]"))
+    == ["Packer 4's cartons need an unpacker before packer 7. Mend the line, and pour again."]
+
+  place(tab, "Unpacker", 4, 2)
   expect tab.texts(css("p[role=status]"))
     == ["Some eggs never reached packer 7, so its tray proves nothing. Pour again."]
 }
