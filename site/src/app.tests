@@ -348,3 +348,43 @@ test "the page fits a phone, and has its help there" {
 test "a browser with no GPU is told so" {
   expect open_tab("/").is_visible("This page needs a browser with WebGPU.")
 }
+
+// This is the example in README.md.
+test "the riddle can be played through, from the first packer to its tick" {
+  set_time_limit(10m)
+  tab = pages.open_riddle()
+  place(tab, "Packer of 4", 2, 0)
+  place(tab, "Packer of 7", 4, 3)
+  place(tab, "Unpacker", 4, 0)
+  drag(tab, [(0, 2), (1, 2), (1, 0), (4, 0), (4, 4)])
+  expect pages.evidence_at_rest(tab) == ["105 lit", "4s leave 1"]
+  expect pages.advice_shown(tab)
+    == "Packer 7 needs the whole heap, and packer 4 left 1 egg over. Drag a second belt out of packer 4, to bring its leftovers."
+
+  drag(tab, [(2, 0), (2, 1), (4, 1)])
+  expect pages.evidence_at_rest(tab) == ["15 lit", "4s leave 1", "7s leave 0"]
+
+  place(tab, "Packer of 3", 8, 0)
+  place(tab, "Packer of 5", 10, 3)
+  tab.click("Lay the belts for me")
+  fast_forward(tab)
+  expect pages.advice_shown(tab) == "One total is left lit. The heap has exactly 301 eggs!"
+  expect pages.ticked(tab) == ["3. The old riddle ✓"]
+}
+
+test "cartons of two sizes can't share a square, until an unpacker spills them"
+    with Heaps = ChosenHeaps { title: "The first basket", totals: [53] } {
+  set_time_limit(10m)
+  tab = open_barn()
+  tab.type("Puzzle", "1. The first basket")
+  place(tab, "Packer of 8", 3, 2)
+  place(tab, "Packer of 4", 8, 2)
+  drag(tab, [(0, 2), (5, 2)])
+  drag(tab, [(3, 2), (3, 3), (8, 3), (8, 2), (5, 2)])
+  expect pages.evidence_at_rest(tab) == ["9 lit", "8s leave 5"]
+  expect pages.advice_shown(tab)
+    == "Cartons of two sizes can't share a square. Unpack some of them first."
+
+  place(tab, "Unpacker", 5, 2)
+  expect pages.advice_shown(tab) == "Run the belt on through packer 4."
+}

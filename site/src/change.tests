@@ -450,3 +450,40 @@ test "whatever is changed and however the belts run, each Undo brings back its f
 
   expect comebacks >= 5
 }
+
+test "Undo boxes up spilled eggs after four seconds, but not after six" {
+  set_time_limit(10m)
+  tab = solved_riddle()
+  for (delay, loose, boxed) in [(4s, 0, 300), (6s, 300, 0)] {
+    place(tab, "Unpacker", 9, 4)
+    wait(delay)
+    tab.click("Undo")
+    expect tab.texts(css(".legend span")) == ["{loose} loose", "{boxed} boxed", "1 leftover"]
+    expect evidence(tab) == solved
+  }
+}
+
+test "a prompt Undo of a change that swept nothing reaches past pouring again" {
+  set_time_limit(10m)
+  tab = solved_riddle()
+  drag(tab, [(0, 3), (1, 3)])
+  tab.click("Pour again")
+  wait(1s)
+  expect evidence(tab) == ["420 lit"]
+  tab.click("Undo")
+  check_solved(tab)
+}
+
+test "Undo remembers 200 steps" {
+  set_time_limit(20m)
+  tab = open_riddle()
+  tab.click("Pause")
+  place(tab, "Packer of 4", 2, 0)
+  just_the_packer = tab.stored(:local, "floor/3")
+  pages.point_at(tab, vec2(0.5, 0.5))
+  for _ in 0..200 { tab.press("u") }
+  for _ in 0..199 { tab.press("ctrl+z") }
+  expect tab.stored(:local, "floor/3") != just_the_packer
+  tab.click("Undo")
+  expect tab.is_disabled("Undo") and tab.stored(:local, "floor/3") == just_the_packer
+}

@@ -123,6 +123,15 @@ test "a tab that only looks at a puzzle doesn't save over another's work" {
   expect advice_shown(idle).starts_with("Pick a carton size")
 }
 
+test "asking for the belts is the later change, even before the hen has laid any" {
+  (asking, busy) = (open_tab("/"), open_tab("/"))
+  for tab in [asking, busy] { tab.type("Puzzle", "3") }
+  busy.press_in("Eraser", "shift+right")
+  expect saved_floors(busy)[2].route(hopper) == [hopper, 23]
+  asking.click("Lay the belts for me")
+  expect saved_floors(busy)[2].route(hopper) == [hopper] and not asking.is_disabled("Undo")
+}
+
 test "a floor that the browser won't save outlasts a change of puzzle, and there's one notice" {
   tab = open_tab("/")
   tab.type("Puzzle", "3")

@@ -1,5 +1,6 @@
 // What the keyboard can find out about the board.
 import random
+import shading
 import test_tabs { BrowserTab, css, wait }
 import ./pages
 import ./scene/lattice { Lattice }
@@ -46,4 +47,25 @@ test "whatever the pointer can read on the board, so can the keyboard" {
     for _ in 0..total % 10 { tab.press("n") }
     expect status(tab) == said
   }
+}
+
+test "Shift with an arrow erases while the eraser is chosen, and Undo mends the line" {
+  set_time_limit(10m)
+  solved: List<Text> = ["1 lit", "4s leave 1", "7s leave 0", "3s leave 1", "5s leave 1"]
+  tab = pages.open_riddle()
+  pages.use_sizes(tab, [4, 7, 3, 5])
+  pages.fast_forward(tab)
+  tab.click("Eraser")
+  pages.point_at(tab, shading.vec2(2.5, 1.5))
+  tab.press("shift+right")
+  expect pages.evidence(tab) == solved and tab.is_visible("Next puzzle")
+
+  tab.click("Pour again")
+  expect pages.evidence_at_rest(tab) == ["105 lit", "4s leave 1"]
+  expect status(tab)
+    == "Packer 7 needs the whole heap, and packer 4 left 1 egg over. Drag a second belt out of packer 4, to bring its leftovers."
+
+  tab.click("Undo")
+  expect pages.evidence_at_rest(tab) == solved
+  expect tab.texts(css(".legend span")) == ["0 loose", "300 boxed", "1 leftover"]
 }

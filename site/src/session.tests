@@ -449,3 +449,16 @@ test "no press that leaves its square by any edge is a tap, whether or not it co
   trace_path(tab, [vec2(0.5, 0.5), vec2(0.1, 0.1)], true)
   expect not tab.is_disabled("Undo")
 }
+
+test "a prompt Undo of the belt that stopped her doesn't set her to work again" {
+  set_time_limit(10m)
+  tab = open_riddle()
+  pages.use_sizes(tab, [4, 7, 3, 5])
+  wait(2s)
+  pages.drag(tab, [(0, 3), (1, 3)])
+  wait(1s)
+  tab.click("Undo")
+  expect not is_working(tab)
+  expect evidence_at_rest(tab) == ["105 lit", "4s leave 1"]
+  expect advice_shown(tab) == "Run the belt on through packer 7."
+}
