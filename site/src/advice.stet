@@ -1,8 +1,8 @@
 // A few words on how things stand, and on what to do next.
 import ./factors { share_no_factor }
 import ./field { CartonSize, Field, comes_round_every }
-import ./flaws { flaws_before }
-import ./floor { Floor }
+import ./flaws { Flaw, flaw_before_clue, flaw_behind_jam }
+import ./floor { Floor, Packer }
 import ./game { Game }
 import ./grid { Spot, all_spots, hopper, spot_count }
 import ./station { Refusal, Station }
@@ -40,10 +40,6 @@ pub fn advise(game: Game, is_club_night: Bool = false, is_covered: Bool = false)
     }
   }
 
-  unless_futile(trouble(game), game.floor, game.field)
-}
-
-fn trouble(game: Game) -> Advice {
   jam(game)
     else pouring(game)
     else stranded_leftovers(game)
@@ -52,16 +48,15 @@ fn trouble(game: Game) -> Advice {
     else too_small(game.field)
 }
 
-// Any advice just to pour again is checked against the line, which may have to be mended first.
-fn unless_futile(advice: Advice, floor: Floor, totals: Field) -> Advice {
-  spot = advice.spot else return advice
-  if not advice.text.ends_with("Pour again.") { return advice }
-
-  // A pour that clears a jam is worth it, even if some leftovers then have to be fetched.
-  is_jam = floor.tiles[spot].machine == :belt
-  found = flaws_before(floor, totals.clues, spot)
-  if found.all(flaw => is_jam and flaw.can_wait) { return advice }
-  Advice { text: "{found[0].reason} Mend the line, and pour again.", spot: found[0].spot }
+// The advice says just to pour again only if the line has no flaw that would make that futile.
+fn pour_again(why: Str, spot: Spot, flaw: Flaw?) -> Advice {
+  match flaw {
+    none => Advice { text: "{why} Pour again.", spot }
+    some(found) => Advice {
+      text: "{found.reason} Mend the line, and pour again.",
+      spot: found.spot,
+    }
+  }
 }
 
 // The advice keeps the total hidden. It goes by where there are eggs, and never by how many.
@@ -76,7 +71,7 @@ pub proof fn counts_no_eggs(one: Game, other: Game, is_club_night: Bool, is_cove
   same_jam(one, other)
   same_pouring(one, other)
   same_idle_bay(one, other)
-  prove stranded_leftovers(one) == stranded_leftovers(other)
+  same_stranded_leftovers(one, other)
 }
 
 spec fn looks_alike(one: Game, other: Game) -> Bool {
@@ -135,7 +130,8 @@ fn jam(game: Game) -> Advice? {
   spot = try all_spots.first_where(at => game.refusal_at(at) is not none)
   refusal = try game.refusal_at(spot)
   if refusal != :other_cartons and missed_unpacker(game, spot) {
-    return Advice { text: "These cartons went by before the unpacker was there. Pour again.", spot }
+    why = "These cartons went by before the unpacker was there."
+    return pour_again(why, spot, flaw_behind_jam(game.floor, game.field.clues, spot))
   }
 
   Advice { text: explain(refusal), spot }
@@ -149,7 +145,11 @@ fn missed_unpacker(game: Game, spot: Spot) -> Bool {
 }
 
 fn makers_of(game: Game, size: CartonSize) -> List<Spot> {
-  game.floor.bays().filter(bay => size_at(game, bay) == size and game.stock.stations[bay].taken > 0)
+  game.floor.bays().filter(bay => has_made(game, bay, size))
+}
+
+fn has_made(game: Game, bay: Spot, size: CartonSize) -> Bool {
+  game.stock.stations[bay].taken > 0 and game.floor.packer_at(bay)?.size == size
 }
 
 fn unpacks_before(floor: Floor, spot: Spot, makers: [Spot]) -> Bool {
@@ -159,14 +159,6 @@ fn unpacks_before(floor: Floor, spot: Spot, makers: [Spot]) -> Bool {
     and not sources.any(
       source => fed.has(source) and floor.last_machine(source, spot) is some(:packer(_))
     )
-}
-
-fn size_at(game: Game, spot: Spot) -> Int? {
-  if game.floor.tiles[spot].machine is :packer(size) { size } else { none }
-}
-
-fn packers_in_line(game: Game) -> List<Spot> {
-  game.floor.route(hopper).filter(spot => size_at(game, spot) is not none)
 }
 
 // What's said of stranded leftovers is true, wherever the other eggs are.
@@ -192,47 +184,49 @@ spec fn tells_of_leftovers(text: Str, stock: Stock, waiting: Station, done: Stat
 }
 
 fn stranded_leftovers(game: Game) -> Advice? {
-  packers = packers_in_line(game)
+  packers = game.floor.packers_from(hopper)
   for index in 1..packers.size {
-    (earlier, later) = (packers[index - 1], packers[index])
-    clue = game.stock.clue_at(earlier) else continue
-    if clue.left_over == 0 or game.stock.clue_at(later) is not none { continue }
-
-    eggs = clue.left_over.with_noun("egg", "eggs")
-    need = "Packer {try size_at(game, later)} needs the whole heap, and packer {clue.size} left {eggs} over."
-    start = game.floor.down_chute(earlier) else return Advice {
-      text: "{need} Drag a second belt out of packer {clue.size}, to bring its leftovers.",
-      spot: earlier,
-    }
-
-    chute = game.floor.route(start)
-    if not chute.has(later) {
-      return Advice {
-        text: "{need} The leftovers' belt has to lead to it too.",
-        spot: chute.last(),
-      }
-    }
+    if stranded_between(game, packers[index - 1], packers[index]) is some(advice) { return advice }
   }
 
   none
 }
 
+fn stranded_between(game: Game, earlier: Packer, later: Packer) -> Advice? {
+  clue = try game.stock.clue_at(earlier.spot)
+  if clue.left_over == 0 or game.stock.clue_at(later.spot) is not none { return none }
+
+  eggs = clue.left_over.with_noun("egg", "eggs")
+  need = "Packer {later.size} needs the whole heap, and packer {clue.size} left {eggs} over."
+  start = game.floor.down_chute(earlier.spot) else return Advice {
+    text: "{need} Drag a second belt out of packer {clue.size}, to bring its leftovers.",
+    spot: earlier.spot,
+  }
+
+  chute = game.floor.route(start)
+  if chute.has(later.spot) { return none }
+  Advice { text: "{need} The leftovers' belt has to lead to it too.", spot: chute.last() }
+}
+
+// The first packer in the line that has yet to get the whole heap.
+fn awaited_packer(game: Game) -> Packer? {
+  game.floor.packers_from(hopper).first_where(packer => game.stock.clue_at(packer.spot) is none)
+}
+
 fn pouring(game: Game) -> Advice? {
-  busy = try packers_in_line(game).first_where(spot => game.stock.clue_at(spot) is none)
-  if not all_spots.any(spot => has_eggs_for(game, spot, busy)) { return none }
+  busy = try awaited_packer(game)
+  if not all_spots.any(spot => has_eggs_for(game, spot, busy.spot)) { return none }
   if game.moves.is_empty() and game.stock.stations[hopper].load.loose > 0 {
     return Advice { text: "The heap is ready to pour." }
   }
 
-  Advice {
-    text: "Packing in {try size_at(game, busy)}s. The remainder counts once the whole heap has arrived.",
-  }
+  Advice { text: "Packing in {busy.size}s. The remainder counts once the whole heap has arrived." }
 }
 
 // Whether a spot has eggs that may leave it, by a belt that leads to the packer.
 fn has_eggs_for(game: Game, spot: Spot, packer: Spot) -> Bool {
   (floor, ready) = (game.floor, game.stock.ready_at(spot))
-  loose_way = if size_at(game, spot) is none { floor.next(spot) } else { floor.down_chute(spot) }
+  loose_way = if floor.packer_at(spot) is none { floor.next(spot) } else { floor.down_chute(spot) }
   (ready.cartons > 0 and leads_to(floor, floor.next(spot), packer))
     or (ready.loose > 0 and leads_to(floor, loose_way, packer))
 }
@@ -253,23 +247,20 @@ fn sharing(totals: Field) -> Text? {
 }
 
 fn idle_bay(game: Game) -> Advice? {
-  bays = game.floor.bays()
-  nearest_first =
-    game.floor.route(hopper).filter(spot => bays.has(spot)) + bays.sorted_by(grid.column_of)
+  (bays, line) = (game.floor.bays(), game.floor.route(hopper))
+  nearest_first = line.filter(spot => bays.has(spot)) + bays.sorted_by(grid.column_of)
   spot = try nearest_first.first_where(bay => game.stock.clue_at(bay) is none)
-  size = size_at(game, spot) else return Advice {
+  packer = game.floor.packer_at(spot) else return Advice {
     text: "Pick a carton size, and tap the empty bay to put a packer there.",
     spot,
   }
 
-  if not packers_in_line(game).has(spot) {
-    return Advice { text: "Run the belt on through packer {size}.", spot }
+  if not line.has(spot) {
+    return Advice { text: "Run the belt on through packer {packer.size}.", spot }
   }
 
-  Advice {
-    text: "Some eggs never reached packer {size}, so its tray proves nothing. Pour again.",
-    spot,
-  }
+  why = "Some eggs never reached packer {packer.size}, so its tray proves nothing."
+  pour_again(why, spot, flaw_before_clue(game.floor, game.field.clues, packer))
 }
 
 fn too_small(totals: Field) -> Advice {

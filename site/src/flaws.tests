@@ -19,14 +19,15 @@ test "a line's flaws are told in the order that a pour would meet them" {
     """
   floor = plan.built_floor(picture, [13, 3, 9])
   clues = [Clue { size: 13, left_over: 4 }, Clue { size: 3, left_over: 1 }]
-  expect flaws_before(floor, clues, 30).map(flaw => (flaw.reason, Int(flaw.spot))) == [
+  last = Packer { spot: 30, size: 9 }
+  expect flaws_before(floor, clues, last).map(flaw => (flaw.reason, Int(flaw.spot))) == [
     ("The line loops back to packer 9.", 23),
     ("Packer 13's leftovers need a belt straight to packer 3.", 24),
     ("Some eggs stop in packer 13, so they never reach packer 9.", 38),
   ]
 
   // With nothing left over, the second belts don't matter.
-  expect flaws_before(floor, [Clue { size: 3, left_over: 0 }], 30).size == 1
+  expect flaws_before(floor, [Clue { size: 3, left_over: 0 }], last).size == 1
 }
 
 const sizes: List<CartonSize> = [2, 3, 4, 5, 7, 9, 13, 15]

@@ -1,5 +1,6 @@
 // What has been built on the barn's floor.
 import json { Json }
+import ./field { CartonSize }
 import ./grid { Heading, Spot, hopper, neighbor, spot_count }
 import ./station { Machine }
 
@@ -79,6 +80,25 @@ pub fn Floor.route(self, start: Spot) -> List<Spot> {
   }
 
   spots
+}
+
+// A packer, and the square that it stands on.
+pub data Packer { spot: Spot, size: CartonSize }
+
+pub fn Floor.packer_at(self, spot: Spot) -> Packer? {
+  if @tiles[spot].machine is :packer(size) { Packer { spot, size } } else { none }
+}
+
+// The packers that the belt from `start` runs through, in order.
+pub fn Floor.packers_from(self, start: Spot) -> List<Packer> {
+  claim every packer in result { @tiles[packer.spot].machine == :packer(packer.size) }
+
+  var packers = List<Packer>()
+  for spot in @route(start) {
+    if @packer_at(spot) is some(packer) { packers.push(packer) }
+  }
+
+  packers
 }
 
 // The last packer or unpacker on the belt from `start` to `end`, if the belt gets there.
