@@ -31,6 +31,11 @@ pub fn Change.rebuild(edit self, edit game: Game, take floor: Floor) {
   claim identical(@before, old @before) and @heap_number == old @heap_number
   claim @has_swept == (old @has_swept or not has_same_progress(old game, game))
 
+  // A change that isn't a step of Undo has cost nothing, so there's nothing to take back.
+  claim if identical(old game, @before) and not @is_step(game.floor) {
+    game.floor == @before.floor and has_same_progress(@before, game)
+  }
+
   if rebuild_sweeps(edit game, floor) { @has_swept = true }
 }
 
@@ -99,27 +104,20 @@ pub fn Change.take_back(self, edit game: Game, heap_number: Int, age: Duration) 
   spec is_harmless = every spot: Spot { spares(old game.stock.stations[spot], @before.floor, spot) }
   claim if not @has_swept and age > 5s and is_harmless { not result }
 
-  is_same_heap = heap_number == @heap_number
-  if not (is_same_heap and (@has_swept or age <= straight_away)) {
-    // Eggs run onto a new belt, so taking it up may cost every clue.
-    is_costly = rebuild_sweeps(edit game, @before.floor)
-    if not (is_same_heap and is_costly) { return false }
+  // Another heap's eggs never come back, so just the floor does.
+  if heap_number != @heap_number {
+    game.rebuild(@before.floor)
+    return false
   }
 
-  game = @before
-  true
-}
-
-// A change that's undone before the belts move costs no clue and no waiting, whatever it was.
-pub proof fn costs_nothing(start: Game, floor: Floor) {
-  claim if undone_at_once(start, floor) returns game {
-    game.floor == start.floor and has_same_progress(start, game)
+  // Everything comes back if the change swept up the eggs, or if it's undone straight away.
+  if @has_swept or age <= straight_away {
+    game = @before
+    return true
   }
-}
 
-fn undone_at_once(start: Game, floor: Floor) -> Game {
-  var game = start, made = Change(start, 0)
-  made.rebuild(edit game, floor)
-  if made.is_step(game.floor) { _ = made.take_back(edit game, 0, 0s) }
-  game
+  // Otherwise the eggs run on, unless they've gone where the earlier floor would sweep them up.
+  is_costly = rebuild_sweeps(edit game, @before.floor)
+  if is_costly { game = @before }
+  is_costly
 }
