@@ -9,6 +9,7 @@ import ./puzzles { puzzles }
 import ./readout { Ledger }
 import ./session
 import ./stage { Stage }
+import ./state/current
 
 with Heaps = RandomHeaps {}
 
@@ -18,7 +19,7 @@ view Page() {
     <Stage/>
     <footer>
       <Status/>
-      if session.puzzle_number != session.club_night { <CountingBar/> }
+      if not current.is_club_night { <CountingBar/> }
       <Shelf/>
     </footer>
     <toasts.ToastList/>
@@ -29,25 +30,25 @@ view Page() {
 view Status() {
   <div class="status-line">
     <p role="status" class.counted={session.is_counted}>
-      if stage.inspected is some(total) and advice.verdict(session.game.field, total) is some(why) {
+      if stage.inspected is some(total) and advice.verdict(current.game.field, total) is some(why) {
         {why}
       } else {
         {session.hint.text}
       }
     </p>
-    if session.puzzle_number == session.club_night {
+    if current.is_club_night {
       if session.host is none {
         <button class="small" on.click={session.next_round()}>"Watch the club"</button>
       }
       <button class="primary small" on.click={session.open_puzzle(1)}>"Try a puzzle"</button>
     } else if session.is_won {
-      next = (session.puzzle_number + 1) % (puzzles.size + 1)
+      next = (current.puzzle_number + 1) % (puzzles.size + 1)
       <button class="primary small" on.click={session.open_puzzle(next)}>
-        if next == session.club_night { "Back to club night" } else { "Next puzzle" }
+        if next == current.club_night { "Back to club night" } else { "Next puzzle" }
       </button>
     } else {
       <button class="small" on.click={session.ask_for_belts()}>"Lay the belts for me"</button>
     }
-    <Ledger tally={session.game.stock.tally()} is_counted={session.is_counted}/>
+    <Ledger tally={current.game.stock.tally()} is_counted={session.is_counted}/>
   </div>
 }

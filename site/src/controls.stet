@@ -6,6 +6,7 @@ import ./puzzles { puzzles }
 import ./readout { Evidence }
 import ./scene/colors { carton_css }
 import ./session { Tool }
+import ./state/current
 
 pub view TopBar() {
   var shows_help = false
@@ -14,11 +15,11 @@ pub view TopBar() {
     <h1>"One Egg Left Over"</h1>
     <select
       aria-label="Puzzle"
-      value={session.puzzle_number}
+      value={current.puzzle_number}
       on.change={session.open_puzzle(value)}
       on.keydown={event.stop_propagation()}
     >
-      <option value="{session.club_night}">"Club night"</option>
+      <option value="{current.club_night}">"Club night"</option>
       for number, puzzle in puzzles key number {
         award = if progress.has_star(number + 1) {
           " ★"
@@ -31,12 +32,14 @@ pub view TopBar() {
         <option value="{number + 1}">"{number + 1}. {puzzle.title}{award}"</option>
       }
     </select>
-    <Evidence totals={session.game.field}/>
+    <Evidence totals={current.game.field}/>
     <div class="row end actions">
       <Action label="Undo" disabled={not session.history.can_undo()} on.click={session.undo_edit()}>
         <Icon name={icons.undo_2}/>
       </Action>
-      <Action label="Pour again" on.click={session.sweep()}><Icon name={icons.rotate_ccw}/></Action>
+      <Action label="Pour again" on.click={current.pour_again()}>
+        <Icon name={icons.rotate_ccw}/>
+      </Action>
       <Action label="Pause" aria-pressed={session.is_paused} on.click={session.toggle_pause()}>
         <Icon name={icons.pause}/>
       </Action>
@@ -62,7 +65,7 @@ pub view Shelf() {
   <div class="row shelf" role="group" aria-label="Tools">
     <span class="muted wide-only">"Drag to lay a belt. Tap to place:"</span>
     <div class="row sizes">
-      for size in session.puzzle.sizes {
+      for size in current.puzzle.sizes {
         <ToolButton
           tool={:place(:packer(size))}
           class="carton"
@@ -75,10 +78,10 @@ pub view Shelf() {
     </div>
     <ToolButton tool={:place(:unpacker)}><Icon name={icons.fan}/>"Unpacker"</ToolButton>
     <ToolButton tool={:eraser}><Icon name={icons.eraser}/>"Eraser"</ToolButton>
-    if session.puzzle_number != session.club_night {
+    if not current.is_club_night {
       <button
         aria-label="Clear the floor"
-        disabled={session.is_bare}
+        disabled={current.is_bare}
         on.click={session.clear_floor()}
       >
         <Icon name={icons.brush_cleaning}/>

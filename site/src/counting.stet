@@ -1,7 +1,8 @@
 // The controls with which a person works out a puzzle's count for themselves.
 import ./scene/colors { carton_css }
 import ./scene/layout { Area }
-import ./session
+import ./state/cover
+import ./state/current
 import ./working { line_at }
 
 pub view CountingBar() {
@@ -10,19 +11,15 @@ pub view CountingBar() {
       <input
         type="checkbox"
         role="switch"
-        checked={session.is_switch_on}
-        on.change={session.set_switch(checked)}
+        checked={cover.is_switch_on}
+        on.change={cover.set_switch(checked)}
       />
       "Cover the board"
     </label>
-    <button
-      class="small"
-      disabled={not session.attempt.has_next_step()}
-      on.click={session.show_step()}
-    >
+    <button class="small" disabled={not cover.attempt.has_next_step()} on.click={cover.show_step()}>
       "Show a step"
     </button>
-    <button class="small" on.click={session.another_heap()}>"Another heap"</button>
+    <button class="small" on.click={current.another_heap()}>"Another heap"</button>
   </div>
 }
 
@@ -30,7 +27,7 @@ pub view CountingBar() {
 pub view NameTag() {
   var text = ""
 
-  <form class="name-tag" on.submit={session.name_count(@text)}>
+  <form class="name-tag" on.submit={cover.name_count(@text)}>
     <div class="row">
       <label for="count">"Name the count"</label>
       <input
@@ -42,18 +39,18 @@ pub view NameTag() {
       />
       <button class="primary">"Send"</button>
     </div>
-    <output class="reply">{session.attempt.reply else ""}</output>
+    <output class="reply">{cover.attempt.reply else ""}</output>
   </form>
 }
 
 // A slate with the working, and with any reply that has no cloth to be pinned to. `room` is the
 // share of the picture that it may take.
 pub view Working(room: Area) {
-  live reply = if session.is_covered { none } else { session.attempt.reply }
+  live reply = if cover.is_covered { none } else { cover.attempt.reply }
 
   <div
     class="working"
-    class.blank={session.attempt.steps == 0 and @reply is none}
+    class.blank={cover.attempt.steps == 0 and @reply is none}
     style.left="{room.top_left.x * 100}%"
     style.top="{room.top_left.y * 100}%"
     style.width="{room.size.x * 100}%"
@@ -61,9 +58,9 @@ pub view Working(room: Area) {
   >
     <div aria-live="polite">
       if @reply is some(text) { <p class="reply">{text}</p> }
-      for index, clue in session.attempt.clues[..session.attempt.steps] key index {
+      for index, clue in cover.attempt.clues[..cover.attempt.steps] key index {
         <p class="step" style.border-color={carton_css(clue.size)}>
-          {line_at(session.attempt.clues, index)}
+          {line_at(cover.attempt.clues, index)}
         </p>
       }
     </div>

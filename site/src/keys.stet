@@ -4,6 +4,7 @@ import ./browse { Stride }
 import ./grid { Heading }
 import ./session
 import ./stage
+import ./state/current
 
 pub type Order =
   | walk(Heading)
@@ -69,7 +70,7 @@ pub fn press(event: KeyEvent) {
       session.release()
     }
     :undo => session.undo_edit()
-    :pour => session.sweep()
+    :pour => current.pour_again()
     :pause => session.toggle_pause()
     :fast => session.toggle_fast()
     :look_on(stride) => stage.browse_board(stride, false)

@@ -5,6 +5,8 @@ import ./attempt { Attempt }
 import ./factors { share_no_factor }
 import ./field { Field }
 import ./session
+import ./state/cover
+import ./state/current
 
 data Solved { numbers: List<Int> = [] }
 Solved is Json
@@ -42,10 +44,10 @@ pub fn has_star(number: Int) -> Bool { @starred.value.numbers.has(number) }
 
 // Undo can go straight from one counted board to another.
 task remember {
-  run while session.is_counted and session.puzzle_number != session.club_night
-  restart on session.game.field.clues
+  run while session.is_counted and not current.is_club_night
+  restart on current.game.field.clues
 
-  (number, totals, latest) = (session.puzzle_number, session.game.field, session.attempt)
+  (number, totals, latest) = (current.puzzle_number, current.game.field, cover.attempt)
   @solved.change(it => it.mark(number, totals))
   @starred.change(it => it.mark(number, latest))
 }

@@ -9,6 +9,8 @@ import ./grid { Spot }
 import ./scene/layout { Layout, spot_under }
 import ./scene/scene { Marks, Scene }
 import ./session
+import ./state/cover
+import ./state/current
 
 const ticks_per_second = 2.4
 const fast_ticks_per_second = 10.0
@@ -24,14 +26,14 @@ var drawing_finger: Int? = none
 // The totals on the board that the pointer is over, and that the keyboard has gone to.
 var pointed: Int? = none
 var browsed: Int? = none
-pub live inspected = if session.is_covered { none } else { @browsed else @pointed }
+pub live inspected = if cover.is_covered { none } else { @browsed else @pointed }
 
 pub live cursor = if @pointer is some(point) { spot_under(point) } else { none }
 
 // Nothing is hurried once the heap is counted, or the club would move on before its answer shows.
 live pace = if session.is_paused {
   0.0
-} else if session.is_fast and session.game.answer() is none {
+} else if session.is_fast and current.game.answer() is none {
   fast_ticks_per_second
 } else {
   ticks_per_second
@@ -45,14 +47,14 @@ fn point_of(event: PointerEvent) -> Vec2 {
 pub fn move_cursor(spot: Spot) { @pointer = layout.center_of(spot) }
 
 pub fn browse_board(stride: Stride, is_back: Bool) {
-  @browsed = browse.go(session.game.field, @inspected, stride, is_back)
+  @browsed = browse.go(current.game.field, @inspected, stride, is_back)
 }
 
 pub fn leave_board() { @browsed = none }
 
 // The sentence about a total takes the advice's place, so it gives way when there's news.
 task show_new_advice {
-  restart on session.puzzle_number, session.hint, session.is_covered
+  restart on current.puzzle_number, session.hint, cover.is_covered
 
   leave_board()
 }
@@ -104,7 +106,7 @@ task find_gpu {
 task play {
   run while @has_gpu == true and @screen is some(canvas)
 
-  var picture = Scene(session.game), comebacks_shown = session.comebacks
+  var picture = Scene(current.game), comebacks_shown = session.comebacks
   var last_frame = await Window.next_frame(), phase = 0.0
   loop {
     now = await Window.next_frame()
@@ -119,12 +121,12 @@ task play {
     }
 
     graphics.resize_to_display(canvas)
-    if comebacks_shown != session.comebacks { picture.bring_back(session.game) }
+    if comebacks_shown != session.comebacks { picture.bring_back(current.game) }
     comebacks_shown = session.comebacks
-    picture.advance(session.game, session.hen.spot(), session.is_covered, F32(seconds))
-    @pointed = if @pointer is some(point) { picture.total_at(point, session.game) } else { none }
+    picture.advance(current.game, session.hen.spot(), cover.is_covered, F32(seconds))
+    @pointed = if @pointer is some(point) { picture.total_at(point, current.game) } else { none }
     marks = Marks { cursor: @cursor, total: @inspected, beacon: session.hint.spot }
-    picture.draw(canvas, session.game, session.is_won, session.attempt.steps > 0, F32(phase), marks)
+    picture.draw(canvas, current.game, session.is_won, cover.attempt.steps > 0, F32(phase), marks)
     if @places != picture.places { @places = picture.places }
   }
 }
@@ -142,7 +144,7 @@ pub view Stage() {
       on.pointerleave={@pointer = none}
       on.contextmenu={event.prevent_default()}
     ></canvas>
-    if session.is_covered { <NameTag key={session.heap_number}/> }
+    if cover.is_covered { <NameTag key={current.heap_number}/> }
     <Working room={@places.share_of(@places.working)}/>
     if @has_gpu == false {
       <p class="alert">"This page needs a browser with WebGPU."</p>
