@@ -1,8 +1,10 @@
 // One change that a person makes to the floor, and how Undo takes it back.
+import ./builder { Builder }
 import ./floor { Floor }
 import ./game { Game, moves_no_egg, spares }
 import ./grid { Spot, hopper, spot_count }
 import ./moves { Move }
+import ./puzzles { Puzzle }
 
 // An Undo that comes within this long of a change's end comes straight away.
 const straight_away = 5s
@@ -10,14 +12,18 @@ const straight_away = 5s
 // `before` is the game just before the floor first changed, and `heap_number` says which heap that
 // had. Sweeping doesn't count if every egg was on the heap already. Eggs have strayed if any took a
 // belt that wasn't there before, while the change was still being made.
-pub type Change { before: Game, heap_number: Int, has_swept: Bool, has_strayed: Bool = false }
+pub type Change {
+  before: Game,
+  heap_number: Int,
+  has_swept: Bool = false,
+  has_strayed: Bool = false,
+}
 
-pub fn Change.new(take before: Game, heap_number: Int, will_sweep: Bool = false) -> Change {
+pub fn Change.new(take before: Game, heap_number: Int) -> Change {
   claim identical(result.before, before) and result.heap_number == heap_number
-  claim result.has_swept == (will_sweep and not is_unpoured(before))
+  claim not result.has_swept
 
-  has_swept = will_sweep and not is_unpoured(before)
-  Change { before, heap_number, has_swept }
+  Change { before, heap_number }
 }
 
 // Every egg is on the heap, and the board has no clues.
@@ -37,6 +43,16 @@ pub fn Change.rebuild(edit self, edit game: Game, take floor: Floor) {
   }
 
   if rebuild_sweeps(edit game, floor) { @has_swept = true }
+}
+
+// Sweeps up the eggs to make way for a puzzle's line, and returns the hen who'll lay it.
+pub fn Change.start_afresh(edit self, edit game: Game, puzzle: Puzzle) -> Builder {
+  claim is_unpoured(game) and game.stock.total == old game.stock.total
+  claim identical(@before, old @before) and @heap_number == old @heap_number
+  claim @has_swept == (old @has_swept or not is_unpoured(old game))
+
+  if not is_unpoured(game) { @has_swept = true }
+  builder.start_afresh(edit game, puzzle)
 }
 
 // The belts run on under a drag, so it does this after each tick.
@@ -75,7 +91,7 @@ proof fn leaves_floor_empty(game: Game) {
 }
 
 // Whether Undo has anything to bring back. A drag may sweep up the eggs or lead them astray, and
-// then back up.
+// then back up. But if they were all on the heap when it began, sweeping only put them back there.
 pub fn Change.is_step(self, floor: Floor) -> Bool {
   floor != @before.floor or @has_strayed or (@has_swept and not is_unpoured(@before))
 }

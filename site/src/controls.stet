@@ -6,7 +6,9 @@ import ./puzzles { puzzles }
 import ./readout { Evidence }
 import ./scene/colors { carton_css }
 import ./session { Tool }
+import ./state/clock
 import ./state/current
+import ./state/edits
 
 pub view TopBar() {
   var shows_help = false
@@ -34,16 +36,16 @@ pub view TopBar() {
     </select>
     <Evidence totals={current.game.field}/>
     <div class="row end actions">
-      <Action label="Undo" disabled={not session.history.can_undo()} on.click={session.undo_edit()}>
+      <Action label="Undo" disabled={not edits.can_undo} on.click={session.undo_edit()}>
         <Icon name={icons.undo_2}/>
       </Action>
       <Action label="Pour again" on.click={current.pour_again()}>
         <Icon name={icons.rotate_ccw}/>
       </Action>
-      <Action label="Pause" aria-pressed={session.is_paused} on.click={session.toggle_pause()}>
+      <Action label="Pause" aria-pressed={clock.is_paused} on.click={clock.toggle_pause()}>
         <Icon name={icons.pause}/>
       </Action>
-      <Action label="Fast" aria-pressed={session.is_fast} on.click={session.toggle_fast()}>
+      <Action label="Fast" aria-pressed={clock.is_fast} on.click={clock.toggle_fast()}>
         <Icon name={icons.fast_forward}/>
       </Action>
       <Action label="How to play" on.click={@shows_help = true}>

@@ -4,6 +4,7 @@ import ./browse { Stride }
 import ./grid { Heading }
 import ./session
 import ./stage
+import ./state/clock
 import ./state/current
 
 pub type Order =
@@ -71,8 +72,8 @@ pub fn press(event: KeyEvent) {
     }
     :undo => session.undo_edit()
     :pour => current.pour_again()
-    :pause => session.toggle_pause()
-    :fast => session.toggle_fast()
+    :pause => clock.toggle_pause()
+    :fast => clock.toggle_fast()
     :look_on(stride) => stage.browse_board(stride, false)
     :look_back(stride) => stage.browse_board(stride, true)
     :look_away => {}

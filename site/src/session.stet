@@ -1,15 +1,13 @@
 // The game that's being played, and all that a person can do to it.
 import random { Rng }
-import extra/undo { History }
 import widgets/toasts
 import ./advice { advise }
 import ./builder { Builder }
-import ./change { Change }
 import ./club { Club }
-import ./floor { Floor }
 import ./grid { Spot }
 import ./state/cover
 import ./state/current
+import ./state/edits
 import ./station { Machine }
 import ./stroke { Stroke }
 
@@ -19,20 +17,7 @@ pub type Tool = place(Machine) | eraser
 pub var hen = Builder.idle()
 pub var host: Club? = none
 pub var tool = Tool.place(:unpacker)
-pub var is_fast = false
-var paused_at: MonotonicTime? = none
-var time_paused = 0s
-pub live is_paused = @paused_at is not none
 var drag: Stroke? = none
-
-// Each step of Undo is a change, and the `play_time` when it ended.
-pub var history = History<(Change, MonotonicTime)>.new(max_steps: 200)
-
-// What the person is doing to the floor, from when that first changes it until it's a step of Undo.
-var unfinished: Change? = none
-
-// How many times Undo has brought back a board in place of another.
-pub var comebacks = 0
 
 // Whether the page may give the count.
 pub live is_counted = current.game.answer() is not none and not cover.is_covered
@@ -53,23 +38,7 @@ pub live is_won = if current.is_club_night {
 // What a tap could have taken off its square, at the moment when it was pressed.
 var removable_at_press: Machine? = none
 
-// This clock stands still while the game is paused.
-fn play_time() -> MonotonicTime { (@paused_at else Clock.monotonic()) - @time_paused }
-
 fn dice() -> Rng { random.new(Random.below(1_000_000_000)) }
-
-// The person's changes go through here, so that Undo can take them back.
-fn rebuild(take floor: Floor) {
-  if floor == current.game.floor { return }
-  var latest = @unfinished.take() else Change(current.game, current.heap_number)
-  current.update((edit game) => latest.rebuild(edit game, floor), is_by_hand: true)
-  @unfinished = latest
-}
-
-fn finish_change() {
-  latest = @unfinished.take() else return
-  if latest.is_step(current.game.floor) { @history.record((latest, play_time())) }
-}
 
 // The page opens with the club already at work.
 task open_doors {
@@ -87,8 +56,7 @@ pub fn open_puzzle(number: Int) {
   }
 
   @drag = none
-  @unfinished = none
-  @history.clear()
+  edits.forget()
 }
 
 pub fn next_round() {
@@ -104,7 +72,7 @@ pub fn tick() {
   }
 
   current.update((edit game) => game.tick())
-  if edit @unfinished is some(latest) { latest.watch(current.game.moves) }
+  edits.watch_belts()
   is_round_over =
     edit @host is some(members) and current.update((edit game) => members.ponder(edit game))
   if is_round_over { next_round() }
@@ -112,15 +80,13 @@ pub fn tick() {
 
 pub fn ask_for_belts() {
   start_over()
-  @history.record((Change(current.game, current.heap_number, will_sweep: true), play_time()))
-  puzzle = current.puzzle
-  @hen = current.update((edit game) => builder.start_afresh(edit game, puzzle), is_by_hand: true)
+  @hen = edits.start_afresh()
 }
 
 pub fn clear_floor() {
   start_over()
-  rebuild(current.bare_floor)
-  finish_change()
+  edits.rebuild(current.bare_floor)
+  edits.finish()
 }
 
 // Makes way for a change that replaces the whole floor.
@@ -136,15 +102,6 @@ fn take_over() {
 }
 
 pub fn choose(chosen: Tool) { @tool = chosen }
-pub fn toggle_fast() { @is_fast = not @is_fast }
-
-pub fn toggle_pause() {
-  if @paused_at.take() is some(start) {
-    @time_paused += Clock.monotonic() - start
-  } else {
-    @paused_at = Clock.monotonic()
-  }
-}
 
 // Any touch takes over from the club. In a puzzle, the hen waits to see what the press turns into.
 pub fn press(spot: Spot, is_erasing: Bool) {
@@ -162,7 +119,7 @@ pub fn drag_to(spot: Spot?) {
     held.reach(spot)
     if held.has_drawn() {
       take_over()
-      rebuild(held.result())
+      edits.rebuild(held.result())
     }
   }
 }
@@ -175,7 +132,7 @@ pub fn release() {
 // What a stroke has drawn or placed is one step of Undo, however it ends.
 pub fn end_stroke() {
   @drag = none
-  finish_change()
+  edits.finish()
 }
 
 // No tap takes a packer off while the hen works.
@@ -188,23 +145,18 @@ fn removable_at(spot: Spot) -> Machine? {
 // the middle of a tap, so both of its ends have to agree.
 fn place(spot: Spot, machine: Machine) {
   takes_off = @removable_at_press == machine and removable_at(spot) == machine
-  var changed = current.game.floor
+  var changed = copy current.game.floor
   if changed.place(spot, if takes_off { :belt } else { machine }) {
     if machine is not :packer(_) { take_over() }
-    rebuild(changed)
+    edits.rebuild(changed)
   } else if machine is :packer(_) {
     toasts.show("A packer needs one of the steel bays.", duration: 3s)
   }
 }
 
 pub fn undo_edit() {
-  (heap_number, clues, now) = (current.heap_number, current.game.field.clues, play_time())
-  var step = (Change(current.game, current.heap_number), now)
-  if @drag is none and @history.undo(edit step) {
-    (latest, ended_at) = step
+  if @drag is none and edits.can_undo {
     take_over()
-    is_back =
-      current.update((edit game) => latest.take_back(edit game, heap_number, now - ended_at))
-    if is_back and current.game.field.clues != clues { @comebacks += 1 }
+    edits.undo()
   }
 }

@@ -9,8 +9,10 @@ import ./grid { Spot }
 import ./scene/layout { Layout, spot_under }
 import ./scene/scene { Marks, Scene }
 import ./session
+import ./state/clock
 import ./state/cover
 import ./state/current
+import ./state/edits
 
 const ticks_per_second = 2.4
 const fast_ticks_per_second = 10.0
@@ -31,9 +33,9 @@ pub live inspected = if cover.is_covered { none } else { @browsed else @pointed 
 pub live cursor = if @pointer is some(point) { spot_under(point) } else { none }
 
 // Nothing is hurried once the heap is counted, or the club would move on before its answer shows.
-live pace = if session.is_paused {
+live pace = if clock.is_paused {
   0.0
-} else if session.is_fast and current.game.answer() is none {
+} else if clock.is_fast and current.game.answer() is none {
   fast_ticks_per_second
 } else {
   ticks_per_second
@@ -106,7 +108,7 @@ task find_gpu {
 task play {
   run while @has_gpu == true and @screen is some(canvas)
 
-  var picture = Scene(current.game), comebacks_shown = session.comebacks
+  var picture = Scene(current.game), comebacks_shown = edits.comebacks
   var last_frame = await Window.next_frame(), phase = 0.0
   loop {
     now = await Window.next_frame()
@@ -121,8 +123,8 @@ task play {
     }
 
     graphics.resize_to_display(canvas)
-    if comebacks_shown != session.comebacks { picture.bring_back(current.game) }
-    comebacks_shown = session.comebacks
+    if comebacks_shown != edits.comebacks { picture.bring_back(current.game) }
+    comebacks_shown = edits.comebacks
     picture.advance(current.game, session.hen.spot(), cover.is_covered, F32(seconds))
     @pointed = if @pointer is some(point) { picture.total_at(point, current.game) } else { none }
     marks = Marks { cursor: @cursor, total: @inspected, beacon: session.hint.spot }
