@@ -9,6 +9,7 @@ import ./puzzles { puzzles }
 import ./readout { Ledger }
 import ./session
 import ./stage { Stage }
+import ./state/crew
 import ./state/current
 
 with Heaps = RandomHeaps {}
@@ -37,7 +38,7 @@ view Status() {
       }
     </p>
     if current.is_club_night {
-      if session.host is none {
+      if not crew.is_club_playing {
         <button class="small" on.click={session.next_round()}>"Watch the club"</button>
       }
       <button class="primary small" on.click={session.open_puzzle(1)}>"Try a puzzle"</button>

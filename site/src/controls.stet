@@ -5,10 +5,11 @@ import ./progress
 import ./puzzles { puzzles }
 import ./readout { Evidence }
 import ./scene/colors { carton_css }
-import ./session { Tool }
+import ./session
 import ./state/clock
 import ./state/current
 import ./state/edits
+import ./state/hand { Tool }
 
 pub view TopBar() {
   var shows_help = false
@@ -94,7 +95,5 @@ pub view Shelf() {
 }
 
 view ToolButton(tool: Tool, children: view(), ...button) {
-  <button aria-pressed={session.tool == tool} on.click={session.choose(tool)} ...>
-    children()
-  </button>
+  <button aria-pressed={hand.tool == tool} on.click={hand.choose(tool)} ...>children()</button>
 }

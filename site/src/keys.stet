@@ -6,6 +6,7 @@ import ./session
 import ./stage
 import ./state/clock
 import ./state/current
+import ./state/hand
 
 pub type Order =
   | walk(Heading)
@@ -60,15 +61,15 @@ pub fn press(event: KeyEvent) {
     :walk(heading) => stage.move_cursor(grid.neighbor(here, heading) else here)
     :lay(heading) => {
       next = grid.neighbor(here, heading) else return
-      session.press(here, false)
-      session.drag_to(next)
-      session.release()
+      hand.press(here, false)
+      hand.drag_to(next)
+      hand.release()
       stage.move_cursor(next)
     }
     :place | :unpack | :erase => {
-      if order == :unpack { session.choose(:place(:unpacker)) }
-      session.press(here, order == :erase)
-      session.release()
+      if order == :unpack { hand.choose(:place(:unpacker)) }
+      hand.press(here, order == :erase)
+      hand.release()
     }
     :undo => session.undo_edit()
     :pour => current.pour_again()

@@ -1,4 +1,5 @@
 // A person and the hen, who share the floor of the old riddle.
+import random
 import shading { Vec2, vec2 }
 import test_tabs { BrowserTab, css, wait }
 import ./grid { Heading }

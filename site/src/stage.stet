@@ -11,8 +11,10 @@ import ./scene/scene { Marks, Scene }
 import ./session
 import ./state/clock
 import ./state/cover
+import ./state/crew
 import ./state/current
 import ./state/edits
+import ./state/hand
 
 const ticks_per_second = 2.4
 const fast_ticks_per_second = 10.0
@@ -67,27 +69,27 @@ fn press(event: PointerEvent) {
   leave_board()
   @drawing_finger = event.id
   @pointer = point_of(event)
-  if @cursor is some(spot) { session.press(spot, event.button == 2) }
+  if @cursor is some(spot) { hand.press(spot, event.button == 2) }
 }
 
 fn follow(event: PointerEvent) {
   if is_stray(event) { return }
   leave_board()
   @pointer = point_of(event)
-  session.drag_to(@cursor)
+  hand.drag_to(@cursor)
 }
 
 fn lift(event: PointerEvent) {
   if is_stray(event) { return }
   @drawing_finger = none
-  session.release()
+  hand.release()
 }
 
 // A touch that the browser interrupts isn't a tap.
 fn cancel(event: PointerEvent) {
   if is_stray(event) { return }
   @drawing_finger = none
-  session.end_stroke()
+  hand.end_stroke()
 }
 
 fn is_stray(event: PointerEvent) -> Bool { @drawing_finger is some(id) and id != event.id }
@@ -125,7 +127,7 @@ task play {
     graphics.resize_to_display(canvas)
     if comebacks_shown != edits.comebacks { picture.bring_back(current.game) }
     comebacks_shown = edits.comebacks
-    picture.advance(current.game, session.hen.spot(), cover.is_covered, F32(seconds))
+    picture.advance(current.game, crew.work_site, cover.is_covered, F32(seconds))
     @pointed = if @pointer is some(point) { picture.total_at(point, current.game) } else { none }
     marks = Marks { cursor: @cursor, total: @inspected, beacon: session.hint.spot }
     picture.draw(canvas, current.game, session.is_won, cover.attempt.steps > 0, F32(phase), marks)
