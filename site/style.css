@@ -4,8 +4,34 @@
 
 html, body { margin: 0; height: 100%; }
 
-/* Where the clues have a row of their own, it's this high from the start. */
-:root { --clues-height: 1.2rem; }
+/* The rows above and below the picture are given their heights from these, so that nothing that
+   they show moves the floor. After changing one, run site/src/fit.tests. */
+:root {
+  /* Stet's look makes controls this tall on a touch screen, where they're tallest. These two don't
+     set that, so change them along with any rule that does. */
+  --touch-select: 2.75rem;
+  --touch-button: 2.25rem;
+
+  /* Where the clues have a row of their own, it's this high from the start. */
+  --clues-height: 1.2rem;
+
+  /* The top bar's space above and below its two rows, and between them. */
+  --tablet-bar-padding: 0.25rem;
+  --tablet-bar-gap: 0.1rem;
+  --phone-bar-padding: 0.35rem;
+  --phone-bar-gap: 0.2rem;
+
+  /* The advice's type is large in a wide window, and small in any other. */
+  --large-advice: 1.05rem;
+  --small-advice: 0.9rem;
+  --advice-leading: 1.2;
+
+  /* The room for a line of each, and for a line of buttons. The odd hundredths only round these off,
+     to 1.25rem, 1.1rem and 2.3rem. */
+  --large-line: calc(var(--large-advice) * var(--advice-leading) - 0.01rem);
+  --small-line: calc(var(--small-advice) * var(--advice-leading) + 0.02rem);
+  --button-line: calc(var(--touch-button) + 0.05rem);
+}
 
 main { display: flex; flex-direction: column; height: 100dvh; min-height: 30rem; background: #1b130e; }
 
@@ -36,9 +62,9 @@ main > footer { display: grid; grid-template-columns: minmax(0, 1fr); gap: 0.3re
 .clue { font-weight: 600; }
 
 /* Its height is fixed, so that new advice never resizes the floor in the middle of a drag. Each
-   layout gives it room for the longest advice beside club night's two buttons. */
-.status-line { display: flex; align-items: center; gap: 0.2rem 1rem; height: 2.5rem; }
-.status-line p { flex: 1; margin: 0; font-size: 1.05rem; line-height: 1.2; }
+   layout gives it as many lines as the longest advice takes there, beside club night's two buttons. */
+.status-line { display: flex; align-items: center; gap: 0.2rem 1rem; height: calc(2 * var(--large-line)); }
+.status-line p { flex: 1; margin: 0; font-size: var(--large-advice); line-height: var(--advice-leading); }
 
 .counting { --gap: 0.5rem; flex-wrap: nowrap; justify-content: center; white-space: nowrap; }
 .counting label { align-self: stretch; align-content: center; align-items: center; margin-right: 0.3rem; }
@@ -75,8 +101,12 @@ main > footer { display: grid; grid-template-columns: minmax(0, 1fr); gap: 0.3re
 .boxed { color: #6fb9c4; }
 .leftover { color: #ffc845; }
 
-/* Notices go over the board, so that they hide neither the clues nor the floor, and take no taps. */
-.toasts { --toasts-inset: calc(3.3rem + var(--clues-height)) 1rem auto auto; }
+/* Notices go over the board, so that they hide neither the clues nor the floor, and take no taps.
+   They start where the clues end on a phone, which is the lowest that they do. */
+.toasts {
+  --below-clues: calc(var(--phone-bar-padding) + var(--touch-select) + var(--phone-bar-gap) + var(--clues-height));
+  --toasts-inset: var(--below-clues) 1rem auto auto;
+}
 
 .help { width: 44rem; max-width: calc(100vw - 1.5rem); }
 .help ol, .help ul { display: grid; gap: 0.35rem; padding-left: 1.3rem; list-style: decimal; }
@@ -96,24 +126,25 @@ main > footer { display: grid; grid-template-columns: minmax(0, 1fr); gap: 0.3re
 }
 
 @media (max-width: 1120px) {
-  .status-line p { font-size: 0.9rem; }
+  /* Smaller type keeps the advice to two lines. Its row stays as tall, since the buttons need that. */
+  .status-line p { font-size: var(--small-advice); }
   .ledger { width: 14rem; }
 }
 
 @media (max-width: 1000px) {
-  .top-bar { --gap: 0.1rem 0.9rem; padding-block: 0.25rem; }
+  .top-bar { --gap: var(--tablet-bar-gap) 0.9rem; padding-block: var(--tablet-bar-padding); }
   .evidence { order: 1; flex-basis: 100%; align-content: start; height: var(--clues-height); }
-  .status-line { height: 3.3rem; }
+  .status-line { height: calc(3 * var(--small-line)); }
   .working { padding: 0.3rem 0.4rem; border-width: 0.2rem; font-size: 0.8rem; line-height: 1.2; }
   .shelf > .muted { display: none; }
 }
 
 @media (max-width: 840px) {
-  .status-line { height: 4.4rem; }
+  .status-line { height: calc(4 * var(--small-line)); }
 }
 
 @media (max-width: 760px) {
-  .top-bar { --gap: 0.2rem 0.4rem; padding: 0.35rem 0.6rem; }
+  .top-bar { --gap: var(--phone-bar-gap) 0.4rem; padding: var(--phone-bar-padding) 0.6rem; }
   .top-bar h1 { position: absolute; clip-path: inset(50%); }
   .top-bar select { flex: 1 1 0; min-width: 0; max-width: max-content; padding-left: 0.4rem; text-overflow: ellipsis; }
   .actions { --gap: 0; }
@@ -125,7 +156,12 @@ main > footer { display: grid; grid-template-columns: minmax(0, 1fr); gap: 0.3re
   .counting button { padding-inline: 0.45rem; }
   .shelf { --gap: 0.3rem; }
   .shelf > button { padding-inline: 0.35rem; }
-  .status-line { flex-wrap: wrap; align-content: space-between; gap: 0 0.5rem; height: 5.6rem; }
+
+  /* The advice gets the whole width, and the buttons and the ledger go on a line below it. */
+  .status-line {
+    flex-wrap: wrap; align-content: space-between; gap: 0 0.5rem;
+    height: calc(3 * var(--small-line) + var(--button-line));
+  }
   .status-line p { flex-basis: 100%; }
   .ledger { flex: 1; width: 0; font-size: 0.7rem; }
 }
@@ -135,15 +171,21 @@ main > footer { display: grid; grid-template-columns: minmax(0, 1fr); gap: 0.3re
 }
 
 @media (max-width: 360px) {
-  .status-line { height: 6.7rem; }
+  .status-line { height: calc(4 * var(--small-line) + var(--button-line)); }
   .counting label { line-height: 1.1; white-space: normal; }
 }
 
 /* A phone on its side has to scroll down to the shelf, so the clues' row stays at the top. */
 @media (max-width: 1000px) and (max-height: 30rem) {
   .top-bar {
-    position: sticky; top: -3.05rem; z-index: 1; flex: none; box-sizing: border-box;
-    min-height: calc(3.35rem + var(--clues-height)); align-content: end; background: inherit;
+    /* Its first row scrolls out of sight, as far as halfway across the gap above the clues. */
+    position: sticky; z-index: 1; flex: none; box-sizing: border-box; background: inherit;
+    top: calc(-1 * (var(--tablet-bar-padding) + var(--touch-select) + var(--tablet-bar-gap) / 2));
+
+    /* A mouse gets shorter controls, so the bar is padded out to a touch screen's height. Otherwise
+       the clues would scroll away too. */
+    min-height: calc(2 * var(--tablet-bar-padding) + var(--touch-select) + var(--tablet-bar-gap) + var(--clues-height));
+    align-content: end;
   }
 
   /* Any lower, and a reply would cover the floor's top row. */
