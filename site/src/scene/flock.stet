@@ -9,7 +9,8 @@ const plumages: List<Rgb> = [
 ]
 
 // They cheer a win at length and a clue briefly, but not a count that falls short of a win. `age`
-// is the seconds since the latest clue.
+// is the seconds since the latest clue, or for a win, since its celebration began. That may be
+// later, when the cloth lifts or Undo brings the board back.
 pub fn delight_at(totals: Field, is_won: Bool, age: F32) -> F32 {
   cheering: F32 = if is_won {
     7

@@ -11,6 +11,9 @@ import ./lattice { Lattice }
 
 const amber = srgb(0xff8f3a)
 
+// After this many seconds, any wave or celebration is well over.
+pub const long_ago: F32 = 60
+
 data Spark { at: Vec2 = Vec2.zero(), radius: F32 = 1, light: Rgb = shading.black }
 
 // `passed` is how many clues the total agreed with before one dimmed it, and `tint` is that one's
@@ -39,7 +42,7 @@ pub fn Lamps.new(totals: Field) -> Lamps {
 }
 
 // The lamps as they are long after the latest clue's wave has passed.
-pub fn Lamps.settled(totals: Field) -> Lamps { Lamps { ..Lamps(totals), age: 60 } }
+pub fn Lamps.settled(totals: Field) -> Lamps { Lamps { ..Lamps(totals), age: long_ago } }
 
 fn lamps_for(totals: Field) -> List<Lamp> {
   // There's a lamp for each total, and it's lit just if that total is.

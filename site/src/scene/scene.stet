@@ -14,7 +14,7 @@ import ./digits
 import ./fanfare
 import ./flock
 import ./hen { Hen }
-import ./lamps { Lamps }
+import ./lamps { Lamps, long_ago }
 import ./lattice { Lattice }
 import ./layout { Layout, center_of }
 import ./machines
@@ -36,8 +36,8 @@ pub type Scene {
   pixel_size: F32 = 0.01,
   time: F32 = 0,
   is_covered: Bool = false,
-  lifted_for: F32 = 60,
-  back_for: F32 = 60,
+  lifted_for: F32 = long_ago,
+  back_for: F32 = long_ago,
 }
 
 pub fn Scene.new(game: Game) -> Scene {
