@@ -2,7 +2,7 @@ import random
 import ./field { CartonSize, Total }
 import ./floor { Floor }
 import ./helpers {
-  chute, erase, first_packer, meddled, run_until_still, second_packer, small_game, unpacker,
+  chute, erase, first_packer, meddled, run_until_still, second_packer, settle, small_game, unpacker,
 }
 import ./plan
 import ./puzzles { puzzles }
@@ -229,12 +229,7 @@ fn games_at_rest(floors: [Floor], limit: Total, total: Total) -> List<Game> {
   var game = Game(floors[0], limit, total), games = List<Game>()
   for floor in floors {
     game.rebuild(floor)
-    for _ in 0..200 {
-      game.tick()
-      if game.moves.is_empty() { break }
-    }
-
-    if not game.moves.is_empty() { break }
+    if not settle(edit game) { break }
     games.push(game)
   }
 

@@ -5,7 +5,7 @@ import ./field { CartonSize, Total }
 import ./floor { Floor, Ground }
 import ./game { Game }
 import ./grid { Heading, Spot, all_spots, columns, hopper }
-import ./helpers { meddled }
+import ./helpers { meddled, settle }
 import ./plan
 import ./puzzles { puzzles }
 
@@ -83,14 +83,6 @@ fn drawn_line(edit rng: Rng) -> Floor {
 
   for _ in 0..rng.below(2) { floor = meddled(floor, sizes, edit rng) }
   floor
-}
-
-// Eggs may circle for ever, so this stops after longer than any pour takes.
-fn settle(edit game: Game) {
-  for _ in 0..200 {
-    game.tick()
-    if game.moves.is_empty() { return }
-  }
 }
 
 // For a while, the line lacks an unpacker or has a stray belt.

@@ -37,13 +37,19 @@ pub fn erase(edit game: Game, spot: Spot) {
   game.rebuild(floor)
 }
 
-pub fn run_until_still(edit game: Game) {
-  for _ in 0..1000 {
+// Runs the belts until they stop, and returns whether they did. Eggs may circle for ever, so it gives
+// up after longer than a pour takes.
+pub fn settle(edit game: Game, most_ticks: Int = 200) -> ignorable Bool {
+  for _ in 0..most_ticks {
     game.tick()
-    if game.moves.is_empty() { return }
+    if game.moves.is_empty() { return true }
   }
 
-  panic("the belts never stopped")
+  false
+}
+
+pub fn run_until_still(edit game: Game) {
+  if not settle(edit game, most_ticks: 1000) { panic("the belts never stopped") }
 }
 
 // Breaks or turns a square of the line, or changes its machine.

@@ -1,4 +1,5 @@
-import ../field { CartonSize, Clue }
+import ../field { CartonSize }
+import ../helpers { board_of }
 import ./layout { Layout }
 
 type Basket = Int where 1 <= it <= 70
@@ -8,8 +9,7 @@ test "a written total is gold while it's lit, and dark once its wave has passed"
   heap: Basket,
   sizes: Sizes,
 ) {
-  var totals = Field(70)
-  for size in sizes { totals.learn(Clue { size, left_over: heap % size }) }
+  totals = board_of(70, heap, sizes)
   cells = Lattice(Layout(1.7).board, 70)
   for age in [0, 1, 2] {
     var sketch = Sketch()

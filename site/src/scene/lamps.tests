@@ -1,5 +1,6 @@
 // These run the lamps' shader on the CPU, and read back the light of every lamp.
 import ../field { CartonSize, Total }
+import ../helpers { board_of }
 import ./layout { Layout }
 
 fn power(spark: Spark) -> F32 {
@@ -63,8 +64,7 @@ type Boards = List<Board> where it.size <= 6
 test "the lamps keep up with any change of board" (boards: Boards) {
   var lamps = Lamps(Field(8_000))
   for board in boards {
-    var totals = Field(if board.is_larger { 30_000 } else { 8_000 })
-    for size in board.sizes { totals.learn(Clue { size, left_over: board.total % size }) }
+    totals = board_of(if board.is_larger { 30_000 } else { 8_000 }, board.total, board.sizes)
     check_wave(edit lamps, totals, 1.7)
   }
 }

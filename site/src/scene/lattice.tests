@@ -1,5 +1,6 @@
 import random
 import ../field { Clue, Total }
+import ../helpers { board_of }
 import ../puzzles { puzzles }
 import ./layout { Layout }
 
@@ -35,11 +36,7 @@ test "pointing straight at a lit lamp picks it, whatever the clues and the windo
   var rng = random.new(seed)
   puzzle = puzzles[rng.below(puzzles.size)]
   heap = puzzle.draw_total(edit rng)
-  var totals = Field(puzzle.limit)
-  for size in rng.sample(puzzle.sizes, 2 + rng.below(2)) {
-    totals.learn(Clue { size, left_over: heap % size })
-  }
-
+  totals = board_of(puzzle.limit, heap, rng.sample(puzzle.sizes, 2 + rng.below(2)))
   cells = Lattice(Layout(F32(0.5 + rng.float() * 2)).board, puzzle.limit)
   for total in rng.sample(totals.lit, min(totals.lit.size, 20)) {
     expect cells.total_at(cells.position(F32(total)), totals) == total
