@@ -92,11 +92,7 @@ test "on the largest board, the true total's lamp burns on through five clues"
   set_time_limit(40m)
   tab = open_barn()
   tab.type("Puzzle", "7. Only small cartons")
-  for (size, column, row) in [(7, 1, 0), (8, 3, 2), (11, 5, 2), (13, 7, 3), (15, 10, 1)] {
-    place(tab, "Packer of {size}", column, row)
-  }
-
-  tab.click("Lay the belts for me")
+  pages.use_sizes(tab, [7, 8, 11, 13, 15])
   tab.click("Fast")
   cells = Lattice(layout_of(tab).board, 100_000)
 
@@ -161,8 +157,7 @@ test "one egg left over holds back the second clue, until a chute brings it" {
 test "a packer that has had no eggs isn't said to be just one short" {
   set_time_limit(10m)
   tab = pages.open_riddle()
-  place(tab, "Packer of 4", 2, 0)
-  place(tab, "Packer of 7", 4, 3)
+  pages.put_sizes(tab, [4, 7])
   place(tab, "Unpacker", 4, 0)
   drag(tab, [(0, 2), (1, 2), (1, 0), (4, 0)])
   fast_forward(tab)
@@ -187,8 +182,7 @@ test "a packer that has had no eggs isn't said to be just one short" {
 test "cartons that went by before their unpacker was there have to be poured again" {
   set_time_limit(10m)
   tab = pages.open_riddle()
-  place(tab, "Packer of 4", 2, 0)
-  place(tab, "Packer of 7", 4, 3)
+  pages.put_sizes(tab, [4, 7])
   drag(tab, [(0, 2), (1, 2), (1, 0), (4, 0), (4, 4)])
   draw_riddle_chute(tab)
   fast_forward(tab)
@@ -223,10 +217,7 @@ test "leftovers that stop in a spare packer call for a mended line, and not just
   set_time_limit(20m)
   tab = open_barn()
   tab.type("Puzzle", "7. Only small cartons")
-  for (size, column, row) in [(15, 1, 0), (13, 3, 2), (11, 5, 2)] {
-    place(tab, "Packer of {size}", column, row)
-  }
-
+  pages.put_sizes(tab, [15, 13, 11])
   place(tab, "Unpacker", 3, 0)
   drag(tab, [(0, 2), (0, 0), (3, 0), (3, 1), (4, 1), (4, 2), (5, 2), (5, 1)])
   drag(tab, [(1, 0), (1, 1), (2, 1), (2, 2), (4, 2)])
@@ -310,12 +301,8 @@ test "a second finger doesn't disturb the belt that the first is drawing" {
   set_time_limit(10m)
   tab = open_barn()
   tab.click("Try a puzzle")
-  (start, stray, end) = (
-    pages.pixel_of(tab, vec2(0.5, 2.5)),
-    pages.pixel_of(tab, vec2(6.5, 4.5)),
-    pages.pixel_of(tab, vec2(2.5, 2.5)),
-  )
-  tab.finger_down(css("canvas"), start.0, start.1)
+  (stray, end) = (pages.pixel_of(tab, vec2(6.5, 4.5)), pages.pixel_of(tab, vec2(2.5, 2.5)))
+  pages.hold(tab, [(0, 2)], pointer: :finger)
   tab.finger_down(css("canvas"), stray.0, stray.1, finger: 2)
   tab.finger_move(css("canvas"), end.0, end.1)
   expect tab.has_text(css("p[role=status]"), "Pick a carton size")
@@ -377,8 +364,7 @@ test "cartons of two sizes can't share a square, until an unpacker spills them"
   set_time_limit(10m)
   tab = open_barn()
   tab.type("Puzzle", "1. The first basket")
-  place(tab, "Packer of 8", 3, 2)
-  place(tab, "Packer of 4", 8, 2)
+  pages.put_sizes(tab, [8, 4])
   drag(tab, [(0, 2), (5, 2)])
   drag(tab, [(3, 2), (3, 3), (8, 3), (8, 2), (5, 2)])
   expect pages.evidence_at_rest(tab) == ["9 lit", "8s leave 5"]

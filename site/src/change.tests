@@ -212,15 +212,14 @@ test "a drag goes back to just before it first changed the floor, not to its pre
   tab = pages.start_riddle(7)
   pages.draw_riddle_chute(tab)
   tab.click("Eraser")
-  pages.point_at(tab, vec2(1.5, 3.5))
-  tab.pointer_down()
+  pages.hold(tab, [(1, 3)])
   expect becomes_true(60s, () => evidence(tab).has("4s leave 1"))
 
   // By now the heap has passed (1, 2), so erasing that sweeps nothing.
-  pages.point_at(tab, vec2(1.5, 2.5))
+  pages.move_to(tab, (1, 2))
   expect evidence(tab) == ["105 lit", "4s leave 1"]
   expect becomes_true(20s, () => evidence(tab).has("7s leave 0"))
-  for point in [vec2(1.5, 0.5), vec2(2.5, 0.5)] { pages.point_at(tab, point) }
+  for square in [(1, 0), (2, 0)] { pages.move_to(tab, square) }
   tab.pointer_up()
   expect evidence(tab) == ["420 lit"]
   tab.click("Undo")
@@ -265,9 +264,7 @@ test "a belt that eggs have run onto costs no clue whenever it's undone, unless 
   tab = solved_riddle()
 
   // The cartons follow the pointer.
-  pages.point_at(tab, vec2(9.5, 4.5))
-  tab.pointer_down()
-  pages.point_at(tab, vec2(9.5, 3.5))
+  pages.hold(tab, [(9, 4), (9, 3)])
   wait(6s)
   tab.pointer_up()
   wait(4s)
@@ -333,12 +330,10 @@ test "a drag that leads eggs astray and then backs up is a step of its own, unli
   floor = tab.stored(:local, "floor/3")
   tab.click("Pour again")
   wait(5s)
-  for start in [vec2(1.5, 1.5), vec2(0.5, 3.5)] {
-    pages.point_at(tab, start)
-    tab.pointer_down()
-    pages.point_at(tab, start + vec2(1, 0))
+  for (start, astray) in [((1, 1), (2, 1)), ((0, 3), (1, 3))] {
+    pages.hold(tab, [start, astray])
     wait(1s)
-    pages.point_at(tab, start)
+    pages.move_to(tab, start)
     tab.pointer_up()
   }
 
@@ -480,7 +475,7 @@ test "Undo remembers 200 steps" {
   tab.click("Pause")
   place(tab, "Packer of 4", 2, 0)
   just_the_packer = tab.stored(:local, "floor/3")
-  pages.point_at(tab, vec2(0.5, 0.5))
+  pages.move_to(tab, (0, 0))
   for _ in 0..200 { tab.press("u") }
   for _ in 0..199 { tab.press("ctrl+z") }
   expect tab.stored(:local, "floor/3") != just_the_packer

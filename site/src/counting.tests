@@ -148,7 +148,7 @@ test "a count that's named too soon gets a reply, and another heap brings the cl
 
   send(tab, "29")
   floor = tab.stored(:local, "floor/3")
-  pages.point_at(tab, vec2(2.5, 0.5))
+  pages.move_to(tab, (2, 0))
   for key in ["r", "u", "backspace", "ctrl+z"] { tab.press_in(field, key) }
   wait(1s)
   expect tab.stored(:local, "floor/3") == floor

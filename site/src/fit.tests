@@ -8,7 +8,7 @@ import ./heaps { Heaps }
 import ./helpers { meddled }
 import ./pages {
   ChosenHeaps, advice_shown, encloses, evidence_at_rest, fast_forward, open_barn, open_covered,
-  place, use_sizes,
+  place, put_sizes, use_sizes,
 }
 import ./plan
 
@@ -100,10 +100,7 @@ test "tablets and phones show all of club night's advice about leftovers and a s
   tab = open_barn(has_touch_screen: true)
   devices = measure(tab, [(768, 1024), (820, 1180), (360, 740), (320, 568)])
   let_hen_finish(tab)
-  for (size, column, row) in [(25, 2, 4), (24, 5, 0), (20, 7, 3), (29, 10, 1)] {
-    place(tab, "Packer of {size}", column, row)
-  }
-
+  put_sizes(tab, [25, 24, 20, 29])
   fast_forward(tab)
   expect advice_shown(tab)
     == "25 and 20 share the factor 5, so the same leftovers come round every 17,400 eggs. Swap one of them."
@@ -122,9 +119,7 @@ fn take_over_five_bays(tab: BrowserTab, sizes: [Int]) {
   place(tab, "Unpacker", 0, 0)
   tab.click("Watch the club")
   let_hen_finish(tab)
-  for index, (column, row) in [(1, 0), (3, 2), (5, 2), (7, 3), (10, 1)] {
-    place(tab, "Packer of {sizes[index]}", column, row)
-  }
+  put_sizes(tab, sizes, round: 1)
 }
 
 test "the widest clues that there can be are wholly in view in every window, even with a notice up"

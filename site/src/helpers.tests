@@ -37,8 +37,8 @@ pub fn erase(edit game: Game, spot: Spot) {
   game.rebuild(floor)
 }
 
-// Runs the belts until they stop, and returns whether they did. Eggs may circle for ever, so it gives
-// up after longer than a pour takes.
+// Runs the belts until they stop, and returns whether they did. Eggs may circle for ever, so it
+// gives up after longer than a pour takes.
 pub fn settle(edit game: Game, most_ticks: Int = 200) -> ignorable Bool {
   for _ in 0..most_ticks {
     game.tick()

@@ -53,8 +53,7 @@ test "a line is still there after a look at another puzzle, and after a reload" 
 test "what the hen had laid is kept, and so is a floor that's been cleared" {
   set_time_limit(20m)
   tab = pages.open_riddle()
-  pages.put_sizes(tab, [4, 7, 3, 5])
-  tab.click("Lay the belts for me")
+  pages.use_sizes(tab, [4, 7, 3, 5])
   wait(2s)
   tab.type("Puzzle", "2. Market day")
   wait(2s)

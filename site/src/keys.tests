@@ -1,6 +1,5 @@
 // What the keyboard can find out about the board.
 import random
-import shading
 import test_tabs { BrowserTab, css, wait }
 import ./pages
 import ./scene/lattice { Lattice }
@@ -56,7 +55,7 @@ test "Shift with an arrow erases while the eraser is chosen, and Undo mends the 
   pages.use_sizes(tab, [4, 7, 3, 5])
   pages.fast_forward(tab)
   tab.click("Eraser")
-  pages.point_at(tab, shading.vec2(2.5, 1.5))
+  pages.move_to(tab, (2, 1))
   tab.press("shift+right")
   expect pages.evidence(tab) == solved and tab.is_visible("Next puzzle")
 

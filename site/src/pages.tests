@@ -1,6 +1,7 @@
 // Helpers for the tests that open the page.
 import shading { Vec2, vec2 }
 import test_tabs { BoundingBox, BrowserTab, TestColor, css, open_blank_tab, wait }
+import ./club { club_puzzle }
 import ./field { Total }
 import ./grid
 import ./heaps { Heaps }
@@ -101,14 +102,57 @@ pub fn point_at(tab: BrowserTab, point: Vec2) {
   tab.point_at(css("canvas"), x, y)
 }
 
-// Drags through squares, each of which is a column and a row. One square alone is a tap.
-pub fn drag(tab: BrowserTab, squares: [(Int, Int)]) {
-  for index, (column, row) in squares {
-    point_at(tab, vec2(F32(column) + 0.5, F32(row) + 0.5))
-    if index == 0 { tab.pointer_down() }
-  }
+pub type Pointer = mouse | finger
 
+// Presses on the first point and goes through the rest, without letting go.
+fn press_along(tab: BrowserTab, points: [Vec2], pointer: Pointer) {
+  for index, point in points {
+    (x, y) = pixel_of(tab, point)
+    match pointer {
+      :mouse => {
+        tab.point_at(css("canvas"), x, y)
+        if index == 0 { tab.pointer_down() }
+      }
+      :finger if index == 0 => tab.finger_down(css("canvas"), x, y)
+      :finger => tab.finger_move(css("canvas"), x, y)
+    }
+  }
+}
+
+// A drag through points of the scene, which may be off the floor.
+pub fn trace_path(tab: BrowserTab, points: [Vec2], pointer: Pointer) {
+  press_along(tab, points, pointer)
+  if pointer == :finger { tab.finger_up() } else { tab.pointer_up() }
+}
+
+// A column and a row, counted from 0 at the top left.
+pub type Square = (Int, Int)
+
+fn middle_of(square: Square) -> Vec2 { vec2(F32(square.0), F32(square.1)) + 0.5 }
+
+// Moves the mouse, whether or not its button is down.
+pub fn move_to(tab: BrowserTab, square: Square) { point_at(tab, middle_of(square)) }
+
+// Begins a drag, and leaves the pointer down.
+pub fn hold(tab: BrowserTab, squares: [Square], pointer: Pointer = :mouse) {
+  press_along(tab, squares.map(middle_of), pointer)
+}
+
+// One square alone is a tap.
+pub fn drag(tab: BrowserTab, squares: [Square]) { trace_path(tab, squares.map(middle_of), :mouse) }
+
+// A real tap lasts a while, and the pointer may stir before it's lifted.
+pub fn slow_tap(tab: BrowserTab, square: Square, length: Duration, stirs: Bool) {
+  hold(tab, [square])
+  wait(length)
+  if stirs { point_at(tab, middle_of(square) + 0.1) }
   tab.pointer_up()
+}
+
+// A phone does this when a call comes in, or when it takes the touch for a palm.
+pub fn canceled_touch(tab: BrowserTab, squares: [Square]) {
+  hold(tab, squares, pointer: :finger)
+  tab.cancel_touch()
 }
 
 pub fn place(tab: BrowserTab, tool: Str, column: Int, row: Int) {
@@ -126,8 +170,7 @@ pub fn open_riddle() -> BrowserTab {
 // This packs the riddle's eggs in fours and then in `second`s, with no chute.
 pub fn start_riddle(second: Int) -> BrowserTab {
   tab = open_riddle()
-  place(tab, "Packer of 4", 2, 0)
-  place(tab, "Packer of {second}", 4, 3)
+  put_sizes(tab, [4, second])
   place(tab, "Unpacker", 4, 0)
   drag(tab, [(0, 2), (1, 2), (1, 0), (4, 0), (4, 4), (5, 4)])
   tab
@@ -141,23 +184,27 @@ pub fn fast_forward(tab: BrowserTab) {
   tab.click("Fast")
 }
 
-// These are in the order of the hen's line.
-pub const riddle_bays: List<(Int, Int)> = [(2, 0), (4, 3), (8, 0), (10, 3)]
-
-pub fn put_sizes(tab: BrowserTab, sizes: [Int]) {
-  for index, size in sizes {
-    place(tab, "Packer of {size}", riddle_bays[index].0, riddle_bays[index].1)
-  }
+// A puzzle's bays, in the order of the hen's line.
+pub fn bays_of(puzzle: Puzzle) -> List<Square> {
+  plan.built_floor(puzzle.plan, puzzle.sizes)
+    .packers_from(grid.hopper)
+    .map(packer => (grid.column_of(packer.spot), grid.row_of(packer.spot)))
 }
 
-// Puts sizes on the open puzzle's bays in the order of the hen's line, and has her lay it.
-pub fn use_sizes(tab: BrowserTab, sizes: [Int]) {
-  puzzle = puzzles[(tab.value("Puzzle").to_int() else panic("no puzzle is open")) - 1]
-  line = plan.built_floor(puzzle.plan, List.filled(sizes.size, puzzle.sizes[0]))
-  for index, bay in line.route(grid.hopper).filter(spot => line.bays().has(spot)) {
-    place(tab, "Packer of {sizes[index]}", grid.column_of(bay), grid.row_of(bay))
-  }
+pub const riddle_bays = bays_of(puzzles[2])
 
+expect riddle_bays == [(2, 0), (4, 3), (8, 0), (10, 3)]
+
+// Puts sizes on the open puzzle's first bays. On club night, which those are depends on the round.
+pub fn put_sizes(tab: BrowserTab, sizes: [Int], round: Int = 0) {
+  number = tab.value("Puzzle").to_int() else panic("no puzzle is open")
+  bays = bays_of(if number == 0 { club_puzzle(round) } else { puzzles[number - 1] })
+  for index, size in sizes { place(tab, "Packer of {size}", bays[index].0, bays[index].1) }
+}
+
+// Puts sizes on the bays, and has the hen lay the line.
+pub fn use_sizes(tab: BrowserTab, sizes: [Int]) {
+  put_sizes(tab, sizes)
   tab.click("Lay the belts for me")
 }
 

@@ -59,8 +59,7 @@ fn ends_in_confetti(tab: BrowserTab) -> Bool {
 test "sizes that share a factor count the riddle's heap, but don't solve it" with test_tabs {
   set_time_limit(20m)
   tab = pages.open_riddle()
-  put_sizes(tab, [4, 7, 6, 5])
-  tab.click("Lay the belts for me")
+  pages.use_sizes(tab, [4, 7, 6, 5])
   expect not ends_in_confetti(tab)
   expect evidence(tab) == ["1 lit", "4s leave 1", "7s leave 0", "6s leave 1", "5s leave 1"]
   expect ticked(tab).is_empty() and not tab.is_visible("Next puzzle")
@@ -85,10 +84,7 @@ test "on club night, one lit total is enough, whatever the sizes"
   tab.click("Fast")
   expect becomes_true(20s, () => not advice_shown(tab).starts_with("How many eggs?"))
   tab.click("Fast")
-  for (size, column, row) in [(26, 2, 4), (27, 5, 0), (28, 7, 3), (29, 10, 1)] {
-    place(tab, "Packer of {size}", column, row)
-  }
-
+  put_sizes(tab, [26, 27, 28, 29])
   expect ends_in_confetti(tab)
   expect evidence(tab) == ["1 lit", "26s leave 11", "27s leave 17", "28s leave 21", "29s leave 28"]
   expect advice_shown(tab) == "One total is left lit. The heap has exactly 77,777 eggs!"

@@ -1,7 +1,7 @@
 // The page's words keep the total hidden until just one is lit.
 import test_tabs { BrowserTab, css, wait }
 import ./heaps { Heaps }
-import ./pages { ChosenHeaps, drag, layout_of, place, point_at }
+import ./pages { ChosenHeaps, drag, layout_of, place, point_at, put_sizes }
 import ./scene/lattice { Lattice }
 
 // Everything that the page says, and each time that it changes.
@@ -23,8 +23,7 @@ fn words_in_play(tab: BrowserTab) -> List<Text> {
   for number in ["2", "1"] { tab.type("Puzzle", number) }
   tab.click("Packer of 4")
   note_words(edit said, tab)
-  place(tab, "Packer of 4", 3, 2)
-  place(tab, "Packer of 6", 8, 2)
+  put_sizes(tab, [4, 6])
   drag(tab, [(0, 2), (10, 2)])
   watch(edit said, tab, 18)
 
@@ -66,8 +65,7 @@ test "two heaps with the same clues get the same words, from start to finish"
     expect (phrase, first.any(words => words.contains(phrase))) == (phrase, true)
   }
 
-  place(tab, "Packer of 8", 3, 2)
-  place(tab, "Packer of 9", 8, 2)
+  put_sizes(tab, [8, 9])
   wait(5s)
   expect tab.is_visible("One total is left lit. The heap has exactly 53 eggs!")
   expect tab.texts(css(".legend span")) == ["0 loose", "45 boxed", "8 leftover"]

@@ -6,7 +6,7 @@ import ./grid { Heading }
 import ./heaps { Heaps }
 import ./pages {
   ChosenHeaps, advice_shown, color_at, draw_frame, evidence_at_rest, is_painted, open_riddle,
-  put_sizes, riddle_bays,
+  put_sizes, riddle_bays, slow_tap, trace_path, canceled_touch, Pointer,
 }
 import ./keys
 import ./scene/layout
@@ -39,8 +39,7 @@ test "asking twice keeps the chosen packers, and the empty bays get the smallest
 test "the packers stay in view while she works, and when a belt stops her" {
   set_time_limit(10m)
   tab = open_riddle()
-  put_sizes(tab, [4, 7, 3, 5])
-  tab.click(button)
+  pages.use_sizes(tab, [4, 7, 3, 5])
   wait(2s)
   expect shows_packers(tab)
 
@@ -65,8 +64,7 @@ test "she finishes her line with the sizes that are chosen while she works" {
 test "changing a packer that has had eggs pours the heap again, and she goes on" {
   set_time_limit(10m)
   tab = open_riddle()
-  put_sizes(tab, [6, 7, 3, 5])
-  tab.click(button)
+  pages.use_sizes(tab, [6, 7, 3, 5])
   wait(5s)
   expect tab.attribute(css(".shares .boxed"), "style") != "flex-grow: 0;"
   put_sizes(tab, [4])
@@ -77,8 +75,7 @@ test "changing a packer that has had eggs pours the heap again, and she goes on"
 test "she isn't stopped by a packer's own size, or by a tap that's refused" {
   set_time_limit(10m)
   tab = open_riddle()
-  put_sizes(tab, [4, 7, 3, 5])
-  tab.click(button)
+  pages.use_sizes(tab, [4, 7, 3, 5])
   wait(2s)
   put_sizes(tab, [4])
   pages.place(tab, "Packer of 4", 0, 0)
@@ -87,16 +84,6 @@ test "she isn't stopped by a packer's own size, or by a tap that's refused" {
 }
 
 fn is_working(tab: BrowserTab) -> Bool { tab.has_text(css("p[role=status]"), "How many eggs?") }
-
-// A real tap lasts a while, and the pointer may stir before it's lifted.
-fn slow_tap(tab: BrowserTab, square: (Int, Int), length: Duration, stirs: Bool) {
-  corner = vec2(F32(square.0), F32(square.1))
-  pages.point_at(tab, corner + 0.5)
-  tab.pointer_down()
-  wait(length)
-  if stirs { pages.point_at(tab, corner + 0.6) }
-  tab.pointer_up()
-}
 
 // A tab is slow to open, so all of the rounds are drawn in one.
 test "whatever is tapped with a size, and when, every bay ends with its true remainder" {
@@ -124,8 +111,7 @@ test "whatever is tapped with a size, and when, every bay ends with its true rem
 test "a tap that began while she worked takes no packer off, though a later one does" {
   set_time_limit(10m)
   tab = open_riddle()
-  put_sizes(tab, [4, 7, 3, 5])
-  tab.click(button)
+  pages.use_sizes(tab, [4, 7, 3, 5])
   slow_tap(tab, (10, 3), 20s, true)
   expect not is_working(tab)
   expect evidence_at_rest(tab) == solved
@@ -167,18 +153,17 @@ test "a belt, an erasure, an unpacker, Undo and clearing stop her, but not if th
       :on_bale => pages.place(tab, "Unpacker", 0, 4)
       :size_by_key => {
         tab.click("Packer of 7")
-        pages.point_at(tab, vec2(4.5, 3.5))
+        pages.move_to(tab, (4, 3))
         tab.press("t")
       }
       :pour_again => tab.click("Pour again")
       :blocked_key => {
-        pages.point_at(tab, vec2(0.5, 4.5))
+        pages.move_to(tab, (0, 4))
         for key in ["u", "shift+left", "shift+up"] { tab.press(key) }
       }
       :held_undo => {
         tab.click("Packer of 7")
-        pages.point_at(tab, vec2(4.5, 3.5))
-        tab.pointer_down()
+        pages.hold(tab, [(4, 3)])
         tab.press("ctrl+z")
         tab.pointer_up()
       }
@@ -188,7 +173,7 @@ test "a belt, an erasure, an unpacker, Undo and clearing stop her, but not if th
       }
       :off_the_edge => {
         tab.click("Unpacker")
-        trace_path(tab, [vec2(0.5, 0.5), vec2(0.5, -1.5), vec2(0.5, 0.5)], false)
+        trace_path(tab, [vec2(0.5, 0.5), vec2(0.5, -1.5), vec2(0.5, 0.5)], :mouse)
       }
       :old_belt => pages.drag(tab, [(0, 2), (1, 2)])
     }
@@ -207,12 +192,10 @@ test "what she lays under a held pointer isn't lost to a drag, and isn't a step 
   tab.click("Undo")
   expect tab.is_disabled("Undo")
 
-  put_sizes(tab, [4, 7, 3, 5])
-  tab.click(button)
-  pages.point_at(tab, vec2(0.5, 3.5))
-  tab.pointer_down()
+  pages.use_sizes(tab, [4, 7, 3, 5])
+  pages.hold(tab, [(0, 3)])
   wait(20s)
-  pages.point_at(tab, vec2(1.5, 3.5))
+  pages.move_to(tab, (1, 3))
   tab.pointer_up()
   tab.click("Undo")
   expect evidence_at_rest(tab) == solved
@@ -242,16 +225,13 @@ test "neither Undo nor a held drag brings one puzzle's bays into another" {
   tab = pages.open_barn()
   tab.type("Puzzle", "7")
   pages.drag(tab, [(0, 2), (0, 1)])
-  pages.point_at(tab, vec2(0.5, 3.5))
-  tab.pointer_down()
-  pages.point_at(tab, vec2(1.5, 3.5))
+  pages.hold(tab, [(0, 3), (1, 3)])
   tab.type("Puzzle", "3")
-  pages.point_at(tab, vec2(1.5, 4.5))
+  pages.move_to(tab, (1, 4))
   tab.pointer_up()
   expect tab.is_disabled("Undo")
 
-  put_sizes(tab, [4, 7, 3, 5])
-  tab.click(button)
+  pages.use_sizes(tab, [4, 7, 3, 5])
   expect evidence_at_rest(tab) == solved
 }
 
@@ -270,9 +250,7 @@ fn lay_belt_and_packer(tab: BrowserTab) {
 
 fn hold_eraser_past_packer(tab: BrowserTab) {
   tab.click("Eraser")
-  pages.point_at(tab, vec2(2.5, 0.5))
-  tab.pointer_down()
-  pages.point_at(tab, vec2(3.5, 1.5))
+  pages.hold(tab, [(2, 0), (3, 1)])
 }
 
 test "an erasure can be undone, though a key was pressed in the middle of it" {
@@ -306,20 +284,6 @@ test "whatever key interrupts a drag, Undo goes back through every floor in orde
     floors.truncate(3)
     expect (key, floors) == (key, [no_belt, no_packer, has_packer])
   }
-}
-
-// A phone does this when a call comes in, or when it takes the touch for a palm.
-fn canceled_touch(tab: BrowserTab, squares: [(Int, Int)]) {
-  for index, (column, row) in squares {
-    (x, y) = pages.pixel_of(tab, vec2(F32(column), F32(row)) + 0.5)
-    if index == 0 {
-      tab.finger_down(css("canvas"), x, y)
-    } else {
-      tab.finger_move(css("canvas"), x, y)
-    }
-  }
-
-  tab.cancel_touch()
 }
 
 test "a canceled touch doesn't take a packer off" {
@@ -370,11 +334,9 @@ test "clearing the floor is one step of Undo, even under a held drag, and keeps 
   pages.drag(tab, [(0, 2), (4, 2)])
   expect evidence_at_rest(tab) == ["18 lit", "4s leave 1"]
 
-  pages.point_at(tab, vec2(4.5, 3.5))
-  tab.pointer_down()
-  pages.point_at(tab, vec2(5.5, 3.5))
+  pages.hold(tab, [(4, 3), (5, 3)])
   tab.press_in("Clear the floor", "enter")
-  pages.point_at(tab, vec2(6.5, 3.5))
+  pages.move_to(tab, (6, 3))
   tab.pointer_up()
   expect pages.evidence(tab) == ["70 lit"] and tab.is_disabled("Clear the floor")
 
@@ -383,23 +345,6 @@ test "clearing the floor is one step of Undo, even under a held drag, and keeps 
   expect evidence_at_rest(tab) == ["18 lit", "4s leave 1"]
   for _ in 0..3 { tab.click("Undo") }
   expect tab.is_disabled("Undo") and tab.is_disabled("Clear the floor")
-}
-
-// Presses on the first point, goes through the rest, and lets go.
-fn trace_path(tab: BrowserTab, points: [Vec2], by_finger: Bool) {
-  for index, point in points {
-    (x, y) = pages.pixel_of(tab, point)
-    if not by_finger {
-      tab.point_at(css("canvas"), x, y)
-      if index == 0 { tab.pointer_down() }
-    } else if index == 0 {
-      tab.finger_down(css("canvas"), x, y)
-    } else {
-      tab.finger_move(css("canvas"), x, y)
-    }
-  }
-
-  if by_finger { tab.finger_up() } else { tab.pointer_up() }
 }
 
 test "a drag off the floor's edge changes nothing, even if it comes back, and isn't a step" {
@@ -414,10 +359,10 @@ test "a drag off the floor's edge changes nothing, even if it comes back, and is
     ("Packer of 5", [vec2(10.5, 3.5), vec2(11.2, 3.5)]),
     ("Unpacker", [vec2(4.5, 0.5), vec2(4.5, -1.5)]),
   ]
-  for by_finger in [false, true] {
+  for pointer in Pointer.all {
     for (tool, points) in drags {
       tab.click(tool)
-      trace_path(tab, points, by_finger)
+      trace_path(tab, points, pointer)
       expect pages.evidence(tab) == solved and tab.stored(:local, "floor/3") == floor
     }
   }
@@ -441,13 +386,13 @@ test "no press that leaves its square by any edge is a tap, whether or not it co
       start = layout.center_of(spot)
       away = start + layout.vector_of(heading) * F32(0.6 + rng.float() * 2)
       points: List<Vec2> = if rng.chance(0.5) { [start, away] } else { [start, away, start] }
-      trace_path(tab, points, rng.chance(0.5))
+      trace_path(tab, points, if rng.chance(0.5) { :finger } else { :mouse })
       expect (spot, heading, tab.is_disabled("Undo")) == (spot, heading, true)
     }
   }
 
   // A press that stirs within its square is still a tap.
-  trace_path(tab, [vec2(0.5, 0.5), vec2(0.1, 0.1)], true)
+  trace_path(tab, [vec2(0.5, 0.5), vec2(0.1, 0.1)], :finger)
   expect not tab.is_disabled("Undo")
 }
 
