@@ -2,8 +2,10 @@ import shading { vec2 }
 import test_tabs { becomes_true, css, open_tab, wait }
 import ./heaps { Heaps }
 import ./pages {
-  ChosenHeaps, color_at, count_along, drag, draw_frame, draw_riddle_chute, fast_forward,
-  is_eggshell, is_gold, is_painted, layout_of, open_barn, place, point_at, start_riddle,
+  ChosenHeaps, advice_shown, color_at, count_along, drag, draw_frame, draw_riddle_chute, evidence,
+  evidence_at_rest, fast_forward, hold, is_eggshell, is_gold, is_painted, layout_of, ledger,
+  open_barn, open_riddle, pixel_of, place, point_at, put_sizes, solved_advice, solved_ledger,
+  start_riddle, ticked, use_sizes,
 }
 import ./scene/lattice { Lattice }
 
@@ -82,7 +84,7 @@ test "the board's lamps go out where they disagree with a remainder" {
   lit = colors.find_where(color => color.r > 190) else panic("no lamp is lit")
   point_at(tab, lamps[lit])
   draw_frame(tab)
-  expect tab.has_text(css("p[role=status]"), "{(1_001 + lit).with_commas()} is lit")
+  expect advice_shown(tab).contains("{(1_001 + lit).with_commas()} is lit")
   top = vec2(lamps[lit].x + 1.56, cells.area.top_left.y)
   expect count_along(tab, top, top + vec2(0, cells.area.size.y), is_gold) is 2 | 3
 }
@@ -92,7 +94,7 @@ test "on the largest board, the true total's lamp burns on through five clues"
   set_time_limit(40m)
   tab = open_barn()
   tab.type("Puzzle", "7. Only small cartons")
-  pages.use_sizes(tab, [7, 8, 11, 13, 15])
+  use_sizes(tab, [7, 8, 11, 13, 15])
   tab.click("Fast")
   cells = Lattice(layout_of(tab).board, 100_000)
 
@@ -100,7 +102,7 @@ test "on the largest board, the true total's lamp burns on through five clues"
   for (lit, rival) in [
     ("14,285", 77_780), ("1,785", 77_784), ("163", 77_833), ("12", 78_393), ("1", 85_785),
   ] {
-    expect becomes_true(20s, () => tab.texts(css(".lit")) == ["{lit} lit"])
+    expect becomes_true(20s, () => evidence(tab)[0] == "{lit} lit")
     tab.click("Pause")
     wait(2s)
     draw_frame(tab)
@@ -109,7 +111,7 @@ test "on the largest board, the true total's lamp burns on through five clues"
     tab.click("Pause")
   }
 
-  expect pages.ticked(tab) == ["7. Only small cartons ✓"] and tab.is_visible("Back to club night")
+  expect ticked(tab) == ["7. Only small cartons ✓"] and tab.is_visible("Back to club night")
 }
 
 test "an edit can be erased and undone, and a packer is refused outside a bay" {
@@ -129,13 +131,10 @@ test "an edit can be erased and undone, and a packer is refused outside a bay" {
 test "one egg left over holds back the second clue, until a chute brings it" {
   set_time_limit(10m)
   tab = start_riddle(7)
-  expect tab.texts(css(".lit")) == ["420 lit"]
+  expect evidence(tab)[0] == "420 lit"
   fast_forward(tab)
-  expect tab.texts(css(".lit, .clue")) == ["105 lit", "4s leave 1"]
-  expect tab.has_text(
-    css("p[role=status]"),
-    "Packer 7 needs the whole heap, and packer 4 left 1 egg over.",
-  )
+  expect evidence(tab) == ["105 lit", "4s leave 1"]
+  expect advice_shown(tab).contains("Packer 7 needs the whole heap, and packer 4 left 1 egg over.")
   draw_frame(tab)
   expect is_eggshell(color_at(tab, vec2(2.36, 0.42)))
   expect not is_eggshell(color_at(tab, vec2(2.64, 0.42)))
@@ -144,8 +143,8 @@ test "one egg left over holds back the second clue, until a chute brings it" {
   draw_riddle_chute(tab)
   wait(6s)
   draw_frame(tab)
-  expect tab.texts(css(".lit, .clue")) == ["15 lit", "4s leave 1", "7s leave 0"]
-  expect tab.texts(css(".legend span")) == ["loose", "boxed", "leftover"]
+  expect evidence(tab) == ["15 lit", "4s leave 1", "7s leave 0"]
+  expect ledger(tab) == ["loose", "boxed", "leftover"]
 
   cells = Lattice(layout_of(tab).board, 420)
   for (total, is_lit) in [(301, true), (273, true), (302, false), (305, false), (308, false)] {
@@ -156,50 +155,48 @@ test "one egg left over holds back the second clue, until a chute brings it" {
 
 test "a packer that has had no eggs isn't said to be just one short" {
   set_time_limit(10m)
-  tab = pages.open_riddle()
-  pages.put_sizes(tab, [4, 7])
+  tab = open_riddle()
+  put_sizes(tab, [4, 7])
   place(tab, "Unpacker", 4, 0)
   drag(tab, [(0, 2), (1, 2), (1, 0), (4, 0)])
   fast_forward(tab)
   drag(tab, [(3, 0), (3, 1), (4, 1), (4, 3)])
   wait(2s)
-  expect tab.texts(css("p[role=status]")) == [
-    "Packer 7 needs the whole heap, and packer 4 left 1 egg over. Drag a second belt out of packer 4, to bring its leftovers.",
-  ]
+  expect advice_shown(tab)
+    == "Packer 7 needs the whole heap, and packer 4 left 1 egg over. Drag a second belt out of packer 4, to bring its leftovers."
 
   drag(tab, [(2, 0), (2, 1), (3, 1)])
   wait(6s)
 
   // The new belt goes round the unpacker, so another pour would only jam.
-  expect tab.texts(css("p[role=status]"))
-    == ["Packer 4's cartons need an unpacker before packer 7. Mend the line, and pour again."]
+  expect advice_shown(tab)
+    == "Packer 4's cartons need an unpacker before packer 7. Mend the line, and pour again."
 
   place(tab, "Unpacker", 4, 2)
-  expect tab.texts(css("p[role=status]"))
-    == ["Some eggs never reached packer 7, so its tray proves nothing. Pour again."]
+  expect advice_shown(tab)
+    == "Some eggs never reached packer 7, so its tray proves nothing. Pour again."
 }
 
 test "cartons that went by before their unpacker was there have to be poured again" {
   set_time_limit(10m)
-  tab = pages.open_riddle()
-  pages.put_sizes(tab, [4, 7])
+  tab = open_riddle()
+  put_sizes(tab, [4, 7])
   drag(tab, [(0, 2), (1, 2), (1, 0), (4, 0), (4, 4)])
   draw_riddle_chute(tab)
   fast_forward(tab)
-  shown = css(".lit, p[role=status]")
   still_boxed = "A packer takes only loose eggs. These cartons need an unpacker first."
-  expect tab.texts(shown) == ["105 lit", still_boxed]
+  expect (evidence(tab)[0], advice_shown(tab)) == ("105 lit", still_boxed)
 
   // This one comes before the first packer, so it's no help.
   place(tab, "Unpacker", 1, 1)
   wait(2s)
-  expect tab.texts(shown) == ["105 lit", still_boxed]
+  expect (evidence(tab)[0], advice_shown(tab)) == ("105 lit", still_boxed)
   tab.click("Undo")
 
   place(tab, "Unpacker", 4, 0)
   wait(2s)
-  expect tab.texts(shown)
-    == ["105 lit", "These cartons went by before the unpacker was there. Pour again."]
+  expect (evidence(tab)[0], advice_shown(tab))
+    == ("105 lit", "These cartons went by before the unpacker was there. Pour again.")
 
   // The ring round (4, 2) crosses the bare paving to its left.
   draw_frame(tab)
@@ -207,7 +204,7 @@ test "cartons that went by before their unpacker was there have to be poured aga
 
   tab.click("Pour again")
   fast_forward(tab)
-  expect tab.texts(css(".lit, .clue")) == ["15 lit", "4s leave 1", "7s leave 0"]
+  expect evidence(tab) == ["15 lit", "4s leave 1", "7s leave 0"]
   draw_frame(tab)
   expect count_along(tab, vec2(3.68, 2.5), vec2(3.88, 2.5), color => color.b > 200) == 0
 }
@@ -217,12 +214,12 @@ test "leftovers that stop in a spare packer call for a mended line, and not just
   set_time_limit(20m)
   tab = open_barn()
   tab.type("Puzzle", "7. Only small cartons")
-  pages.put_sizes(tab, [15, 13, 11])
+  put_sizes(tab, [15, 13, 11])
   place(tab, "Unpacker", 3, 0)
   drag(tab, [(0, 2), (0, 0), (3, 0), (3, 1), (4, 1), (4, 2), (5, 2), (5, 1)])
   drag(tab, [(1, 0), (1, 1), (2, 1), (2, 2), (4, 2)])
-  expect pages.evidence_at_rest(tab) == ["6,667 lit", "15s leave 9"]
-  expect pages.advice_shown(tab)
+  expect evidence_at_rest(tab) == ["6,667 lit", "15s leave 9"]
+  expect advice_shown(tab)
     == "Some eggs stop in packer 13, so they never reach packer 11. Mend the line, and pour again."
 
   // The ring crosses the bare paving below its packer.
@@ -232,7 +229,7 @@ test "leftovers that stop in a spare packer call for a mended line, and not just
   }
 
   place(tab, "Packer of 13", 3, 2)
-  expect pages.evidence_at_rest(tab) == ["606 lit", "15s leave 9", "11s leave 2"]
+  expect evidence_at_rest(tab) == ["606 lit", "15s leave 9", "11s leave 2"]
 }
 
 test "the hen lays the belts round a person's packers, and the riddle comes out" {
@@ -242,8 +239,8 @@ test "the hen lays the belts round a person's packers, and the riddle comes out"
   place(tab, "Packer of 5", 10, 3)
   tab.click("Lay the belts for me")
   fast_forward(tab)
-  expect tab.is_visible("One total is left lit. The heap has exactly 301 eggs!")
-  expect tab.texts(css(".legend span")) == ["0 loose", "300 boxed", "1 leftover"]
+  expect tab.is_visible(solved_advice)
+  expect ledger(tab) == solved_ledger
 
   // Each packer has its rosette, the total is written large, and a white hen has the empty nest.
   wait(10s)
@@ -258,9 +255,9 @@ test "the hen lays the belts round a person's packers, and the riddle comes out"
   expect color_at(tab, vec2(-2.26, 2.76)).b > 220
 
   tab.click("Next puzzle")
-  expect tab.texts(css(".lit, .clue")) == ["8,000 lit"]
+  expect evidence(tab) == ["8,000 lit"]
   tab.reload()
-  expect pages.ticked(tab) == ["3. The old riddle ✓"]
+  expect ticked(tab) == ["3. The old riddle ✓"]
 }
 
 test "the club counts a heap by itself, and goes on to another unless a person steps in" {
@@ -275,12 +272,12 @@ test "the club counts a heap by itself, and goes on to another unless a person s
     color => color.r > color.g,
   ) == 20
   tab.click("Fast")
-  expect becomes_true(20s, () => tab.texts(css(".lit")) == ["1 lit"])
+  expect becomes_true(20s, () => evidence(tab)[0] == "1 lit")
 
   steps_in = each(false, true)
   if steps_in { drag(tab, [(0, 0), (0, 1)]) }
   wait(10s)
-  expect tab.texts(css(".lit")) == [if steps_in { "1 lit" } else { "100,000 lit" }]
+  expect evidence(tab)[0] == if steps_in { "1 lit" } else { "100,000 lit" }
 }
 
 test "a line can be built by the keyboard, and stands still while it's paused" {
@@ -289,23 +286,23 @@ test "a line can be built by the keyboard, and stands still while it's paused" {
   tab.click("Try a puzzle")
   for key in ["p", "f", "shift+right", "shift+right", "shift+right", "t"] { tab.press(key) }
   wait(8s)
-  expect tab.texts(css(".lit, .clue")) == ["70 lit"]
+  expect evidence(tab) == ["70 lit"]
   tab.press("p")
   wait(8s)
   expect tab.has_text(css(".clue"), "4s leave")
   tab.press("r")
-  expect tab.texts(css(".lit, .clue")) == ["70 lit"]
+  expect evidence(tab) == ["70 lit"]
 }
 
 test "a second finger doesn't disturb the belt that the first is drawing" {
   set_time_limit(10m)
   tab = open_barn()
   tab.click("Try a puzzle")
-  (stray, end) = (pages.pixel_of(tab, vec2(6.5, 4.5)), pages.pixel_of(tab, vec2(2.5, 2.5)))
-  pages.hold(tab, [(0, 2)], pointer: :finger)
+  (stray, end) = (pixel_of(tab, vec2(6.5, 4.5)), pixel_of(tab, vec2(2.5, 2.5)))
+  hold(tab, [(0, 2)], pointer: :finger)
   tab.finger_down(css("canvas"), stray.0, stray.1, finger: 2)
   tab.finger_move(css("canvas"), end.0, end.1)
-  expect tab.has_text(css("p[role=status]"), "Pick a carton size")
+  expect advice_shown(tab).contains("Pick a carton size")
 }
 
 test "the game goes on from where it was when a lost GPU comes back" {
@@ -315,7 +312,7 @@ test "the game goes on from where it was when a lost GPU comes back" {
   tab.lose_gpu()
   wait(8s)
   draw_frame(tab)
-  expect tab.texts(css(".lit")) == ["105 lit"]
+  expect evidence(tab)[0] == "105 lit"
   expect is_painted(color_at(tab, vec2(2.1, 0.1)), blue_of_fours)
 }
 
@@ -339,24 +336,24 @@ test "a browser with no GPU is told so" {
 // This is the example in README.md.
 test "the riddle can be played through, from the first packer to its tick" {
   set_time_limit(10m)
-  tab = pages.open_riddle()
+  tab = open_riddle()
   place(tab, "Packer of 4", 2, 0)
   place(tab, "Packer of 7", 4, 3)
   place(tab, "Unpacker", 4, 0)
   drag(tab, [(0, 2), (1, 2), (1, 0), (4, 0), (4, 4)])
-  expect pages.evidence_at_rest(tab) == ["105 lit", "4s leave 1"]
-  expect pages.advice_shown(tab)
+  expect evidence_at_rest(tab) == ["105 lit", "4s leave 1"]
+  expect advice_shown(tab)
     == "Packer 7 needs the whole heap, and packer 4 left 1 egg over. Drag a second belt out of packer 4, to bring its leftovers."
 
   drag(tab, [(2, 0), (2, 1), (4, 1)])
-  expect pages.evidence_at_rest(tab) == ["15 lit", "4s leave 1", "7s leave 0"]
+  expect evidence_at_rest(tab) == ["15 lit", "4s leave 1", "7s leave 0"]
 
   place(tab, "Packer of 3", 8, 0)
   place(tab, "Packer of 5", 10, 3)
   tab.click("Lay the belts for me")
   fast_forward(tab)
-  expect pages.advice_shown(tab) == "One total is left lit. The heap has exactly 301 eggs!"
-  expect pages.ticked(tab) == ["3. The old riddle ✓"]
+  expect advice_shown(tab) == solved_advice
+  expect ticked(tab) == ["3. The old riddle ✓"]
 }
 
 test "cartons of two sizes can't share a square, until an unpacker spills them"
@@ -364,13 +361,13 @@ test "cartons of two sizes can't share a square, until an unpacker spills them"
   set_time_limit(10m)
   tab = open_barn()
   tab.type("Puzzle", "1. The first basket")
-  pages.put_sizes(tab, [8, 4])
+  put_sizes(tab, [8, 4])
   drag(tab, [(0, 2), (5, 2)])
   drag(tab, [(3, 2), (3, 3), (8, 3), (8, 2), (5, 2)])
-  expect pages.evidence_at_rest(tab) == ["9 lit", "8s leave 5"]
-  expect pages.advice_shown(tab)
+  expect evidence_at_rest(tab) == ["9 lit", "8s leave 5"]
+  expect advice_shown(tab)
     == "Cartons of two sizes can't share a square. Unpack some of them first."
 
   place(tab, "Unpacker", 5, 2)
-  expect pages.advice_shown(tab) == "Run the belt on through packer 4."
+  expect advice_shown(tab) == "Run the belt on through packer 4."
 }

@@ -4,7 +4,7 @@ import random { Rng }
 import test_tabs { BrowserTab, css, wait }
 import ./field { Total }
 import ./heaps { Heaps }
-import ./pages { ChosenHeaps, advice_shown, place, ticked }
+import ./pages { ChosenHeaps, advice_shown, open_barn, place, ticked }
 import ./plan
 import ./puzzles { puzzles }
 
@@ -113,7 +113,7 @@ test "whatever is tried on a heap, the cloth, the reply, the lines and the award
     with test_tabs, Heaps = ChosenHeaps { title: "The first basket", totals: heap_totals } {
   set_time_limit(30m)
   var rng = random.new(each(1, 2))
-  tab = pages.open_barn()
+  tab = open_barn()
   tab.store(:local, "floor/1", json.encode(plan.built_floor(puzzles[0].plan, [8, 9])))
   tab.type("Puzzle", "1")
   tab.click("Fast")

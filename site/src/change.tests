@@ -4,27 +4,21 @@ import shading { vec2 }
 import test_tabs { BrowserTab, becomes_true, css, wait }
 import ./heaps { Heaps }
 import ./pages {
-  ChosenHeaps, advice_shown, color_at, count_along, drag, draw_frame, evidence, evidence_at_rest,
-  fast_forward, is_eggshell, is_gold, layout_of, open_barn, open_covered, open_riddle, place, reply,
-  send, show_steps, steps, ticked, use_sizes,
+  ChosenHeaps, advice_shown, color_at, confetti_falls, count_along, drag, draw_frame,
+  draw_riddle_chute, evidence, evidence_at_rest, fast_forward, hold, is_eggshell, is_gold,
+  is_hen_working, layout_of, ledger, move_to, open_barn, open_covered, open_riddle, place,
+  put_sizes, reply, send, show_steps, solved_advice, solved_clues, solved_ledger, solved_riddle,
+  start_riddle, steps, ticked, use_sizes,
 }
 import ./scene/lattice { Lattice }
 
 with test_tabs
 
-const solved: List<Text> = ["1 lit", "4s leave 1", "7s leave 0", "3s leave 1", "5s leave 1"]
-const counted = "One total is left lit. The heap has exactly 301 eggs!"
-
-fn solved_riddle() -> BrowserTab {
-  tab = open_riddle()
-  use_sizes(tab, [4, 7, 3, 5])
-  expect evidence_at_rest(tab) == solved
-  tab
-}
-
 fn check_solved(tab: BrowserTab) {
-  expect evidence(tab) == solved and advice_shown(tab) == counted and tab.is_visible("Next puzzle")
-  expect tab.texts(css(".legend span")) == ["0 loose", "300 boxed", "1 leftover"]
+  expect evidence(tab) == solved_clues
+    and advice_shown(tab) == solved_advice
+    and tab.is_visible("Next puzzle")
+  expect ledger(tab) == solved_ledger
   draw_frame(tab)
   cells = Lattice(layout_of(tab).board, 420)
 
@@ -48,7 +42,7 @@ test "a solved board comes back while it's paused, after a stray packer or an er
   expect evidence(tab) == ["420 lit"] and tab.stored(:local, "floor/3") != floor
   tab.click("Undo")
   check_solved(tab)
-  expect pages.confetti_falls(tab, 3.5)
+  expect confetti_falls(tab, 3.5)
 
   tab.click("Eraser")
   drag(tab, [(9, 4), (10, 4), (10, 3)])
@@ -61,11 +55,11 @@ test "a solved board comes back while it's paused, after a stray packer or an er
 test "each Undo brings back its own change's clues, and one that swept nothing leaves them" {
   set_time_limit(10m)
   tab = open_riddle()
-  pages.put_sizes(tab, [4, 7])
+  put_sizes(tab, [4, 7])
   place(tab, "Unpacker", 4, 0)
   drag(tab, [(0, 2), (1, 2), (1, 0), (4, 0), (4, 4)])
   one_belt = tab.stored(:local, "floor/3")
-  pages.draw_riddle_chute(tab)
+  draw_riddle_chute(tab)
   expect evidence_at_rest(tab)[0] == "15 lit"
   place(tab, "Packer of 5", 4, 3)
   expect evidence_at_rest(tab)[0] == "21 lit"
@@ -122,7 +116,7 @@ test "clearing the floor and asking for the belts are undone under the cloth, an
   before_hen = (tab.screen(), tab.stored(:local, "floor/7"))
   tab.click("Lay the belts for me")
   wait(2s)
-  expect advice_shown(tab).starts_with("How many eggs?")
+  expect is_hen_working(tab)
   tab.click("Undo")
   for _ in 0..2 {
     expect (tab.screen(), tab.stored(:local, "floor/7")) == before_hen
@@ -143,7 +137,7 @@ test "the lines and the reply that went don't come back, and nor does the chance
   expect steps(tab).size == 2 and reply(tab) != ""
   place(tab, "Packer of 6", 8, 0)
   tab.click("Undo")
-  expect evidence(tab) == solved and steps(tab).is_empty() and reply(tab) == ""
+  expect evidence(tab) == solved_clues and steps(tab).is_empty() and reply(tab) == ""
   show_steps(tab, 1)
   expect steps(tab) == ["4s leave 1: start at 1, and count in 4s."]
   send(tab, "301")
@@ -209,17 +203,17 @@ test "the riddle's next heap is another heap, though it has the same total" {
 
 test "a drag goes back to just before it first changed the floor, not to its press or its sweep" {
   set_time_limit(10m)
-  tab = pages.start_riddle(7)
-  pages.draw_riddle_chute(tab)
+  tab = start_riddle(7)
+  draw_riddle_chute(tab)
   tab.click("Eraser")
-  pages.hold(tab, [(1, 3)])
+  hold(tab, [(1, 3)])
   expect becomes_true(60s, () => evidence(tab).has("4s leave 1"))
 
   // By now the heap has passed (1, 2), so erasing that sweeps nothing.
-  pages.move_to(tab, (1, 2))
+  move_to(tab, (1, 2))
   expect evidence(tab) == ["105 lit", "4s leave 1"]
   expect becomes_true(20s, () => evidence(tab).has("7s leave 0"))
-  for square in [(1, 0), (2, 0)] { pages.move_to(tab, square) }
+  for square in [(1, 0), (2, 0)] { move_to(tab, square) }
   tab.pointer_up()
   expect evidence(tab) == ["420 lit"]
   tab.click("Undo")
@@ -234,7 +228,7 @@ test "a drag that sweeps up the eggs and then backs up is a step of its own" {
   drag(tab, [(10, 4), (10, 3), (10, 4)])
   expect evidence(tab) == ["420 lit"] and tab.stored(:local, "floor/3") == floor
   tab.click("Undo")
-  expect evidence(tab) == solved and tab.stored(:local, "floor/3") == floor
+  expect evidence(tab) == solved_clues and tab.stored(:local, "floor/3") == floor
 }
 
 test "asking for the belts sweeps nothing while every egg is on the heap" {
@@ -243,7 +237,7 @@ test "asking for the belts sweeps nothing while every egg is on the heap" {
   for control in ["Pause", "Pour again", "Lay the belts for me", "Pause"] { tab.click(control) }
   fast_forward(tab)
   tab.click("Undo")
-  expect evidence(tab) == solved
+  expect evidence(tab) == solved_clues
 }
 
 test "a board that comes back solved gets its tick, though a count was showing already" {
@@ -256,7 +250,7 @@ test "a board that comes back solved gets its tick, though a count was showing a
   send(tab, "301")
   expect advice_shown(tab).contains("4 and 6 share") and ticked(tab).is_empty()
   tab.click("Undo")
-  expect advice_shown(tab) == counted and ticked(tab) == ["3. The old riddle ✓"]
+  expect advice_shown(tab) == solved_advice and ticked(tab) == ["3. The old riddle ✓"]
 }
 
 test "a belt that eggs have run onto costs no clue whenever it's undone, unless the heap is another" {
@@ -264,11 +258,11 @@ test "a belt that eggs have run onto costs no clue whenever it's undone, unless 
   tab = solved_riddle()
 
   // The cartons follow the pointer.
-  pages.hold(tab, [(9, 4), (9, 3)])
+  hold(tab, [(9, 4), (9, 3)])
   wait(6s)
   tab.pointer_up()
   wait(4s)
-  expect evidence(tab) == solved
+  expect evidence(tab) == solved_clues
   tab.click("Undo")
   check_solved(tab)
 
@@ -280,7 +274,7 @@ test "a belt that eggs have run onto costs no clue whenever it's undone, unless 
 
   drag(tab, [(9, 4), (9, 3)])
   tab.click("Another heap")
-  expect evidence_at_rest(tab) == solved
+  expect evidence_at_rest(tab) == solved_clues
   for control in ["Pause", "Undo"] { tab.click(control) }
   expect evidence(tab) == ["420 lit"] and tab.stored(:local, "floor/3") == floor
 }
@@ -302,7 +296,7 @@ test "an unpacker that's tapped off costs nothing if it's undone in a second, no
 
     tab.click("Pause")
     wait(15s)
-    expect evidence(tab) == solved and advice_shown(tab) == counted
+    expect evidence(tab) == solved_clues and advice_shown(tab) == solved_advice
     tab.click("Pour again")
   }
 }
@@ -315,13 +309,13 @@ test "a prompt Undo brings back eggs that went astray, and boxes up those that w
   drag(tab, [(1, 1), (2, 1)])
   wait(1s)
   tab.click("Undo")
-  expect evidence_at_rest(tab) == solved
+  expect evidence_at_rest(tab) == solved_clues
 
   tab.click("Pause")
   place(tab, "Unpacker", 9, 4)
-  expect tab.texts(css(".legend span")) == ["300 loose", "0 boxed", "1 leftover"]
+  expect ledger(tab) == ["300 loose", "0 boxed", "1 leftover"]
   tab.click("Undo")
-  expect tab.texts(css(".legend span")) == ["0 loose", "300 boxed", "1 leftover"]
+  expect ledger(tab) == solved_ledger
 }
 
 test "a drag that leads eggs astray and then backs up is a step of its own, unlike one that doesn't" {
@@ -331,14 +325,14 @@ test "a drag that leads eggs astray and then backs up is a step of its own, unli
   tab.click("Pour again")
   wait(5s)
   for (start, astray) in [((1, 1), (2, 1)), ((0, 3), (1, 3))] {
-    pages.hold(tab, [start, astray])
+    hold(tab, [start, astray])
     wait(1s)
-    pages.move_to(tab, start)
+    move_to(tab, start)
     tab.pointer_up()
   }
 
   tab.click("Undo")
-  expect evidence_at_rest(tab) == solved and tab.stored(:local, "floor/3") == floor
+  expect evidence_at_rest(tab) == solved_clues and tab.stored(:local, "floor/3") == floor
 }
 
 test "a clue that a prompt Undo takes back takes just its own line of working" {
@@ -363,7 +357,7 @@ test "a late Undo of a belt that no egg went near changes just the floor" {
   drag(tab, [(0, 3), (1, 3)])
   fast_forward(tab)
   for control in ["Pause", "Undo"] { tab.click(control) }
-  expect evidence(tab) == solved and tab.stored(:local, "floor/3") == floor
+  expect evidence(tab) == solved_clues and tab.stored(:local, "floor/3") == floor
 }
 
 // The floor and the clues before a change, and whether that change wiped the board.
@@ -415,7 +409,7 @@ test "whatever is changed and however the belts run, each Undo brings back its f
     }
 
     for _ in 0..1 + rng.below(3) {
-      (floor, before, ledger) = (tab.stored(:local, "floor/1"), evidence(tab), shares(tab))
+      (floor, before, bar) = (tab.stored(:local, "floor/1"), evidence(tab), shares(tab))
       if not meddle(tab, edit rng) and tab.stored(:local, "floor/1") == floor { continue }
       is_wiped = evidence(tab).size < before.size
       earlier.push(Earlier { floor, evidence: before, is_wiped })
@@ -424,8 +418,7 @@ test "whatever is changed and however the belts run, each Undo brings back its f
         wait(6s * rng.below(2))
         tab.click("Undo")
         _ = earlier.pop()
-        expect (tab.stored(:local, "floor/1"), evidence(tab), shares(tab))
-          == (floor, before, ledger)
+        expect (tab.stored(:local, "floor/1"), evidence(tab), shares(tab)) == (floor, before, bar)
       }
 
       run_belts(tab, 2s * rng.below(4))
@@ -453,8 +446,8 @@ test "Undo boxes up spilled eggs after four seconds, but not after six" {
     place(tab, "Unpacker", 9, 4)
     wait(delay)
     tab.click("Undo")
-    expect tab.texts(css(".legend span")) == ["{loose} loose", "{boxed} boxed", "1 leftover"]
-    expect evidence(tab) == solved
+    expect ledger(tab) == ["{loose} loose", "{boxed} boxed", "1 leftover"]
+    expect evidence(tab) == solved_clues
   }
 }
 
@@ -475,7 +468,7 @@ test "Undo remembers 200 steps" {
   tab.click("Pause")
   place(tab, "Packer of 4", 2, 0)
   just_the_packer = tab.stored(:local, "floor/3")
-  pages.move_to(tab, (0, 0))
+  move_to(tab, (0, 0))
   for _ in 0..200 { tab.press("u") }
   for _ in 0..199 { tab.press("ctrl+z") }
   expect tab.stored(:local, "floor/3") != just_the_packer

@@ -4,9 +4,10 @@ import shading { vec2 }
 import test_tabs { BoundingBox, BrowserTab, TestColor, becomes_true, css, open_tab, wait }
 import ./heaps { Heaps }
 import ./pages {
-  ChosenHeaps, advice_shown, color_at, draw_frame, encloses, evidence, evidence_at_rest,
-  fast_forward, floor_box, is_gold, layout_of, open_barn, open_covered, reply, send, show_steps,
-  steps, ticked, use_sizes,
+  ChosenHeaps, advice_shown, color_at, confetti_falls, count_along, drag, draw_frame,
+  draw_riddle_chute, encloses, evidence, evidence_at_rest, evidence_words, fast_forward, floor_box,
+  is_gold, layout_of, ledger, move_to, open_barn, open_covered, place, point_at, put_sizes, reply,
+  send, show_steps, solved_advice, solved_clues, steps, ticked, use_sizes,
 }
 import ./plan
 import ./puzzles { puzzles }
@@ -25,7 +26,7 @@ fn shows_cloth(tab: BrowserTab) -> Bool {
   draw_frame(tab)
   board = layout_of(tab).board
   (start, end) = (board.top_left + 0.3, board.top_left + board.size - 0.7)
-  pages.count_along(tab, start, end, is_sacking) == 20
+  count_along(tab, start, end, is_sacking) == 20
 }
 
 test "another heap is poured along the same floor, and neither stops the hen nor touches Undo"
@@ -55,23 +56,23 @@ test "the cloth hides the count and holds back the tick, until the switch is tur
   expect evidence_at_rest(tab)
     == ["1 lit", "11s leave 5", "14s leave 13", "25s leave 21", "27s leave 21"]
   lamp = Lattice(layout_of(tab).board, 100_000).position(86_421)
-  pages.point_at(tab, lamp)
+  point_at(tab, lamp)
   expect shows_cloth(tab) and is_sacking(color_at(tab, lamp))
   for key in ["l", "n", "j", "shift+l"] {
     tab.press(key)
     expect advice_shown(tab) == settled
   }
 
-  expect tab.texts(css(".legend span")) == ["loose", "boxed", "leftover"]
+  expect ledger(tab) == ["loose", "boxed", "leftover"]
   expect ticked(tab).is_empty() and not tab.is_visible("Next puzzle")
 
   // However long the count has waited, it gets its whole celebration.
   wait(10s)
   tab.click(switch)
   expect advice_shown(tab) == "One total is left lit. The heap has exactly 86,421 eggs!"
-  expect pages.confetti_falls(tab, 3.25)
+  expect confetti_falls(tab, 3.25)
   expect not shows_cloth(tab) and color_at(tab, lamp).r > 190
-  expect tab.texts(css(".legend span")) == ["0 loose", "86,400 boxed", "21 leftover"]
+  expect ledger(tab) == ["0 loose", "86,400 boxed", "21 leftover"]
   expect ticked(tab) == ["6. The great heap ✓"] and tab.is_visible("Next puzzle")
 }
 
@@ -106,7 +107,7 @@ test "the riddle's cloth lifts when its count is named, and not before" {
   set_time_limit(20m)
   tab = open_covered(3)
   use_sizes(tab, [4, 7, 3, 5])
-  expect evidence_at_rest(tab) == ["1 lit", "4s leave 1", "7s leave 0", "3s leave 1", "5s leave 1"]
+  expect evidence_at_rest(tab) == solved_clues
   tab.press("l")
   expect advice_shown(tab) == settled and not tab.screen().contains("301")
   expect ticked(tab).is_empty() and not tab.is_visible("Next puzzle")
@@ -120,9 +121,9 @@ test "the riddle's cloth lifts when its count is named, and not before" {
   }
 
   send(tab, " 301 ")
-  expect advice_shown(tab) == "One total is left lit. The heap has exactly 301 eggs!"
+  expect advice_shown(tab) == solved_advice
   expect reply(tab) == "" and not tab.is_visible(field) and tab.is_checked(switch)
-  expect pages.confetti_falls(tab, 3.25) and is_gold(color_at(tab, lamp))
+  expect confetti_falls(tab, 3.25) and is_gold(color_at(tab, lamp))
   expect ticked(tab) == ["3. The old riddle ★"] and tab.is_visible("Next puzzle")
 
   tab.reload()
@@ -135,10 +136,10 @@ test "the riddle's cloth lifts when its count is named, and not before" {
 test "a count that's named too soon gets a reply, and another heap brings the cloth back" {
   set_time_limit(20m)
   tab = open_covered(3)
-  pages.put_sizes(tab, [4, 7])
-  pages.place(tab, "Unpacker", 4, 0)
-  pages.drag(tab, [(0, 2), (1, 2), (1, 0), (4, 0), (4, 4)])
-  pages.draw_riddle_chute(tab)
+  put_sizes(tab, [4, 7])
+  place(tab, "Unpacker", 4, 0)
+  drag(tab, [(0, 2), (1, 2), (1, 0), (4, 0), (4, 4)])
+  draw_riddle_chute(tab)
   expect evidence_at_rest(tab) == ["15 lit", "4s leave 1", "7s leave 0"]
   for total in ["301", "21"] {
     tab.type(field, total)
@@ -148,15 +149,15 @@ test "a count that's named too soon gets a reply, and another heap brings the cl
 
   send(tab, "29")
   floor = tab.stored(:local, "floor/3")
-  pages.move_to(tab, (2, 0))
+  move_to(tab, (2, 0))
   for key in ["r", "u", "backspace", "ctrl+z"] { tab.press_in(field, key) }
   wait(1s)
   expect tab.stored(:local, "floor/3") == floor
   expect evidence(tab) == ["15 lit", "4s leave 1", "7s leave 0"]
   expect reply(tab) == "29 is out. In 7s it would leave 1, but the heap left 0."
 
-  pages.place(tab, "Packer of 3", 8, 0)
-  pages.place(tab, "Packer of 5", 10, 3)
+  place(tab, "Packer of 3", 8, 0)
+  place(tab, "Packer of 5", 10, 3)
   tab.click("Lay the belts for me")
   expect reply(tab) == ""
   fast_forward(tab)
@@ -204,7 +205,7 @@ test "a count from sizes that share a factor lifts the cloth, and solves nothing
   expect steps(tab)[2]
     == "6s leave 1: from 21, steps of 28 leave 3, 1. So 21 + 1 × 28 = 49. Now count in 84s."
 
-  pages.place(tab, "Packer of 3", 8, 0)
+  place(tab, "Packer of 3", 8, 0)
   expect steps(tab).is_empty() and not tab.is_visible(field)
   fast_forward(tab)
   expect steps(tab).is_empty() and ticked(tab) == ["3. The old riddle ✓"]
@@ -357,7 +358,7 @@ test "a tablet and a phone on its side show all five clues, and the floor stays 
     tab.resize(width, height)
     window = BoundingBox { x: 0, y: 0, width: F64(width), height: F64(height) }
     bar = tab.bounding_box(css(".evidence"))
-    shown = tab.bounding_boxes(css(".lit, .clue")).count(box => encloses(bar, box))
+    shown = tab.bounding_boxes(evidence_words()).count(box => encloses(bar, box))
     expect (width, shown, floor_box(tab)) == (width, 6, floors[index])
     expect encloses(window, bar) and encloses(window, floor_box(tab))
   }
@@ -373,6 +374,6 @@ test "on a phone on its side, the clues stay in view when the page is scrolled t
   tab.click("Eraser")
   window = BoundingBox { x: 0, y: 0, width: 844, height: 390 }
   expect tab.bounding_box(css("h1")).y < 0
-  expect tab.bounding_boxes(css(".lit, .clue")).all(box => encloses(window, box))
+  expect tab.bounding_boxes(evidence_words()).all(box => encloses(window, box))
   expect not tab.bounding_box(css(".top-bar")).overlaps(floor_box(tab))
 }

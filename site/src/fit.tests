@@ -7,8 +7,8 @@ import ./game { Game }
 import ./heaps { Heaps }
 import ./helpers { meddled }
 import ./pages {
-  ChosenHeaps, advice_shown, encloses, evidence_at_rest, fast_forward, open_barn, open_covered,
-  place, put_sizes, use_sizes,
+  ChosenHeaps, advice_shown, advice_words, encloses, evidence_at_rest, evidence_words, fast_forward,
+  floor_box, let_hen_finish, open_barn, open_covered, place, put_sizes, reply, send, use_sizes,
 }
 import ./plan
 
@@ -41,7 +41,7 @@ fn check_clues(tab: BrowserTab, devices: [Device]) {
     window = BoundingBox { x: 0, y: 0, width: F64(device.width), height: F64(device.height) }
     (row, canvas) = (tab.bounding_box(css(".evidence")), tab.bounding_box(css("canvas")))
     covers = tab.bounding_boxes(css("canvas, .toast, .actions"))
-    cut = tab.bounding_boxes(css(".lit, .clue")).filter(box => {
+    cut = tab.bounding_boxes(evidence_words()).filter(box => {
       not encloses(row, box)
         or not encloses(window, box)
         or covers.any(cover => cover.overlaps(box))
@@ -55,7 +55,7 @@ fn check_clues(tab: BrowserTab, devices: [Device]) {
 fn check_advice(tab: BrowserTab, devices: [Device]) {
   for device in devices {
     tab.resize(device.width, device.height)
-    (words, canvas) = (tab.bounding_box(css("p[role=status]")), tab.bounding_box(css("canvas")))
+    (words, canvas) = (tab.bounding_box(advice_words()), tab.bounding_box(css("canvas")))
     covers = tab.bounding_boxes(css("canvas, .status-line > :not(p), .counting, .shelf"))
     expect (device, covers.filter(cover => cover.overlaps(words)))
       == (Device { ..device, canvas }, [])
@@ -86,12 +86,6 @@ test "a narrow phone shows all of the great heap's four clues"
   expect evidence_at_rest(tab)
     == ["1 lit", "11s leave 10", "14s leave 7", "25s leave 24", "27s leave 25"]
   check_clues(tab, phones)
-}
-
-fn let_hen_finish(tab: BrowserTab) {
-  tab.click("Fast")
-  expect becomes_true(20s, () => not advice_shown(tab).starts_with("How many eggs?"))
-  tab.click("Fast")
 }
 
 test "tablets and phones show all of club night's advice about leftovers and a shared factor"
@@ -184,12 +178,11 @@ test "a reply leaves the floor clear on a small phone, and the switch's label is
   tab = open_covered(3, has_touch_screen: true)
   use_sizes(tab, [4, 7, 6, 5])
   fast_forward(tab)
-  pages.send(tab, "300")
-  expect pages.reply(tab) == "300 is out. In 4s it would leave 0, but the heap left 1."
+  send(tab, "300")
+  expect reply(tab) == "300 is out. In 4s it would leave 0, but the heap left 1."
   for (width, height) in [(844, 390), (812, 375), (667, 375), (320, 568)] {
     tab.resize(width, height)
-    expect (width, tab.bounding_box(css(".name-tag")).overlaps(pages.floor_box(tab)))
-      == (width, false)
+    expect (width, tab.bounding_box(css(".name-tag")).overlaps(floor_box(tab))) == (width, false)
     expect (width, tab.overflows_horizontally(css(".counting label"))) == (width, false)
   }
 }

@@ -6,7 +6,10 @@ import ./floor { Floor }
 import ./field { CartonSize }
 import ./game { Game }
 import ./grid { Heading, Spot, hopper }
-import ./pages { advice_shown, drag, evidence, evidence_at_rest, place, ticked }
+import ./pages {
+  advice_shown, drag, draw_riddle_chute, evidence, evidence_at_rest, open_riddle, place, put_sizes,
+  solved_advice, solved_clues, ticked, use_sizes,
+}
 import ./plan
 import ./puzzles { Puzzle, puzzles }
 
@@ -24,11 +27,11 @@ fn has_just_a_nine(tab: BrowserTab) -> Bool {
 
 test "a line is still there after a look at another puzzle, and after a reload" {
   set_time_limit(20m)
-  tab = pages.open_riddle()
-  pages.put_sizes(tab, [4, 7])
+  tab = open_riddle()
+  put_sizes(tab, [4, 7])
   place(tab, "Unpacker", 4, 0)
   drag(tab, [(0, 2), (1, 2), (1, 0), (4, 0), (4, 4)])
-  pages.draw_riddle_chute(tab)
+  draw_riddle_chute(tab)
   expect evidence_at_rest(tab) == two_clues
 
   tab.type("Puzzle", "2. Market day")
@@ -52,8 +55,8 @@ test "a line is still there after a look at another puzzle, and after a reload" 
 
 test "what the hen had laid is kept, and so is a floor that's been cleared" {
   set_time_limit(20m)
-  tab = pages.open_riddle()
-  pages.use_sizes(tab, [4, 7, 3, 5])
+  tab = open_riddle()
+  use_sizes(tab, [4, 7, 3, 5])
   wait(2s)
   tab.type("Puzzle", "2. Market day")
   wait(2s)
@@ -66,16 +69,15 @@ test "what the hen had laid is kept, and so is a floor that's been cleared" {
   expect saved_floors(tab)[2].route(hopper) == [hopper, 23, 12, 1, 2, 3]
 
   tab.click("Lay the belts for me")
-  solved: List<Text> = ["1 lit", "4s leave 1", "7s leave 0", "3s leave 1", "5s leave 1"]
-  expect evidence_at_rest(tab) == solved
-  expect advice_shown(tab) == "One total is left lit. The heap has exactly 301 eggs!"
+  expect evidence_at_rest(tab) == solved_clues
+  expect advice_shown(tab) == solved_advice
   expect ticked(tab) == ["3. The old riddle ✓"] and tab.is_visible("Next puzzle")
 
   tab.click("Clear the floor")
   expect evidence(tab) == ["420 lit"] and tab.is_disabled("Clear the floor")
   expect ticked(tab) == ["3. The old riddle ✓"]
   tab.click("Undo")
-  expect evidence_at_rest(tab) == solved
+  expect evidence_at_rest(tab) == solved_clues
 
   tab.click("Clear the floor")
   tab.reload()

@@ -1,6 +1,6 @@
 // Helpers for the tests that open the page.
 import shading { Vec2, vec2 }
-import test_tabs { BoundingBox, BrowserTab, TestColor, css, open_blank_tab, wait }
+import test_tabs { BoundingBox, BrowserTab, TestColor, becomes_true, css, open_blank_tab, wait }
 import ./club { club_puzzle }
 import ./field { Total }
 import ./grid
@@ -208,14 +208,47 @@ pub fn use_sizes(tab: BrowserTab, sizes: [Int]) {
   tab.click("Lay the belts for me")
 }
 
-pub fn evidence(tab: BrowserTab) -> List<Text> { tab.texts(css(".lit, .clue")) }
+// The number lit, and then each clue.
+pub fn evidence_words() -> Text { css(".lit, .clue") }
+
+pub fn evidence(tab: BrowserTab) -> List<Text> { tab.texts(evidence_words()) }
 
 pub fn evidence_at_rest(tab: BrowserTab) -> List<Text> {
   fast_forward(tab)
   evidence(tab)
 }
 
-pub fn advice_shown(tab: BrowserTab) -> Text { tab.texts(css("p[role=status]")).join("") }
+pub fn advice_words() -> Text { css("p[role=status]") }
+
+pub fn advice_shown(tab: BrowserTab) -> Text {
+  [words] = tab.texts(advice_words()) else panic("there isn't just one piece of advice")
+  words
+}
+
+pub fn ledger(tab: BrowserTab) -> List<Text> { tab.texts(css(".legend span")) }
+
+pub fn is_hen_working(tab: BrowserTab) -> Bool { advice_shown(tab).starts_with("How many eggs?") }
+
+pub fn let_hen_finish(tab: BrowserTab) {
+  tab.click("Fast")
+  expect becomes_true(20s, () => not is_hen_working(tab))
+  tab.click("Fast")
+}
+
+// These are the evidence, the advice and the ledger once the riddle is solved with 4, 7, 3 and 5.
+pub const solved_clues: List<Text> = [
+  "1 lit", "4s leave 1", "7s leave 0", "3s leave 1", "5s leave 1",
+]
+
+pub const solved_advice = "One total is left lit. The heap has exactly 301 eggs!"
+pub const solved_ledger: List<Text> = ["0 loose", "300 boxed", "1 leftover"]
+
+pub fn solved_riddle() -> BrowserTab {
+  tab = open_riddle()
+  use_sizes(tab, [4, 7, 3, 5])
+  expect evidence_at_rest(tab) == solved_clues
+  tab
+}
 
 pub fn ticked(tab: BrowserTab) -> List<Text> {
   tab.texts(css("option")).filter(title => title.ends_with("✓") or title.ends_with("★"))

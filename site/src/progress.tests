@@ -7,7 +7,10 @@ import ./heaps { Heaps }
 import ./helpers { run_until_still }
 import ./plan
 import ./puzzles { puzzles }
-import ./pages { ChosenHeaps, advice_shown, evidence, fast_forward, place, put_sizes, ticked }
+import ./pages {
+  ChosenHeaps, advice_shown, confetti_falls, evidence, fast_forward, ledger, let_hen_finish,
+  open_barn, open_riddle, place, put_sizes, solved_advice, solved_ledger, ticked, use_sizes,
+}
 
 const fours_and_sixes = "The heap has exactly 301 eggs, but 4 and 6 share the factor 2. Swap one of them to solve the puzzle."
 
@@ -51,24 +54,24 @@ test "sizes that share no factor solve a puzzle on a lucky heap" {
 // Hurries on to the last clue.
 fn ends_in_confetti(tab: BrowserTab) -> Bool {
   tab.click("Fast")
-  expect becomes_true(20s, () => tab.texts(css(".lit")) == ["1 lit"])
+  expect becomes_true(20s, () => evidence(tab)[0] == "1 lit")
   tab.click("Fast")
-  pages.confetti_falls(tab, 3.25)
+  confetti_falls(tab, 3.25)
 }
 
 test "sizes that share a factor count the riddle's heap, but don't solve it" with test_tabs {
   set_time_limit(20m)
-  tab = pages.open_riddle()
-  pages.use_sizes(tab, [4, 7, 6, 5])
+  tab = open_riddle()
+  use_sizes(tab, [4, 7, 6, 5])
   expect not ends_in_confetti(tab)
   expect evidence(tab) == ["1 lit", "4s leave 1", "7s leave 0", "6s leave 1", "5s leave 1"]
   expect ticked(tab).is_empty() and not tab.is_visible("Next puzzle")
   expect advice_shown(tab) == fours_and_sixes
-  expect tab.texts(css(".legend span")) == ["0 loose", "300 boxed", "1 leftover"]
+  expect ledger(tab) == solved_ledger
 
   place(tab, "Packer of 3", 8, 0)
   expect ends_in_confetti(tab)
-  expect advice_shown(tab) == "One total is left lit. The heap has exactly 301 eggs!"
+  expect advice_shown(tab) == solved_advice
   expect ticked(tab) == ["3. The old riddle ✓"] and tab.is_visible("Next puzzle")
 
   place(tab, "Packer of 6", 8, 0)
@@ -80,10 +83,8 @@ test "sizes that share a factor count the riddle's heap, but don't solve it" wit
 test "on club night, one lit total is enough, whatever the sizes"
     with test_tabs, Heaps = ChosenHeaps { title: "Club night", totals: [77_777, 77_777] } {
   set_time_limit(40m)
-  tab = pages.open_barn()
-  tab.click("Fast")
-  expect becomes_true(20s, () => not advice_shown(tab).starts_with("How many eggs?"))
-  tab.click("Fast")
+  tab = open_barn()
+  let_hen_finish(tab)
   put_sizes(tab, [26, 27, 28, 29])
   expect ends_in_confetti(tab)
   expect evidence(tab) == ["1 lit", "26s leave 11", "27s leave 17", "28s leave 21", "29s leave 28"]

@@ -1,7 +1,9 @@
 // The page's words keep the total hidden until just one is lit.
 import test_tabs { BrowserTab, css, wait }
 import ./heaps { Heaps }
-import ./pages { ChosenHeaps, drag, layout_of, place, point_at, put_sizes }
+import ./pages {
+  ChosenHeaps, advice_shown, drag, layout_of, ledger, open_barn, place, point_at, put_sizes,
+}
 import ./scene/lattice { Lattice }
 
 // Everything that the page says, and each time that it changes.
@@ -46,7 +48,7 @@ fn words_in_play(tab: BrowserTab) -> List<Text> {
 test "two heaps with the same clues get the same words, from start to finish"
     with test_tabs, Heaps = ChosenHeaps { title: "The first basket", totals: [29, 53] } {
   set_time_limit(20m)
-  tab = pages.open_barn()
+  tab = open_barn()
   tab.click("Fast")
   first = words_in_play(tab)
   tab.click("Clear the floor")
@@ -68,18 +70,18 @@ test "two heaps with the same clues get the same words, from start to finish"
   put_sizes(tab, [8, 9])
   wait(5s)
   expect tab.is_visible("One total is left lit. The heap has exactly 53 eggs!")
-  expect tab.texts(css(".legend span")) == ["0 loose", "45 boxed", "8 leftover"]
+  expect ledger(tab) == ["0 loose", "45 boxed", "8 leftover"]
 }
 
 test "a total from the last puzzle's board isn't called lit" with test_tabs {
   set_time_limit(10m)
-  tab = pages.open_barn()
+  tab = open_barn()
   point_at(tab, Lattice(layout_of(tab).board, 100_000).position(60_000))
   wait(500ms)
-  expect tab.has_text(css("p[role=status]"), "is lit")
+  expect advice_shown(tab).contains("is lit")
 
   // With no GPU, there's no next frame to put it right.
   tab.lose_gpu()
   tab.type("Puzzle", "1")
-  expect tab.has_text(css("p[role=status]"), "There are at most 70 eggs.")
+  expect advice_shown(tab).contains("There are at most 70 eggs.")
 }

@@ -5,8 +5,10 @@ import test_tabs { BrowserTab, css, wait }
 import ./grid { Heading }
 import ./heaps { Heaps }
 import ./pages {
-  ChosenHeaps, advice_shown, color_at, draw_frame, evidence_at_rest, is_painted, open_riddle,
-  put_sizes, riddle_bays, slow_tap, trace_path, canceled_touch, Pointer,
+  ChosenHeaps, Pointer, advice_shown, canceled_touch, color_at, drag, draw_frame, evidence,
+  evidence_at_rest, hold, is_hen_working, is_painted, move_to, open_barn, open_riddle, place,
+  put_sizes, riddle_bays, slow_tap, solved_advice, solved_clues, solved_riddle, trace_path,
+  use_sizes,
 }
 import ./keys
 import ./scene/layout
@@ -14,8 +16,6 @@ import ./scene/layout
 with test_tabs
 
 const button = "Lay the belts for me"
-
-const solved: List<Text> = ["1 lit", "4s leave 1", "7s leave 0", "3s leave 1", "5s leave 1"]
 
 // Whether the picture has the colors of 4, 7, 3 and 5 on the bays.
 fn shows_packers(tab: BrowserTab) -> Bool {
@@ -39,15 +39,15 @@ test "asking twice keeps the chosen packers, and the empty bays get the smallest
 test "the packers stay in view while she works, and when a belt stops her" {
   set_time_limit(10m)
   tab = open_riddle()
-  pages.use_sizes(tab, [4, 7, 3, 5])
+  use_sizes(tab, [4, 7, 3, 5])
   wait(2s)
   expect shows_packers(tab)
 
-  pages.drag(tab, [(0, 3), (1, 3)])
+  drag(tab, [(0, 3), (1, 3)])
   expect evidence_at_rest(tab) == ["105 lit", "4s leave 1"]
   expect shows_packers(tab)
   tab.click(button)
-  expect evidence_at_rest(tab) == solved
+  expect evidence_at_rest(tab) == solved_clues
 }
 
 test "she finishes her line with the sizes that are chosen while she works" {
@@ -57,33 +57,31 @@ test "she finishes her line with the sizes that are chosen while she works" {
   wait(2s)
   put_sizes(tab, [4, 7, 3, 5])
   expect shows_packers(tab)
-  expect evidence_at_rest(tab) == solved
-  expect tab.is_visible("One total is left lit. The heap has exactly 301 eggs!")
+  expect evidence_at_rest(tab) == solved_clues
+  expect tab.is_visible(solved_advice)
 }
 
 test "changing a packer that has had eggs pours the heap again, and she goes on" {
   set_time_limit(10m)
   tab = open_riddle()
-  pages.use_sizes(tab, [6, 7, 3, 5])
+  use_sizes(tab, [6, 7, 3, 5])
   wait(5s)
   expect tab.attribute(css(".shares .boxed"), "style") != "flex-grow: 0;"
   put_sizes(tab, [4])
   expect tab.attribute(css(".shares .boxed"), "style") == "flex-grow: 0;"
-  expect evidence_at_rest(tab) == solved
+  expect evidence_at_rest(tab) == solved_clues
 }
 
 test "she isn't stopped by a packer's own size, or by a tap that's refused" {
   set_time_limit(10m)
   tab = open_riddle()
-  pages.use_sizes(tab, [4, 7, 3, 5])
+  use_sizes(tab, [4, 7, 3, 5])
   wait(2s)
   put_sizes(tab, [4])
-  pages.place(tab, "Packer of 4", 0, 0)
+  place(tab, "Packer of 4", 0, 0)
   expect tab.is_visible("A packer needs one of the steel bays.")
-  expect evidence_at_rest(tab) == solved
+  expect evidence_at_rest(tab) == solved_clues
 }
-
-fn is_working(tab: BrowserTab) -> Bool { tab.has_text(css("p[role=status]"), "How many eggs?") }
 
 // A tab is slow to open, so all of the rounds are drawn in one.
 test "whatever is tapped with a size, and when, every bay ends with its true remainder" {
@@ -93,7 +91,7 @@ test "whatever is tapped with a size, and when, every bay ends with its true rem
   for _ in 0..8 {
     var sizes = [2, 2, 2, 2]
     tab.click(button)
-    while is_working(tab) {
+    while is_hen_working(tab) {
       anywhere = (rng.below(grid.columns), rng.below(grid.rows))
       square = if rng.chance(0.75) { riddle_bays[rng.below(4)] } else { anywhere }
       size = 2 + rng.below(6)
@@ -111,12 +109,12 @@ test "whatever is tapped with a size, and when, every bay ends with its true rem
 test "a tap that began while she worked takes no packer off, though a later one does" {
   set_time_limit(10m)
   tab = open_riddle()
-  pages.use_sizes(tab, [4, 7, 3, 5])
+  use_sizes(tab, [4, 7, 3, 5])
   slow_tap(tab, (10, 3), 20s, true)
-  expect not is_working(tab)
-  expect evidence_at_rest(tab) == solved
+  expect not is_hen_working(tab)
+  expect evidence_at_rest(tab) == solved_clues
 
-  pages.drag(tab, [(10, 3)])
+  drag(tab, [(10, 3)])
   expect evidence_at_rest(tab) == ["5 lit", "4s leave 1", "7s leave 0", "3s leave 1"]
 }
 
@@ -144,26 +142,26 @@ test "a belt, an erasure, an unpacker, Undo and clearing stop her, but not if th
     tab.click(button)
     wait(2s)
     match touch {
-      :belt => pages.drag(tab, [(0, 3), (1, 3)])
-      :erasure => pages.place(tab, "Eraser", 3, 0)
-      :unpacker => pages.place(tab, "Unpacker", 0, 0)
+      :belt => drag(tab, [(0, 3), (1, 3)])
+      :erasure => place(tab, "Eraser", 3, 0)
+      :unpacker => place(tab, "Unpacker", 0, 0)
       :undo => tab.click("Undo")
       :clearing => tab.click("Clear the floor")
-      :blocked_belt => pages.drag(tab, [(0, 3), (0, 4)])
-      :on_bale => pages.place(tab, "Unpacker", 0, 4)
+      :blocked_belt => drag(tab, [(0, 3), (0, 4)])
+      :on_bale => place(tab, "Unpacker", 0, 4)
       :size_by_key => {
         tab.click("Packer of 7")
-        pages.move_to(tab, (4, 3))
+        move_to(tab, (4, 3))
         tab.press("t")
       }
       :pour_again => tab.click("Pour again")
       :blocked_key => {
-        pages.move_to(tab, (0, 4))
+        move_to(tab, (0, 4))
         for key in ["u", "shift+left", "shift+up"] { tab.press(key) }
       }
       :held_undo => {
         tab.click("Packer of 7")
-        pages.hold(tab, [(4, 3)])
+        hold(tab, [(4, 3)])
         tab.press("ctrl+z")
         tab.pointer_up()
       }
@@ -175,10 +173,10 @@ test "a belt, an erasure, an unpacker, Undo and clearing stop her, but not if th
         tab.click("Unpacker")
         trace_path(tab, [vec2(0.5, 0.5), vec2(0.5, -1.5), vec2(0.5, 0.5)], :mouse)
       }
-      :old_belt => pages.drag(tab, [(0, 2), (1, 2)])
+      :old_belt => drag(tab, [(0, 2), (1, 2)])
     }
 
-    expect (touch, is_working(tab)) == (touch, not touch.stops_her)
+    expect (touch, is_hen_working(tab)) == (touch, not touch.stops_her)
   }
 
   expect evidence_at_rest(tab) == ["30 lit", "2s leave 1", "7s leave 0", "2s leave 1", "2s leave 1"]
@@ -192,21 +190,21 @@ test "what she lays under a held pointer isn't lost to a drag, and isn't a step 
   tab.click("Undo")
   expect tab.is_disabled("Undo")
 
-  pages.use_sizes(tab, [4, 7, 3, 5])
-  pages.hold(tab, [(0, 3)])
+  use_sizes(tab, [4, 7, 3, 5])
+  hold(tab, [(0, 3)])
   wait(20s)
-  pages.move_to(tab, (1, 3))
+  move_to(tab, (1, 3))
   tab.pointer_up()
   tab.click("Undo")
-  expect evidence_at_rest(tab) == solved
+  expect evidence_at_rest(tab) == solved_clues
 }
 
 test "on club night, even a refused tap takes over" {
   set_time_limit(10m)
-  tab = pages.open_barn()
-  expect is_working(tab) and not tab.is_visible("Watch the club")
-  pages.place(tab, "Packer of 4", 0, 2)
-  expect not is_working(tab) and tab.is_visible("Watch the club")
+  tab = open_barn()
+  expect is_hen_working(tab) and not tab.is_visible("Watch the club")
+  place(tab, "Packer of 4", 0, 2)
+  expect not is_hen_working(tab) and tab.is_visible("Watch the club")
 }
 
 test "the notices of refused taps don't cover a bay" {
@@ -214,25 +212,25 @@ test "the notices of refused taps don't cover a bay" {
   tab = open_riddle()
   if each(false, true) { tab.resize(390, 800) }
   tab.click(button)
-  for _ in 0..3 { pages.place(tab, "Packer of 4", 0, 0) }
+  for _ in 0..3 { place(tab, "Packer of 4", 0, 0) }
   expect tab.count(css(".toast")) == 3
   put_sizes(tab, [4, 7, 3, 5])
-  expect evidence_at_rest(tab) == solved
+  expect evidence_at_rest(tab) == solved_clues
 }
 
 test "neither Undo nor a held drag brings one puzzle's bays into another" {
   set_time_limit(10m)
-  tab = pages.open_barn()
+  tab = open_barn()
   tab.type("Puzzle", "7")
-  pages.drag(tab, [(0, 2), (0, 1)])
-  pages.hold(tab, [(0, 3), (1, 3)])
+  drag(tab, [(0, 2), (0, 1)])
+  hold(tab, [(0, 3), (1, 3)])
   tab.type("Puzzle", "3")
-  pages.move_to(tab, (1, 4))
+  move_to(tab, (1, 4))
   tab.pointer_up()
   expect tab.is_disabled("Undo")
 
-  pages.use_sizes(tab, [4, 7, 3, 5])
-  expect evidence_at_rest(tab) == solved
+  use_sizes(tab, [4, 7, 3, 5])
+  expect evidence_at_rest(tab) == solved_clues
 }
 
 const no_belt =
@@ -244,13 +242,13 @@ const has_packer = "Run the belt on through packer 4."
 // These are two steps to undo, and the advice tells which of them stand.
 fn lay_belt_and_packer(tab: BrowserTab) {
   tab.click("Packer of 4")
-  pages.drag(tab, [(0, 2), (1, 2)])
-  pages.drag(tab, [(2, 0)])
+  drag(tab, [(0, 2), (1, 2)])
+  drag(tab, [(2, 0)])
 }
 
 fn hold_eraser_past_packer(tab: BrowserTab) {
   tab.click("Eraser")
-  pages.hold(tab, [(2, 0), (3, 1)])
+  hold(tab, [(2, 0), (3, 1)])
 }
 
 test "an erasure can be undone, though a key was pressed in the middle of it" {
@@ -318,27 +316,27 @@ test "a canceled touch places nothing, and what it has already drawn can be undo
 
 test "the key for Undo doesn't stop the club when there's nothing to undo" {
   set_time_limit(10m)
-  tab = pages.open_barn()
+  tab = open_barn()
   tab.press("ctrl+z")
-  expect is_working(tab) and not tab.is_visible("Watch the club")
+  expect is_hen_working(tab) and not tab.is_visible("Watch the club")
 }
 
 test "clearing the floor is one step of Undo, even under a held drag, and keeps the heap"
     with Heaps = ChosenHeaps { title: "The first basket", totals: [29, 30] } {
   set_time_limit(10m)
-  tab = pages.open_barn()
+  tab = open_barn()
   expect not tab.is_visible("Clear the floor")
   tab.click("Try a puzzle")
   expect tab.is_disabled("Clear the floor")
-  pages.place(tab, "Packer of 4", 3, 2)
-  pages.drag(tab, [(0, 2), (4, 2)])
+  place(tab, "Packer of 4", 3, 2)
+  drag(tab, [(0, 2), (4, 2)])
   expect evidence_at_rest(tab) == ["18 lit", "4s leave 1"]
 
-  pages.hold(tab, [(4, 3), (5, 3)])
+  hold(tab, [(4, 3), (5, 3)])
   tab.press_in("Clear the floor", "enter")
-  pages.move_to(tab, (6, 3))
+  move_to(tab, (6, 3))
   tab.pointer_up()
-  expect pages.evidence(tab) == ["70 lit"] and tab.is_disabled("Clear the floor")
+  expect evidence(tab) == ["70 lit"] and tab.is_disabled("Clear the floor")
 
   // The key is still heard, though the button that had the focus is now disabled.
   tab.press("ctrl+z")
@@ -349,9 +347,7 @@ test "clearing the floor is one step of Undo, even under a held drag, and keeps 
 
 test "a drag off the floor's edge changes nothing, even if it comes back, and isn't a step" {
   set_time_limit(10m)
-  tab = open_riddle()
-  pages.use_sizes(tab, [4, 7, 3, 5])
-  expect evidence_at_rest(tab) == solved
+  tab = solved_riddle()
   floor = tab.stored(:local, "floor/3")
   drags: List<(Text, List<Vec2>)> = [
     ("Packer of 6", [vec2(2.5, 0.5), vec2(2.5, -2.5)]),
@@ -363,11 +359,11 @@ test "a drag off the floor's edge changes nothing, even if it comes back, and is
     for (tool, points) in drags {
       tab.click(tool)
       trace_path(tab, points, pointer)
-      expect pages.evidence(tab) == solved and tab.stored(:local, "floor/3") == floor
+      expect evidence(tab) == solved_clues and tab.stored(:local, "floor/3") == floor
     }
   }
 
-  pages.place(tab, "Packer of 6", 2, 0)
+  place(tab, "Packer of 6", 2, 0)
   expect evidence_at_rest(tab)[1] == "6s leave 1"
 
   // That tap, the hen's line and the four packers are the only steps.
@@ -399,12 +395,12 @@ test "no press that leaves its square by any edge is a tap, whether or not it co
 test "a prompt Undo of the belt that stopped her doesn't set her to work again" {
   set_time_limit(10m)
   tab = open_riddle()
-  pages.use_sizes(tab, [4, 7, 3, 5])
+  use_sizes(tab, [4, 7, 3, 5])
   wait(2s)
-  pages.drag(tab, [(0, 3), (1, 3)])
+  drag(tab, [(0, 3), (1, 3)])
   wait(1s)
   tab.click("Undo")
-  expect not is_working(tab)
+  expect not is_hen_working(tab)
   expect evidence_at_rest(tab) == ["105 lit", "4s leave 1"]
   expect advice_shown(tab) == "Run the belt on through packer 7."
 }
