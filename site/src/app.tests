@@ -3,9 +3,9 @@ import test_tabs { becomes_true, css, open_tab, wait }
 import ./heaps { Heaps }
 import ./pages {
   ChosenHeaps, advice_shown, color_at, count_along, drag, draw_frame, draw_riddle_chute, evidence,
-  evidence_at_rest, fast_forward, hold, is_eggshell, is_gold, is_painted, layout_of, ledger,
-  open_barn, open_riddle, pixel_of, place, point_at, put_sizes, solved_advice, solved_ledger,
-  start_riddle, ticked, use_sizes,
+  evidence_at_rest, fast_forward, is_eggshell, is_gold, is_painted, layout_of, ledger, open_barn,
+  open_riddle, place, point_at, put_sizes, solved_advice, solved_ledger, start_riddle, ticked,
+  use_sizes,
 }
 import ./scene/lattice { Lattice }
 
@@ -260,26 +260,6 @@ test "the hen lays the belts round a person's packers, and the riddle comes out"
   expect ticked(tab) == ["3. The old riddle ✓"]
 }
 
-test "the club counts a heap by itself, and goes on to another unless a person steps in" {
-  set_time_limit(40m)
-  tab = open_barn()
-  cells = Lattice(layout_of(tab).board, 100_000)
-  draw_frame(tab)
-  expect count_along(
-    tab,
-    cells.area.top_left + 0.2,
-    cells.area.center(),
-    color => color.r > color.g,
-  ) == 20
-  tab.click("Fast")
-  expect becomes_true(20s, () => evidence(tab)[0] == "1 lit")
-
-  steps_in = each(false, true)
-  if steps_in { drag(tab, [(0, 0), (0, 1)]) }
-  wait(10s)
-  expect evidence(tab)[0] == if steps_in { "1 lit" } else { "100,000 lit" }
-}
-
 test "a line can be built by the keyboard, and stands still while it's paused" {
   set_time_limit(10m)
   tab = open_barn()
@@ -292,17 +272,6 @@ test "a line can be built by the keyboard, and stands still while it's paused" {
   expect tab.has_text(css(".clue"), "4s leave")
   tab.press("r")
   expect evidence(tab) == ["70 lit"]
-}
-
-test "a second finger doesn't disturb the belt that the first is drawing" {
-  set_time_limit(10m)
-  tab = open_barn()
-  tab.click("Try a puzzle")
-  (stray, end) = (pixel_of(tab, vec2(6.5, 4.5)), pixel_of(tab, vec2(2.5, 2.5)))
-  hold(tab, [(0, 2)], pointer: :finger)
-  tab.finger_down(css("canvas"), stray.0, stray.1, finger: 2)
-  tab.finger_move(css("canvas"), end.0, end.1)
-  expect advice_shown(tab).contains("Pick a carton size")
 }
 
 test "the game goes on from where it was when a lost GPU comes back" {

@@ -1,4 +1,4 @@
-// Undo brings back the eggs and the clues.
+// What a step of Undo is, and what it brings back.
 import random { Rng }
 import shading { vec2 }
 import test_tabs { BrowserTab, becomes_true, css, wait }
@@ -360,6 +360,82 @@ test "a late Undo of a belt that no egg went near changes just the floor" {
   expect evidence(tab) == solved_clues and tab.stored(:local, "floor/3") == floor
 }
 
+test "Undo boxes up spilled eggs after four seconds, but not after six" {
+  set_time_limit(10m)
+  tab = solved_riddle()
+  for (delay, loose, boxed) in [(4s, 0, 300), (6s, 300, 0)] {
+    place(tab, "Unpacker", 9, 4)
+    wait(delay)
+    tab.click("Undo")
+    expect ledger(tab) == ["{loose} loose", "{boxed} boxed", "1 leftover"]
+    expect evidence(tab) == solved_clues
+  }
+}
+
+test "a prompt Undo of a change that swept nothing reaches past pouring again" {
+  set_time_limit(10m)
+  tab = solved_riddle()
+  drag(tab, [(0, 3), (1, 3)])
+  tab.click("Pour again")
+  wait(1s)
+  expect evidence(tab) == ["420 lit"]
+  tab.click("Undo")
+  check_solved(tab)
+}
+
+test "Undo remembers 200 steps" {
+  set_time_limit(20m)
+  tab = open_riddle()
+  tab.click("Pause")
+  place(tab, "Packer of 4", 2, 0)
+  just_the_packer = tab.stored(:local, "floor/3")
+  move_to(tab, (0, 0))
+  for _ in 0..200 { tab.press("u") }
+  for _ in 0..199 { tab.press("ctrl+z") }
+  expect tab.stored(:local, "floor/3") != just_the_packer
+  tab.click("Undo")
+  expect tab.is_disabled("Undo") and tab.stored(:local, "floor/3") == just_the_packer
+}
+
+test "clearing the floor is one step of Undo, even under a held drag, and keeps the heap"
+    with Heaps = ChosenHeaps { title: "The first basket", totals: [29, 30] } {
+  set_time_limit(10m)
+  tab = open_barn()
+  expect not tab.is_visible("Clear the floor")
+  tab.click("Try a puzzle")
+  expect tab.is_disabled("Clear the floor")
+  place(tab, "Packer of 4", 3, 2)
+  drag(tab, [(0, 2), (4, 2)])
+  expect evidence_at_rest(tab) == ["18 lit", "4s leave 1"]
+
+  hold(tab, [(4, 3), (5, 3)])
+  tab.press_in("Clear the floor", "enter")
+  move_to(tab, (6, 3))
+  tab.pointer_up()
+  expect evidence(tab) == ["70 lit"] and tab.is_disabled("Clear the floor")
+
+  // The key is still heard, though the button that had the focus is now disabled.
+  tab.press("ctrl+z")
+  expect evidence_at_rest(tab) == ["18 lit", "4s leave 1"]
+  for _ in 0..3 { tab.click("Undo") }
+  expect tab.is_disabled("Undo") and tab.is_disabled("Clear the floor")
+}
+
+test "neither Undo nor a held drag brings one puzzle's bays into another" {
+  set_time_limit(10m)
+  tab = open_barn()
+  tab.type("Puzzle", "7")
+  drag(tab, [(0, 2), (0, 1)])
+  hold(tab, [(0, 3), (1, 3)])
+  tab.type("Puzzle", "3")
+  move_to(tab, (1, 4))
+  tab.pointer_up()
+  expect tab.is_disabled("Undo")
+
+  use_sizes(tab, [4, 7, 3, 5])
+  expect evidence_at_rest(tab) == solved_clues
+}
+
 // The floor and the clues before a change, and whether that change wiped the board.
 data Earlier { floor: Text?, evidence: List<Text>, is_wiped: Bool }
 
@@ -437,41 +513,4 @@ test "whatever is changed and however the belts run, each Undo brings back its f
   }
 
   expect comebacks >= 5
-}
-
-test "Undo boxes up spilled eggs after four seconds, but not after six" {
-  set_time_limit(10m)
-  tab = solved_riddle()
-  for (delay, loose, boxed) in [(4s, 0, 300), (6s, 300, 0)] {
-    place(tab, "Unpacker", 9, 4)
-    wait(delay)
-    tab.click("Undo")
-    expect ledger(tab) == ["{loose} loose", "{boxed} boxed", "1 leftover"]
-    expect evidence(tab) == solved_clues
-  }
-}
-
-test "a prompt Undo of a change that swept nothing reaches past pouring again" {
-  set_time_limit(10m)
-  tab = solved_riddle()
-  drag(tab, [(0, 3), (1, 3)])
-  tab.click("Pour again")
-  wait(1s)
-  expect evidence(tab) == ["420 lit"]
-  tab.click("Undo")
-  check_solved(tab)
-}
-
-test "Undo remembers 200 steps" {
-  set_time_limit(20m)
-  tab = open_riddle()
-  tab.click("Pause")
-  place(tab, "Packer of 4", 2, 0)
-  just_the_packer = tab.stored(:local, "floor/3")
-  move_to(tab, (0, 0))
-  for _ in 0..200 { tab.press("u") }
-  for _ in 0..199 { tab.press("ctrl+z") }
-  expect tab.stored(:local, "floor/3") != just_the_packer
-  tab.click("Undo")
-  expect tab.is_disabled("Undo") and tab.stored(:local, "floor/3") == just_the_packer
 }

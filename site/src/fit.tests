@@ -1,6 +1,6 @@
 // No clue or advice is cut off, in any window from 320 pixels wide up, and the floor doesn't move.
 import random
-import test_tabs { BoundingBox, BrowserTab, becomes_true, css }
+import test_tabs { BoundingBox, BrowserTab, css }
 import ./advice { advise }
 import ./club { club_puzzle }
 import ./game { Game }
@@ -8,7 +8,8 @@ import ./heaps { Heaps }
 import ./helpers { meddled }
 import ./pages {
   ChosenHeaps, advice_shown, advice_words, encloses, evidence_at_rest, evidence_words, fast_forward,
-  floor_box, let_hen_finish, open_barn, open_covered, place, put_sizes, reply, send, use_sizes,
+  floor_box, let_hen_finish, open_barn, open_covered, open_riddle, place, put_sizes, reply, send,
+  solved_clues, use_sizes,
 }
 import ./plan
 
@@ -185,4 +186,15 @@ test "a reply leaves the floor clear on a small phone, and the switch's label is
     expect (width, tab.bounding_box(css(".name-tag")).overlaps(floor_box(tab))) == (width, false)
     expect (width, tab.overflows_horizontally(css(".counting label"))) == (width, false)
   }
+}
+
+test "the notices of refused taps don't cover a bay" {
+  set_time_limit(10m)
+  tab = open_riddle()
+  if each(false, true) { tab.resize(390, 800) }
+  tab.click("Lay the belts for me")
+  for _ in 0..3 { place(tab, "Packer of 4", 0, 0) }
+  expect tab.count(css(".toast")) == 3
+  put_sizes(tab, [4, 7, 3, 5])
+  expect evidence_at_rest(tab) == solved_clues
 }
