@@ -1,12 +1,15 @@
+// What the advice says. flaws.tests has when it says to pour again or to mend the line.
 import random
+import test_tabs
 import ./field { CartonSize, Total }
 import ./floor { Floor }
+import ./heaps { Heaps }
 import ./helpers {
   chute, erase, first_packer, meddled, run_until_still, second_packer, settle, small_game, unpacker,
 }
+import ./pages { ChosenHeaps, advice_shown, drag, evidence_at_rest, open_barn, place, put_sizes }
 import ./plan
 import ./puzzles { puzzles }
-import ./station { Load }
 
 fn advice_at_rest(take game: Game) -> Advice {
   run_until_still(edit game)
@@ -53,175 +56,20 @@ test "a sound line gets no warning, and its total isn't named early" {
   }
 }
 
-const needs_unpacker = "A packer takes only loose eggs. These cartons need an unpacker first."
-const went_by = "These cartons went by before the unpacker was there. Pour again."
+test "cartons of two sizes can't share a square, until an unpacker spills them"
+    with test_tabs, Heaps = ChosenHeaps { title: "The first basket", totals: [53] } {
+  set_time_limit(10m)
+  tab = open_barn()
+  tab.type("Puzzle", "1. The first basket")
+  put_sizes(tab, [8, 4])
+  drag(tab, [(0, 2), (5, 2)])
+  drag(tab, [(3, 2), (3, 3), (8, 3), (8, 2), (5, 2)])
+  expect evidence_at_rest(tab) == ["9 lit", "8s leave 5"]
+  expect advice_shown(tab)
+    == "Cartons of two sizes can't share a square. Unpack some of them first."
 
-// The loads that come onto a square, if the heap is poured again.
-fn arrivals_at(take game: Game, spot: Spot) -> List<Load> {
-  var loads = List<Load>()
-  game.sweep()
-  loop {
-    game.tick()
-    if game.moves.is_empty() { return loads }
-    loads += game.moves.filter(move => move.to == spot).map(move => move.load)
-  }
-}
-
-test "waiting cartons are to be poured again just if they'd then arrive loose" (seed: Int) {
-  var rng = random.new(seed)
-  puzzle = puzzles[rng.below(puzzles.size)]
-  sizes = List.filled_by(5, _ => puzzle.sizes[rng.below(puzzle.sizes.size)])
-  var game = Game(plan.built_floor(puzzle.plan, sizes), puzzle.limit, puzzle.draw_total(edit rng))
-  for _ in 0..6 {
-    var floor = game.floor
-    for spot in all_spots.filter(at => game.floor.tiles[at].ground == :paving) {
-      floor.place(spot, if rng.chance(0.2) { :unpacker } else { :belt })
-    }
-
-    game.rebuild(floor)
-    for _ in 0..rng.below(60) { game.tick() }
-    advice = advise(game)
-    jam = all_spots.first_where(spot => game.refusal_at(spot) is not none) else continue
-    if game.answer() is not none or game.stock.stations[jam].load.cartons == 0 { continue }
-    if game.refusal_at(jam) == :other_cartons { continue }
-
-    // Nothing arrives if there'd be a jam further back.
-    loads = arrivals_at(game, jam)
-    if loads.is_empty() { continue }
-    if loads.any(load => load.cartons > 0) {
-      expect advice == Advice { text: needs_unpacker, spot: jam }
-    } else {
-      expect advice == Advice { text: went_by, spot: jam }
-    }
-  }
-}
-
-// Runs a floor until it jams, with a packer of the next size on each bay from left to right.
-fn jammed(picture: Str, sizes: [CartonSize]) -> Game {
-  var floor = plan.built_floor(picture, sizes)
-  for index, bay in floor.bays().sorted_by(grid.column_of) {
-    floor.place(bay, :packer(sizes[index]))
-  }
-
-  var game = Game(floor, 70, 53)
-  run_until_still(edit game)
-  game
-}
-
-fn advice_after(take game: Game, mend: fn(edit Floor)) -> Advice {
-  var floor = game.floor
-  mend(edit floor)
-  game.rebuild(floor)
-  advice_at_rest(game)
-}
-
-// The cartons wait on 28.
-const no_unpacker = """
-  . . .   . . . . . . . .
-  . > >   > v . . . . . .
-  > > P>v > > > > P . . .
-  . . >   > > ^ . . . . .
-  . . .   . . . . . . . .
-  """
-
-test "an unpacker counts only between the cartons and the packer that made them" {
-  (spot, text) = each(
-    (Spot(25), went_by),
-    (Spot(27), went_by),
-    (Spot(23), needs_unpacker),
-    (Spot(36), needs_unpacker),
-    (Spot(15), needs_unpacker),
-  )
-  advice = advice_after(jammed(no_unpacker, [8, 9]), (edit floor) => floor.place(spot, :unpacker))
-  expect advice == Advice { text, spot: 28 }
-}
-
-test "an unpacker counts once the main line is turned through it" {
-  advice = advice_after(jammed(no_unpacker, [8, 9]), (edit floor) => {
-    floor.place(15, :unpacker)
-    floor.link(23, :north)
-  })
-
-  expect advice == Advice { text: went_by, spot: 28 }
-}
-
-test "a dead end has to be mended before the cartons' packer, and hides an unpacker after it" {
-  (turned, text, spot) = each(
-    (hopper, "The line doesn't run through packer 9. Mend the line, and pour again.", Spot(11)),
-    (Spot(27), needs_unpacker, Spot(28)),
-  )
-  advice = advice_after(jammed(no_unpacker, [8, 9]), (edit floor) => {
-    floor.place(25, :unpacker)
-    floor.link(turned, :north)
-  })
-
-  expect advice == Advice { text, spot }
-}
-
-test "no unpacker helps cartons that were packed from leftovers" {
-  picture = """
-    . . .   .  . . . . . . .
-    . . .   .  . . . . . . .
-    > > P>v U> > > > P . . .
-    . . >   P> > ^ . . . . .
-    . . .   .  . . . . . . .
-    """
-  game = jammed(picture, [8, 2, 9])
-  expect advise(game).spot == 28 and advise(game).text != went_by
-  expect advice_after(game, (edit floor) => floor.place(37, :unpacker)) == Advice {
-    text: "Some eggs stop in packer 2, so they never reach packer 9. Mend the line, and pour again.",
-    spot: 36,
-  }
-}
-
-test "cartons that loop back to a packer aren't said to have missed its unpacker" {
-  picture = """
-    . . .   .  . . . . . . .
-    . . .   .  . v <  . . . .
-    > > P>v U> > > P^ . . . .
-    . . >   >  ^ . . . . . .
-    . . .   .  . . . . . . .
-    """
-  expect advise(jammed(picture, [4, 6])).text.starts_with("That packer may have had these eggs")
-  expect advice_after(jammed(picture, [4, 6]), (edit floor) => floor.place(17, :unpacker))
-    == Advice { text: "The line loops back to packer 6. Mend the line, and pour again.", spot: 27 }
-}
-
-test "eggs that went astray are to be poured again, unless the line has since been spoiled" {
-  var game = small_game(53, [8, 9]), floor = game.floor
-  floor.link(26, :north)
-  floor.link(15, :north)
-  game.rebuild(floor)
-  run_until_still(edit game)
-  floor.link(26, :east)
-  game.rebuild(floor)
-  expect advise(game).text
-    == "Some eggs never reached packer 9, so its tray proves nothing. Pour again."
-
-  expect advice_after(game, (edit line) => line.place(unpacker, :belt)) == Advice {
-    text: "Packer 8's cartons need an unpacker before packer 9. Mend the line, and pour again.",
-    spot: 26,
-  }
-}
-
-test "late unpacking is to be poured again if leftovers only wait, but not if they skip a packer" {
-  picture = """
-    . . .   .  . .  . . .  . .
-    . . .   .  . .  . . .  . .
-    > > P>v U> > P> > > P> . .
-    . . >   >  > >  > ^ .  . .
-    . . .   .  . .  . . .  . .
-    """
-  game = jammed(picture, [8, 4, 9])
-  expect advice_after(game, (edit floor) => floor.place(28, :unpacker)) == Advice {
-    text: "Packer 8's leftovers need a belt straight to packer 4. Mend the line, and pour again.",
-    spot: 30,
-  }
-
-  expect advice_after(game, (edit floor) => {
-    floor.place(28, :unpacker)
-    floor.erase(chute)
-  }) == Advice { text: went_by, spot: 29 }
+  place(tab, "Unpacker", 5, 2)
+  expect advice_shown(tab) == "Run the belt on through packer 4."
 }
 
 // Builds each floor in turn, once the belts have stopped. It ends early if they loop for ever.

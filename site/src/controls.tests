@@ -2,20 +2,6 @@ import test_tabs { css, open_tab }
 
 with test_tabs
 
-test "at 1280 by 800, each of club night's sizes is wholly in view" {
-  set_time_limit(10m)
-  tab = open_tab("/")
-  tab.resize(1280, 800)
-  shelf = tab.bounding_box(css(".sizes"))
-  expect shelf.x >= 0 and shelf.x + shelf.width <= 1280 and shelf.y + shelf.height <= 800
-  for size in 2..=30 {
-    carton = tab.bounding_box("Packer of {size}")
-    expect shelf.x <= carton.x and carton.x + carton.width <= shelf.x + shelf.width
-  }
-
-  expect not tab.overflows_horizontally(css(".sizes, .carton"))
-}
-
 test "the help opens at its top on a phone, and tells of Undo and of working out the count" {
   set_time_limit(10m)
   tab = open_tab("/")

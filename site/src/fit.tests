@@ -1,6 +1,6 @@
 // No clue or advice is cut off, in any window from 320 pixels wide up, and the floor doesn't move.
 import random
-import test_tabs { BoundingBox, BrowserTab, css }
+import test_tabs { BoundingBox, BrowserTab, css, open_tab }
 import ./advice { advise }
 import ./club { club_puzzle }
 import ./game { Game }
@@ -197,4 +197,31 @@ test "the notices of refused taps don't cover a bay" {
   expect tab.count(css(".toast")) == 3
   put_sizes(tab, [4, 7, 3, 5])
   expect evidence_at_rest(tab) == solved_clues
+}
+
+test "the page fits a phone, and has its help there" {
+  set_time_limit(10m)
+  tab = open_tab("/")
+  tab.resize(390, 800)
+  expect not tab.overflows_horizontally(css("html"))
+  tab.type("Puzzle", "6")
+  expect tab.is_visible("Clear the floor") and not tab.overflows_horizontally(css("html"))
+  tab.click("How to play")
+  expect tab.is_visible("Count the heap from its leftovers")
+  tab.click("Got it")
+  expect not tab.is_visible("Count the heap from its leftovers")
+}
+
+test "at 1280 by 800, each of club night's sizes is wholly in view" {
+  set_time_limit(10m)
+  tab = open_tab("/")
+  tab.resize(1280, 800)
+  shelf = tab.bounding_box(css(".sizes"))
+  expect shelf.x >= 0 and shelf.x + shelf.width <= 1280 and shelf.y + shelf.height <= 800
+  for size in 2..=30 {
+    carton = tab.bounding_box("Packer of {size}")
+    expect shelf.x <= carton.x and carton.x + carton.width <= shelf.x + shelf.width
+  }
+
+  expect not tab.overflows_horizontally(css(".sizes, .carton"))
 }

@@ -1,13 +1,21 @@
-// The advice to pour again is tried, on drawn lines after drawn slips.
+// When the advice says just to pour again, and when to mend the line first.
 import random { Rng }
+import shading { vec2 }
+import test_tabs { wait }
 import ./advice { Advice, advise }
 import ./field { CartonSize, Total }
 import ./floor { Floor, Ground }
 import ./game { Game }
 import ./grid { Heading, Spot, all_spots, columns, hopper }
-import ./helpers { meddled, settle }
+import ./heaps { Heaps }
+import ./helpers { chute, meddled, run_until_still, settle, small_game, unpacker }
+import ./pages {
+  ChosenHeaps, advice_shown, count_along, drag, draw_frame, draw_riddle_chute, evidence,
+  evidence_at_rest, fast_forward, open_barn, open_riddle, place, put_sizes,
+}
 import ./plan
 import ./puzzles { puzzles }
+import ./station { Load }
 
 test "a line's flaws are told in the order that a pour would meet them" {
   picture = """
@@ -30,7 +38,259 @@ test "a line's flaws are told in the order that a pour would meet them" {
   expect flaws_before(floor, [Clue { size: 3, left_over: 0 }], last).size == 1
 }
 
-const sizes: List<CartonSize> = [2, 3, 4, 5, 7, 9, 13, 15]
+const needs_unpacker = "A packer takes only loose eggs. These cartons need an unpacker first."
+const went_by = "These cartons went by before the unpacker was there. Pour again."
+
+// The loads that come onto a square, if the heap is poured again.
+fn arrivals_at(take game: Game, spot: Spot) -> List<Load> {
+  var loads = List<Load>()
+  game.sweep()
+  loop {
+    game.tick()
+    if game.moves.is_empty() { return loads }
+    loads += game.moves.filter(move => move.to == spot).map(move => move.load)
+  }
+}
+
+test "waiting cartons are to be poured again just if they'd then arrive loose" (seed: Int) {
+  var rng = random.new(seed)
+  puzzle = puzzles[rng.below(puzzles.size)]
+  sizes = List.filled_by(5, _ => puzzle.sizes[rng.below(puzzle.sizes.size)])
+  var game = Game(plan.built_floor(puzzle.plan, sizes), puzzle.limit, puzzle.draw_total(edit rng))
+  for _ in 0..6 {
+    var floor = game.floor
+    for spot in all_spots.filter(at => game.floor.tiles[at].ground == :paving) {
+      floor.place(spot, if rng.chance(0.2) { :unpacker } else { :belt })
+    }
+
+    game.rebuild(floor)
+    for _ in 0..rng.below(60) { game.tick() }
+    advice = advise(game)
+    jam = all_spots.first_where(spot => game.refusal_at(spot) is not none) else continue
+    if game.answer() is not none or game.stock.stations[jam].load.cartons == 0 { continue }
+    if game.refusal_at(jam) == :other_cartons { continue }
+
+    // Nothing arrives if there'd be a jam further back.
+    loads = arrivals_at(game, jam)
+    if loads.is_empty() { continue }
+    if loads.any(load => load.cartons > 0) {
+      expect advice == Advice { text: needs_unpacker, spot: jam }
+    } else {
+      expect advice == Advice { text: went_by, spot: jam }
+    }
+  }
+}
+
+// Runs a floor until it jams, with a packer of the next size on each bay from left to right.
+fn jammed(picture: Str, sizes: [CartonSize]) -> Game {
+  var floor = plan.built_floor(picture, sizes)
+  for index, bay in floor.bays().sorted_by(grid.column_of) {
+    floor.place(bay, :packer(sizes[index]))
+  }
+
+  var game = Game(floor, 70, 53)
+  run_until_still(edit game)
+  game
+}
+
+fn advice_after(take game: Game, mend: fn(edit Floor)) -> Advice {
+  var floor = game.floor
+  mend(edit floor)
+  game.rebuild(floor)
+  run_until_still(edit game)
+  advise(game)
+}
+
+// The cartons wait on 28.
+const no_unpacker = """
+  . . .   . . . . . . . .
+  . > >   > v . . . . . .
+  > > P>v > > > > P . . .
+  . . >   > > ^ . . . . .
+  . . .   . . . . . . . .
+  """
+
+test "an unpacker counts only between the cartons and the packer that made them" {
+  (spot, text) = each(
+    (Spot(25), went_by),
+    (Spot(27), went_by),
+    (Spot(23), needs_unpacker),
+    (Spot(36), needs_unpacker),
+    (Spot(15), needs_unpacker),
+  )
+  advice = advice_after(jammed(no_unpacker, [8, 9]), (edit floor) => floor.place(spot, :unpacker))
+  expect advice == Advice { text, spot: 28 }
+}
+
+test "an unpacker counts once the main line is turned through it" {
+  advice = advice_after(jammed(no_unpacker, [8, 9]), (edit floor) => {
+    floor.place(15, :unpacker)
+    floor.link(23, :north)
+  })
+
+  expect advice == Advice { text: went_by, spot: 28 }
+}
+
+test "a dead end has to be mended before the cartons' packer, and hides an unpacker after it" {
+  (turned, text, spot) = each(
+    (hopper, "The line doesn't run through packer 9. Mend the line, and pour again.", Spot(11)),
+    (Spot(27), needs_unpacker, Spot(28)),
+  )
+  advice = advice_after(jammed(no_unpacker, [8, 9]), (edit floor) => {
+    floor.place(25, :unpacker)
+    floor.link(turned, :north)
+  })
+
+  expect advice == Advice { text, spot }
+}
+
+test "no unpacker helps cartons that were packed from leftovers" {
+  picture = """
+    . . .   .  . . . . . . .
+    . . .   .  . . . . . . .
+    > > P>v U> > > > P . . .
+    . . >   P> > ^ . . . . .
+    . . .   .  . . . . . . .
+    """
+  game = jammed(picture, [8, 2, 9])
+  expect advise(game).spot == 28 and advise(game).text != went_by
+  expect advice_after(game, (edit floor) => floor.place(37, :unpacker)) == Advice {
+    text: "Some eggs stop in packer 2, so they never reach packer 9. Mend the line, and pour again.",
+    spot: 36,
+  }
+}
+
+test "cartons that loop back to a packer aren't said to have missed its unpacker" {
+  picture = """
+    . . .   .  . . . . . . .
+    . . .   .  . v <  . . . .
+    > > P>v U> > > P^ . . . .
+    . . >   >  ^ . . . . . .
+    . . .   .  . . . . . . .
+    """
+  expect advise(jammed(picture, [4, 6])).text.starts_with("That packer may have had these eggs")
+  expect advice_after(jammed(picture, [4, 6]), (edit floor) => floor.place(17, :unpacker))
+    == Advice { text: "The line loops back to packer 6. Mend the line, and pour again.", spot: 27 }
+}
+
+test "eggs that went astray are to be poured again, unless the line has since been spoiled" {
+  var game = small_game(53, [8, 9]), floor = game.floor
+  floor.link(26, :north)
+  floor.link(15, :north)
+  game.rebuild(floor)
+  run_until_still(edit game)
+  floor.link(26, :east)
+  game.rebuild(floor)
+  expect advise(game).text
+    == "Some eggs never reached packer 9, so its tray proves nothing. Pour again."
+
+  expect advice_after(game, (edit line) => line.place(unpacker, :belt)) == Advice {
+    text: "Packer 8's cartons need an unpacker before packer 9. Mend the line, and pour again.",
+    spot: 26,
+  }
+}
+
+test "late unpacking is to be poured again if leftovers only wait, but not if they skip a packer" {
+  picture = """
+    . . .   .  . .  . . .  . .
+    . . .   .  . .  . . .  . .
+    > > P>v U> > P> > > P> . .
+    . . >   >  > >  > ^ .  . .
+    . . .   .  . .  . . .  . .
+    """
+  game = jammed(picture, [8, 4, 9])
+  expect advice_after(game, (edit floor) => floor.place(28, :unpacker)) == Advice {
+    text: "Packer 8's leftovers need a belt straight to packer 4. Mend the line, and pour again.",
+    spot: 30,
+  }
+
+  expect advice_after(game, (edit floor) => {
+    floor.place(28, :unpacker)
+    floor.erase(chute)
+  }) == Advice { text: went_by, spot: 29 }
+}
+
+test "a packer that has had no eggs isn't said to be just one short" with test_tabs {
+  set_time_limit(10m)
+  tab = open_riddle()
+  put_sizes(tab, [4, 7])
+  place(tab, "Unpacker", 4, 0)
+  drag(tab, [(0, 2), (1, 2), (1, 0), (4, 0)])
+  fast_forward(tab)
+  drag(tab, [(3, 0), (3, 1), (4, 1), (4, 3)])
+  wait(2s)
+  expect advice_shown(tab)
+    == "Packer 7 needs the whole heap, and packer 4 left 1 egg over. Drag a second belt out of packer 4, to bring its leftovers."
+
+  drag(tab, [(2, 0), (2, 1), (3, 1)])
+  wait(6s)
+
+  // The new belt goes round the unpacker, so another pour would only jam.
+  expect advice_shown(tab)
+    == "Packer 4's cartons need an unpacker before packer 7. Mend the line, and pour again."
+
+  place(tab, "Unpacker", 4, 2)
+  expect advice_shown(tab)
+    == "Some eggs never reached packer 7, so its tray proves nothing. Pour again."
+}
+
+test "cartons that went by before their unpacker was there have to be poured again" with test_tabs {
+  set_time_limit(10m)
+  tab = open_riddle()
+  put_sizes(tab, [4, 7])
+  drag(tab, [(0, 2), (1, 2), (1, 0), (4, 0), (4, 4)])
+  draw_riddle_chute(tab)
+  fast_forward(tab)
+  still_boxed = "A packer takes only loose eggs. These cartons need an unpacker first."
+  expect (evidence(tab)[0], advice_shown(tab)) == ("105 lit", still_boxed)
+
+  // This one comes before the first packer, so it's no help.
+  place(tab, "Unpacker", 1, 1)
+  wait(2s)
+  expect (evidence(tab)[0], advice_shown(tab)) == ("105 lit", still_boxed)
+  tab.click("Undo")
+
+  place(tab, "Unpacker", 4, 0)
+  wait(2s)
+  expect (evidence(tab)[0], advice_shown(tab))
+    == ("105 lit", "These cartons went by before the unpacker was there. Pour again.")
+
+  // The ring round (4, 2) crosses the bare paving to its left.
+  draw_frame(tab)
+  expect count_along(tab, vec2(3.68, 2.5), vec2(3.88, 2.5), color => color.b > 200) > 0
+
+  tab.click("Pour again")
+  fast_forward(tab)
+  expect evidence(tab) == ["15 lit", "4s leave 1", "7s leave 0"]
+  draw_frame(tab)
+  expect count_along(tab, vec2(3.68, 2.5), vec2(3.88, 2.5), color => color.b > 200) == 0
+}
+
+test "leftovers that stop in a spare packer call for a mended line, and not just another pour"
+    with test_tabs, Heaps = ChosenHeaps { title: "Only small cartons", totals: [50_019] } {
+  set_time_limit(20m)
+  tab = open_barn()
+  tab.type("Puzzle", "7. Only small cartons")
+  put_sizes(tab, [15, 13, 11])
+  place(tab, "Unpacker", 3, 0)
+  drag(tab, [(0, 2), (0, 0), (3, 0), (3, 1), (4, 1), (4, 2), (5, 2), (5, 1)])
+  drag(tab, [(1, 0), (1, 1), (2, 1), (2, 2), (4, 2)])
+  expect evidence_at_rest(tab) == ["6,667 lit", "15s leave 9"]
+  expect advice_shown(tab)
+    == "Some eggs stop in packer 13, so they never reach packer 11. Mend the line, and pour again."
+
+  // The ring crosses the bare paving below its packer.
+  draw_frame(tab)
+  for (x, is_ringed) in [(F32(3.5), true), (F32(5.5), false)] {
+    expect (count_along(tab, vec2(x, 3.12), vec2(x, 3.35), color => color.b > 200) > 0) == is_ringed
+  }
+
+  place(tab, "Packer of 13", 3, 2)
+  expect evidence_at_rest(tab) == ["606 lit", "15s leave 9", "11s leave 2"]
+}
+
+// From here on, the advice is tried on drawn lines after drawn slips.
+const shelf: List<CartonSize> = [2, 3, 4, 5, 7, 9, 13, 15]
 
 fn lay(edit floor: Floor, corners: [(Int, Int)]) {
   spots = corners.map(((column, row)) => Spot(row * columns + column))
@@ -49,7 +309,7 @@ fn lay(edit floor: Floor, corners: [(Int, Int)]) {
 fn straight_line(edit rng: Rng) -> Floor {
   var floor = Floor(all_spots.map(_ => Ground.bay))
   for column in [2, 5, 8] {
-    floor.place(Spot(hopper + column), :packer(sizes[rng.below(sizes.size)]))
+    floor.place(Spot(hopper + column), :packer(shelf[rng.below(shelf.size)]))
     if rng.chance(0.9) {
       floor.place(Spot(hopper + column + 1 + rng.below(2)), :unpacker)
     }
@@ -59,7 +319,7 @@ fn straight_line(edit rng: Rng) -> Floor {
   for (column, row) in [(2, 1), (5, 3)] {
     junction = if rng.chance(0.85) { column + 2 + rng.below(2) } else { 1 + rng.below(10) }
     spare = Spot(row * columns + column)
-    if rng.chance(0.25) { floor.place(spare, :packer(sizes[rng.below(sizes.size)])) }
+    if rng.chance(0.25) { floor.place(spare, :packer(shelf[rng.below(shelf.size)])) }
     if rng.chance(0.3) { floor.place(Spot(spare + 1), :unpacker) }
     if rng.chance(0.9) {
       lay(edit floor, [(column, 2), (column, row), (junction, row), (junction, 2)])
@@ -78,10 +338,10 @@ fn drawn_line(edit rng: Rng) -> Floor {
   var floor = if rng.chance(0.6) {
     straight_line(edit rng)
   } else {
-    plan.built_floor(puzzles[rng.below(puzzles.size)].plan, rng.sample(sizes, 5))
+    plan.built_floor(puzzles[rng.below(puzzles.size)].plan, rng.sample(shelf, 5))
   }
 
-  for _ in 0..rng.below(2) { floor = meddled(floor, sizes, edit rng) }
+  for _ in 0..rng.below(2) { floor = meddled(floor, shelf, edit rng) }
   floor
 }
 
@@ -109,7 +369,7 @@ fn after_slip(line: Floor, edit rng: Rng) -> Game {
     if line.tiles[spot].exit is some(heading) { mended.link(spot, heading) }
   }
 
-  game.rebuild(if rng.chance(0.3) { meddled(mended, sizes, edit rng) } else { mended })
+  game.rebuild(if rng.chance(0.3) { meddled(mended, shelf, edit rng) } else { mended })
   settle(edit game)
   game
 }

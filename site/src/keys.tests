@@ -1,9 +1,9 @@
-// What the keyboard can find out about the board.
+// What the keyboard can build on the floor, and find out about the board.
 import random
-import test_tabs { BrowserTab, css, wait }
+import test_tabs { css, wait }
 import ./pages {
   advice_shown, draw_riddle_chute, evidence, evidence_at_rest, fast_forward, layout_of, ledger,
-  move_to, point_at, solved_clues, solved_ledger, solved_riddle, start_riddle,
+  move_to, open_barn, point_at, solved_clues, solved_ledger, solved_riddle, start_riddle,
 }
 import ./scene/lattice { Lattice }
 
@@ -47,6 +47,20 @@ test "whatever the pointer can read on the board, so can the keyboard" {
     for _ in 0..total % 10 { tab.press("n") }
     expect advice_shown(tab) == said
   }
+}
+
+test "a line can be built by the keyboard, and stands still while it's paused" {
+  set_time_limit(10m)
+  tab = open_barn()
+  tab.click("Try a puzzle")
+  for key in ["p", "f", "shift+right", "shift+right", "shift+right", "t"] { tab.press(key) }
+  wait(8s)
+  expect evidence(tab) == ["70 lit"]
+  tab.press("p")
+  wait(8s)
+  expect tab.has_text(css(".clue"), "4s leave")
+  tab.press("r")
+  expect evidence(tab) == ["70 lit"]
 }
 
 test "Shift with an arrow erases while the eraser is chosen, and Undo mends the line" {

@@ -68,6 +68,8 @@ pub fn count_along(tab: BrowserTab, from: Vec2, to: Vec2, matches: fn(TestColor)
   count
 }
 
+pub const blue_of_fours = 0x5aa9f0
+
 // Even in shade, a shell is paler than the planks and warmer than the paving.
 pub fn is_eggshell(color: TestColor) -> Bool {
   color.r > 130 and color.r > color.g + 6 and color.g > color.b > 70 and color.r < color.g + 70
