@@ -1,16 +1,13 @@
 // A person works out the count on the page.
-import json
 import shading { vec2 }
-import test_tabs { BoundingBox, BrowserTab, TestColor, becomes_true, css, open_tab, wait }
+import test_tabs { BrowserTab, TestColor, css, open_tab, wait }
 import ./heaps { Heaps }
 import ./pages {
   ChosenHeaps, advice_shown, color_at, confetti_falls, count_along, drag, draw_frame,
-  draw_riddle_chute, encloses, evidence, evidence_at_rest, evidence_words, fast_forward, floor_box,
-  is_gold, layout_of, ledger, move_to, open_barn, open_covered, place, point_at, put_sizes, reply,
-  send, show_steps, solved_advice, solved_clues, steps, ticked, use_sizes,
+  draw_riddle_chute, evidence, evidence_at_rest, fast_forward, is_gold, layout_of, ledger, move_to,
+  open_barn, open_covered, place, point_at, put_sizes, reply, send, show_steps, solved_advice,
+  solved_clues, steps, ticked, use_sizes,
 }
-import ./plan
-import ./puzzles { puzzles }
 import ./scene/lattice { Lattice }
 
 with test_tabs
@@ -233,147 +230,4 @@ test "two heaps with the same clues get the same replies and the same working"
   }
 
   expect screens[0] == screens[1]
-}
-
-test "the great heap's working can all be read beside the floor, on a phone and on a desk"
-    with Heaps = ChosenHeaps { title: "The great heap", totals: [86_421] } {
-  set_time_limit(20m)
-
-  // A touch screen gets larger controls.
-  tab = open_covered(6, has_touch_screen: each(false, true))
-  use_sizes(tab, [11, 14, 25, 27])
-  fast_forward(tab)
-  before = floor_box(tab)
-  send(tab, "82571")
-  show_steps(tab, 4)
-  expect floor_box(tab) == before
-  expect steps(tab)[3]
-    == "27s leave 21: from 1,721, steps of 3,850 leave 20, 9, 25, 14, 3, 19, 8, 24, 13, 2, 18, 7, 23, 12, 1, 17, 6, 22, 11, 0, 16, 5, 21. So 1,721 + 22 × 3,850 = 86,421. Now count in 103,950s."
-
-  for (width, height) in [(390, 780), (1280, 800)] {
-    tab.resize(width, height)
-    wait(500ms)
-    window = BoundingBox { x: 0, y: 0, width: F64(width), height: F64(height) }
-    (slate, tag) = (tab.bounding_box(css(".working")), tab.bounding_box(css(".name-tag")))
-    expect tab.bounding_boxes(css(".step")).all(line => encloses(slate, line))
-    expect tab.bounding_boxes(css(".working, .name-tag, .counting > *"))
-      .all(box => encloses(window, box) and not box.overlaps(floor_box(tab)))
-    expect encloses(window, floor_box(tab)) and not slate.overlaps(tag)
-  }
-
-  for _ in 0..2 {
-    expect reply(tab) == "82,571 is out. In 27s it would leave 5, but the heap left 21."
-    tab.click(switch)
-  }
-}
-
-test "a glimpse of the board or a step costs that heap its star, and a star stays"
-    with Heaps = ChosenHeaps { title: "The first basket", totals: [53, 29, 63, 40] } {
-  set_time_limit(20m)
-  tab = open_barn()
-  tab.type("Puzzle", "1")
-  use_sizes(tab, [8, 9])
-  expect becomes_true(30s, () => tab.texts(css(".clue")) == ["8s leave 5"])
-  tab.click(switch)
-  tab.click("Pour again")
-  fast_forward(tab)
-  send(tab, "53")
-  expect ticked(tab) == ["1. The first basket ✓"]
-
-  tab.click("Another heap")
-  fast_forward(tab)
-  show_steps(tab, 1)
-  expect steps(tab) == ["8s leave 5: start at 5, and count in 8s."]
-  tab.click("Pour again")
-  expect steps(tab).is_empty()
-  fast_forward(tab)
-  send(tab, "29")
-  expect tab.is_visible("Next puzzle") and ticked(tab) == ["1. The first basket ✓"]
-
-  tab.click("Another heap")
-  fast_forward(tab)
-  send(tab, "63")
-  expect ticked(tab) == ["1. The first basket ★"]
-
-  tab.click(switch)
-  tab.click("Another heap")
-  fast_forward(tab)
-  expect tab.is_visible("Next puzzle") and ticked(tab) == ["1. The first basket ★"]
-}
-
-test "what was saved before there were stars is still there, and the switch is off" {
-  tab = test_tabs.open_blank_tab()
-  tab.store(:local, "solved", `{"numbers":[1,3]}`)
-  floor = plan.built_floor(puzzles[2].plan, [4, 7, 3, 5])
-  tab.store(:local, "floor/3", json.encode(floor))
-  tab.visit("/")
-  controls = [switch, field, "Show a step", "Another heap"]
-  expect not controls.any(control => tab.is_visible(control))
-
-  tab.type("Puzzle", "3")
-  expect ticked(tab) == ["1. The first basket ✓", "3. The old riddle ✓"]
-  expect advice_shown(tab) == "The heap is ready to pour."
-  expect not tab.is_checked(switch) and not tab.is_visible(field)
-  tab.click(switch)
-  expect controls.all(control => tab.is_visible(control))
-
-  // A tab of the old page saves just its ticks.
-  tab.store(:local, "starred", `{"numbers":[3]}`)
-  tab.store(:local, "solved", `{"numbers":[1,3,2]}`)
-  expect ticked(tab) == ["1. The first basket ✓", "2. Market day ✓", "3. The old riddle ★"]
-}
-
-test "a phone has room for all five clues"
-    with Heaps = ChosenHeaps { title: "Only small cartons", totals: [98_669] } {
-  set_time_limit(20m)
-  tab = open_covered(7, has_touch_screen: true)
-  use_sizes(tab, [7, 8, 11, 13, 15])
-  tab.resize(390, 780)
-  canvas = tab.bounding_box(css("canvas"))
-  fast_forward(tab)
-  expect evidence(tab)[3..] == ["11s leave 10", "13s leave 12", "15s leave 14"]
-  expect not tab.overflows_horizontally(css("html, .evidence"))
-  expect tab.bounding_box(css("canvas")) == canvas
-}
-
-test "a tablet and a phone on its side show all five clues, and the floor stays where it was"
-    with Heaps = ChosenHeaps { title: "Only small cartons", totals: [98_669] } {
-  set_time_limit(20m)
-  tab = open_covered(7, has_touch_screen: each(true, false))
-
-  // After the three devices come the narrowest window of each layout, and a large tablet.
-  windows = [
-    (768, 1024), (1024, 768), (844, 390), (761, 900), (1001, 700), (1341, 800), (1366, 1024),
-  ]
-  var floors = List<BoundingBox>()
-  for (width, height) in windows {
-    tab.resize(width, height)
-    floors.push(floor_box(tab))
-  }
-
-  use_sizes(tab, [7, 8, 11, 13, 15])
-  expect evidence_at_rest(tab)
-    == ["1 lit", "7s leave 4", "8s leave 5", "11s leave 10", "13s leave 12", "15s leave 14"]
-  for index, (width, height) in windows {
-    tab.resize(width, height)
-    window = BoundingBox { x: 0, y: 0, width: F64(width), height: F64(height) }
-    bar = tab.bounding_box(css(".evidence"))
-    shown = tab.bounding_boxes(evidence_words()).count(box => encloses(bar, box))
-    expect (width, shown, floor_box(tab)) == (width, 6, floors[index])
-    expect encloses(window, bar) and encloses(window, floor_box(tab))
-  }
-}
-
-test "on a phone on its side, the clues stay in view when the page is scrolled to the shelf"
-    with Heaps = ChosenHeaps { title: "Only small cartons", totals: [98_669] } {
-  set_time_limit(20m)
-  tab = open_covered(7, has_touch_screen: true)
-  tab.resize(844, 390)
-  use_sizes(tab, [7, 8, 11, 13, 15])
-  expect evidence_at_rest(tab).size == 6
-  tab.click("Eraser")
-  window = BoundingBox { x: 0, y: 0, width: 844, height: 390 }
-  expect tab.bounding_box(css("h1")).y < 0
-  expect tab.bounding_boxes(evidence_words()).all(box => encloses(window, box))
-  expect not tab.bounding_box(css(".top-bar")).overlaps(floor_box(tab))
 }

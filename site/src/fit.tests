@@ -1,15 +1,15 @@
-// No clue or advice is cut off, in any window from 320 pixels wide up, and the floor doesn't move.
+// Nothing is cut off or covered, in any window from 320 pixels wide up, and the floor doesn't move.
 import random
-import test_tabs { BoundingBox, BrowserTab, css, open_tab }
+import test_tabs { BoundingBox, BrowserTab, css, open_tab, wait }
 import ./advice { advise }
 import ./club { club_puzzle }
 import ./game { Game }
 import ./heaps { Heaps }
 import ./helpers { meddled }
 import ./pages {
-  ChosenHeaps, advice_shown, advice_words, encloses, evidence_at_rest, evidence_words, fast_forward,
-  floor_box, let_hen_finish, open_barn, open_covered, open_riddle, place, put_sizes, reply, send,
-  solved_clues, use_sizes,
+  ChosenHeaps, advice_shown, advice_words, encloses, evidence, evidence_at_rest, evidence_words,
+  fast_forward, floor_box, let_hen_finish, open_barn, open_covered, open_riddle, place, put_sizes,
+  reply, send, show_steps, solved_clues, steps, use_sizes,
 }
 import ./plan
 
@@ -36,19 +36,22 @@ fn measure(tab: BrowserTab, windows: [(Int, Int)]) -> List<Device> {
   devices
 }
 
+fn window_of(width: Int, height: Int) -> BoundingBox {
+  BoundingBox { x: 0, y: 0, width: F64(width), height: F64(height) }
+}
+
 fn check_clues(tab: BrowserTab, devices: [Device]) {
+  count = evidence(tab).size
   for device in devices {
     tab.resize(device.width, device.height)
-    window = BoundingBox { x: 0, y: 0, width: F64(device.width), height: F64(device.height) }
     (row, canvas) = (tab.bounding_box(css(".evidence")), tab.bounding_box(css("canvas")))
     covers = tab.bounding_boxes(css("canvas, .toast, .actions"))
-    cut = tab.bounding_boxes(evidence_words()).filter(box => {
-      not encloses(row, box)
-        or not encloses(window, box)
-        or covers.any(cover => cover.overlaps(box))
-    })
+    whole = tab.bounding_boxes(evidence_words())
+      .count(box => encloses(row, box) and not covers.any(cover => cover.overlaps(box)))
 
-    expect (device, cut) == (Device { ..device, canvas }, [])
+    expect (device, whole) == (Device { ..device, canvas }, count)
+    expect (device, encloses(window_of(device.width, device.height), row)) == (device, true)
+    expect (device, tab.overflows_horizontally(css("html, .evidence"))) == (device, false)
   }
 }
 
@@ -67,15 +70,25 @@ fn check_advice(tab: BrowserTab, devices: [Device]) {
   tab.resize(1100, 760)
 }
 
-test "a narrow phone shows all of five clues"
+// Four phones and three tablets, and then the narrowest window of three of the layouts.
+const common_windows: List<(Int, Int)> = [
+  (320, 568), (360, 740), (390, 780), (844, 390), (768, 1024), (1024, 768), (1366, 1024),
+  (761, 900), (1001, 700), (1341, 800),
+]
+
+test "phones and tablets show all of five clues, and all of the floor"
     with Heaps = ChosenHeaps { title: "Only small cartons", totals: [98_669] } {
   set_time_limit(20m)
-  tab = open_covered(7, has_touch_screen: true)
-  phones = measure(tab, [(360, 740), (320, 568)])
+  tab = open_covered(7, has_touch_screen: each(true, false))
+  devices = measure(tab, common_windows)
   use_sizes(tab, [7, 8, 11, 13, 15])
   expect evidence_at_rest(tab)
     == ["1 lit", "7s leave 4", "8s leave 5", "11s leave 10", "13s leave 12", "15s leave 14"]
-  check_clues(tab, phones)
+  check_clues(tab, devices)
+  for (width, height) in common_windows {
+    tab.resize(width, height)
+    expect (width, encloses(window_of(width, height), floor_box(tab))) == (width, true)
+  }
 }
 
 test "a narrow phone shows all of the great heap's four clues"
@@ -87,6 +100,20 @@ test "a narrow phone shows all of the great heap's four clues"
   expect evidence_at_rest(tab)
     == ["1 lit", "11s leave 10", "14s leave 7", "25s leave 24", "27s leave 25"]
   check_clues(tab, phones)
+}
+
+test "on a phone on its side, the clues stay in view when the page is scrolled to the shelf"
+    with Heaps = ChosenHeaps { title: "Only small cartons", totals: [98_669] } {
+  set_time_limit(20m)
+  tab = open_covered(7, has_touch_screen: true)
+  tab.resize(844, 390)
+  use_sizes(tab, [7, 8, 11, 13, 15])
+  expect evidence_at_rest(tab).size == 6
+  tab.click("Eraser")
+  window = window_of(844, 390)
+  expect tab.bounding_box(css("h1")).y < 0
+  expect tab.bounding_boxes(evidence_words()).all(box => encloses(window, box))
+  expect not tab.bounding_box(css(".top-bar")).overlaps(floor_box(tab))
 }
 
 test "tablets and phones show all of club night's advice about leftovers and a shared factor"
@@ -171,6 +198,38 @@ test "no advice is longer than the one that's measured" (seed: Int) {
     game.rebuild(if rng.chance(0.3) { floor } else { meddled(game.floor, puzzle.sizes, edit rng) })
     for _ in 0..rng.below(100) { game.tick() }
     expect advise(game, is_club_night: rng.chance(0.5)).text.size <= longest_advice.size
+  }
+}
+
+test "the great heap's working can all be read beside the floor, on a phone and on a desk"
+    with Heaps = ChosenHeaps { title: "The great heap", totals: [86_421] } {
+  set_time_limit(20m)
+
+  // A touch screen gets larger controls.
+  tab = open_covered(6, has_touch_screen: each(false, true))
+  use_sizes(tab, [11, 14, 25, 27])
+  fast_forward(tab)
+  before = floor_box(tab)
+  send(tab, "82571")
+  show_steps(tab, 4)
+  expect floor_box(tab) == before
+  expect steps(tab)[3]
+    == "27s leave 21: from 1,721, steps of 3,850 leave 20, 9, 25, 14, 3, 19, 8, 24, 13, 2, 18, 7, 23, 12, 1, 17, 6, 22, 11, 0, 16, 5, 21. So 1,721 + 22 × 3,850 = 86,421. Now count in 103,950s."
+
+  for (width, height) in [(390, 780), (1280, 800)] {
+    tab.resize(width, height)
+    wait(500ms)
+    window = window_of(width, height)
+    (slate, tag) = (tab.bounding_box(css(".working")), tab.bounding_box(css(".name-tag")))
+    expect tab.bounding_boxes(css(".step")).all(line => encloses(slate, line))
+    expect tab.bounding_boxes(css(".working, .name-tag, .counting > *"))
+      .all(box => encloses(window, box) and not box.overlaps(floor_box(tab)))
+    expect encloses(window, floor_box(tab)) and not slate.overlaps(tag)
+  }
+
+  for _ in 0..2 {
+    expect reply(tab) == "82,571 is out. In 27s it would leave 5, but the heap left 21."
+    tab.click("Cover the board")
   }
 }
 

@@ -1,4 +1,5 @@
-// What solves a puzzle.
+// What solves a puzzle, and what earns its tick or its star.
+import json
 import test_tabs { BrowserTab, becomes_true, css }
 import ./advice { advise }
 import ./field { CartonSize, Total }
@@ -9,7 +10,8 @@ import ./plan
 import ./puzzles { puzzles }
 import ./pages {
   ChosenHeaps, advice_shown, confetti_falls, evidence, fast_forward, ledger, let_hen_finish,
-  open_barn, open_riddle, place, put_sizes, solved_advice, solved_ledger, ticked, use_sizes,
+  open_barn, open_riddle, place, put_sizes, send, show_steps, solved_advice, solved_ledger, steps,
+  ticked, use_sizes,
 }
 
 const fours_and_sixes = "The heap has exactly 301 eggs, but 4 and 6 share the factor 2. Swap one of them to solve the puzzle."
@@ -90,4 +92,60 @@ test "on club night, one lit total is enough, whatever the sizes"
   expect evidence(tab) == ["1 lit", "26s leave 11", "27s leave 17", "28s leave 21", "29s leave 28"]
   expect advice_shown(tab) == "One total is left lit. The heap has exactly 77,777 eggs!"
   expect ticked(tab).is_empty()
+}
+
+test "a glimpse of the board or a step costs that heap its star, and a star stays"
+    with test_tabs, Heaps = ChosenHeaps { title: "The first basket", totals: [53, 29, 63, 40] } {
+  set_time_limit(20m)
+  tab = open_barn()
+  tab.type("Puzzle", "1")
+  use_sizes(tab, [8, 9])
+  expect becomes_true(30s, () => tab.texts(css(".clue")) == ["8s leave 5"])
+  tab.click("Cover the board")
+  tab.click("Pour again")
+  fast_forward(tab)
+  send(tab, "53")
+  expect ticked(tab) == ["1. The first basket ✓"]
+
+  tab.click("Another heap")
+  fast_forward(tab)
+  show_steps(tab, 1)
+  expect steps(tab) == ["8s leave 5: start at 5, and count in 8s."]
+  tab.click("Pour again")
+  expect steps(tab).is_empty()
+  fast_forward(tab)
+  send(tab, "29")
+  expect tab.is_visible("Next puzzle") and ticked(tab) == ["1. The first basket ✓"]
+
+  tab.click("Another heap")
+  fast_forward(tab)
+  send(tab, "63")
+  expect ticked(tab) == ["1. The first basket ★"]
+
+  tab.click("Cover the board")
+  tab.click("Another heap")
+  fast_forward(tab)
+  expect tab.is_visible("Next puzzle") and ticked(tab) == ["1. The first basket ★"]
+}
+
+test "what was saved before there were stars is still there, and the switch is off" with test_tabs {
+  tab = test_tabs.open_blank_tab()
+  tab.store(:local, "solved", `{"numbers":[1,3]}`)
+  floor = plan.built_floor(puzzles[2].plan, [4, 7, 3, 5])
+  tab.store(:local, "floor/3", json.encode(floor))
+  tab.visit("/")
+  controls = ["Cover the board", "Name the count", "Show a step", "Another heap"]
+  expect not controls.any(control => tab.is_visible(control))
+
+  tab.type("Puzzle", "3")
+  expect ticked(tab) == ["1. The first basket ✓", "3. The old riddle ✓"]
+  expect advice_shown(tab) == "The heap is ready to pour."
+  expect not tab.is_checked("Cover the board") and not tab.is_visible("Name the count")
+  tab.click("Cover the board")
+  expect controls.all(control => tab.is_visible(control))
+
+  // A tab of the old page saves just its ticks.
+  tab.store(:local, "starred", `{"numbers":[3]}`)
+  tab.store(:local, "solved", `{"numbers":[1,3,2]}`)
+  expect ticked(tab) == ["1. The first basket ✓", "2. Market day ✓", "3. The old riddle ★"]
 }
